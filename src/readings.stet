@@ -1,0 +1,53 @@
+// What the gates saw.
+import ./input
+import ./plates
+
+pub type Direction = entry | exit
+pub type Percent = Int where 0 <= it <= 100
+
+pub data Reading {
+  id: Text,
+  time: Moment,
+  time_text: Text,  // The operator's own spelling, which the reports repeat.
+  direction: Direction,
+  plate: Text,  // Normalized. It's empty if the gate saw a car but no plate.
+  confidence: Percent,
+}
+
+// Returns the readings in order of time. Ties are broken by their contents, so that the order of
+// the file's rows doesn't affect the result.
+pub fn parse(text: Str) -> List<Reading> {
+  var readings = List<Reading>(), line_of_id = Map<Text, Size>()
+  input.each_row(text, ["time", "direction", "plate", "confidence"], row => {
+    reading = parse_row(row)
+    if line_of_id.get(reading.id) is some(line) {
+      fail row.invalid("this id was already used on line {line}")
+    }
+
+    line_of_id[reading.id] = row.line()
+    readings.push(reading)
+  })
+
+  readings.sort_by(reading => (reading.time, reading.plate[..], reading.confidence, reading.id[..]))
+  readings
+}
+
+fn parse_row(row: input.Row) -> Reading {
+  id = if row.optional_cell("id") is some(given) { "{given}" } else { "{row.line()}" }
+  if id.is_empty() { fail row.invalid("id is blank") }
+  Reading {
+    id,
+    time: row.time("time"),
+    time_text: row.cell("time"),
+    direction: Direction.from_name(row.cell("direction").lower_ascii())
+      else fail row.invalid("direction must be entry or exit"),
+    plate: plates.normalize(row.cell("plate")),
+    confidence: parse_confidence(row.cell("confidence"))
+      else fail row.invalid("confidence must be a number from 0 to 1"),
+  }
+}
+
+fn parse_confidence(text: Str) -> Percent? {
+  share = try text.to_float()
+  if 0.0 <= share <= 1.0 { Percent.of(try (share * 100.0).round().to_int()) } else { none }
+}
