@@ -1,0 +1,119 @@
+// Chooses the links with the greatest total score, such that no two share a node. This module knows
+// nothing of parking: a node is a reading, and a link is a possible stay.
+//
+// It's the Hungarian method on a sparse graph. Each node has a price, and a link's slack is its two
+// prices less its score. If no slack or price is negative, no chosen link has any slack, and every
+// node without a link is free of charge, then no other choice scores more.
+import graph
+
+// No node may be the left end of one link and the right end of another.
+pub data Link { left: Size, right: Size, score: Int } where score > 0
+
+pub type Matching {
+  links: List<Link>,
+  links_from: List<List<Size>>,  // By left node.
+  chosen_at: List<Size?>,        // By node.
+  prices: List<Int>,             // By node.
+}
+
+pub fn best(node_count: Size, take links: List<Link>) -> Matching {
+  var links_from = List.filled_by(node_count, _ => List<Size>())
+  for index, link in links { links_from[link.left].push(index) }
+
+  var matching = Matching {
+    links,
+    links_from,
+    chosen_at: List.filled_by(node_count, _ => none),
+    prices: List.filled(node_count, 0),
+  }
+
+  var search = matching.new_search()
+  for node in 0..node_count {
+    if not matching.links_from[node].is_empty() { matching.admit(node, edit search) }
+  }
+
+  if not matching.is_best() { panic("the prices don't show that the matching is the best") }
+  matching
+}
+
+// The chosen links, by their places in the list that `best` was given.
+pub fn Matching.chosen(self) -> List<Size> {
+  var chosen = List<Size>()
+  for index in 0..@links.size {
+    if @is_chosen(index) { chosen.push(index) }
+  }
+
+  chosen
+}
+
+fn Matching.is_chosen(self, index: Size) -> Bool { @chosen_at[@links[index].left] == index }
+
+fn Matching.slack(self, link: Link) -> Int { @prices[link.left] + @prices[link.right] - link.score }
+
+fn Matching.is_best(self) -> Bool {
+  for index, link in @links {
+    if @slack(link) < 0 or (@is_chosen(index) and @slack(link) > 0) { return false }
+  }
+
+  for node, price in @prices {
+    if price < 0 or (@chosen_at[node] is none and price > 0) { return false }
+  }
+
+  true
+}
+
+// A search follows a chain of displacements: a left node takes another link, which displaces the
+// left node that held its right end, and so on. The chain ends at the extra node `settled`, when it
+// takes a right node that nobody holds, or when a left node gives up and goes without.
+fn Matching.settled(self) -> Size { @prices.size }
+
+// The edge number of a step in which a left node gives up.
+fn Matching.giving_up(self) -> u32 { u32(@links.size) }
+
+fn Matching.new_search(self) -> graph.Search { graph.Search.new(@settled() + 1) }
+
+fn Matching.displaced_by(self, link: Link) -> Size {
+  if @chosen_at[link.right] is some(held) { @links[held].left } else { @settled() }
+}
+
+// Offers the search each way for a displaced left node to go on, at the score that it loses.
+fn Matching.offer_moves(self, left: Size, edit search: graph.Search) {
+  for index in @links_from[left] {
+    link = @links[index]
+    step = graph.Step { to: @displaced_by(link), cost: u32(@slack(link)), edge: u32(index) }
+    _ = search.relax(step)
+  }
+
+  _ = search.relax(graph.Step { to: @settled(), cost: u32(@prices[left]), edge: @giving_up() })
+}
+
+// Extends the best matching of the earlier left nodes to one more, along the cheapest chain.
+fn Matching.admit(edit self, newcomer: Size, edit search: graph.Search) {
+  for index in @links_from[newcomer] {
+    link = @links[index]
+    @prices[newcomer] = max(@prices[newcomer], link.score - @prices[link.right])
+  }
+
+  var visited = List<(Size, Int)>()
+  search.start([graph.Step { to: newcomer, cost: 0 }])
+  while search.next() is some((node, loss)) and node != @settled() {
+    visited.push((node, loss))
+    @offer_moves(node, edit search)
+  }
+
+  chain = search.paths.path(@settled()) else panic("the newcomer can always give up")
+  for (left, loss) in visited {
+    @prices[left] -= chain.cost - loss
+    if @chosen_at[left] is some(held) { @prices[@links[held].right] += chain.cost - loss }
+  }
+
+  for step, edge in chain.edges {
+    if edge == @giving_up() {
+      @chosen_at[chain.nodes[step]] = none
+    } else {
+      link = @links[edge]
+      @chosen_at[link.left] = Size(edge)
+      @chosen_at[link.right] = Size(edge)
+    }
+  }
+}

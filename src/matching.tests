@@ -1,0 +1,46 @@
+import random
+
+fn link(left: Size, right: Size, score: Int) -> Link { Link { left, right, score } }
+
+test "two fair links beat the one best link that would block both" {
+  expect best(4, [link(0, 3, 60), link(0, 1, 40), link(2, 3, 40)]).chosen() == [1, 2]
+}
+
+test "one strong link beats two weak ones" {
+  expect best(4, [link(0, 3, 60), link(0, 1, 20), link(2, 3, 20)]).chosen() == [0]
+}
+
+test "there may be nothing to match" { expect best(each(0, 3), []).chosen().is_empty() }
+
+const node_count = 10
+
+// Even nodes are on the left. A small `top_score` makes many ties.
+fn random_links(seed: u32) -> List<Link> {
+  var rng = random.new(seed), links = List<Link>()
+  top_score = if rng.chance(0.5) { 3 } else { 60 }
+  density = 0.1 + rng.float() / 2.0
+  for left in 0..node_count by 2 {
+    for right in 1..node_count by 2 {
+      if rng.chance(density) { links.push(link(left, right, 1 + rng.below(top_score))) }
+    }
+  }
+
+  links
+}
+
+fn apart_from(links: [Link], taken: Link) -> List<Link> {
+  links.filter(other => other.left != taken.left and other.right != taken.right)
+}
+
+// Tries every choice.
+fn best_total(links: [Link]) -> Int {
+  first = links.first() else return 0
+  max(best_total(links[1..]), first.score + best_total(apart_from(links, first)))
+}
+
+test "no choice scores more, and no node is used twice" (seed: u32) {
+  links = random_links(seed)
+  chosen = best(node_count, links).chosen().map(index => links[index])
+  expect chosen.sum(one => one.score) == best_total(links)
+  expect chosen.all(one => apart_from(chosen, one).size == chosen.size - 1)
+}
