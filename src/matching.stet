@@ -117,3 +117,56 @@ fn Matching.admit(edit self, newcomer: Size, edit search: graph.Search) {
     }
   }
 }
+
+// A link that wasn't chosen. The best choice that includes it scores `shortfall` less in all.
+pub data Rival { link: Size, shortfall: Int }
+
+// Returns every link whose shortfall is at most `margin`. Taking one costs its own slack, a chain
+// that moves the left node that it displaces, and a chain that frees its own left node. The two
+// chains may also join in a ring, as when two cars swap exits.
+pub fn Matching.rivals(self, margin: Int) -> List<Rival> {
+  var close_links = Map<Size, List<Size>>()  // By the node that they'd displace.
+  for index, link in @links {
+    if not @is_chosen(index) and @slack(link) <= margin {
+      close_links.get_or_insert(@displaced_by(link), []).push(index)
+    }
+  }
+
+  var search = @new_search(), rivals = List<Rival>()
+  cost_to_free = @costs_to_free(margin, edit search)
+  for displaced, indexes in close_links {
+    @explore([graph.Step { to: displaced, cost: 0 }], margin, edit search)
+    for index in indexes {
+      link = @links[index]
+      ring = search.paths.cost(link.left)
+      chains = search.paths.cost(@settled()).map(cost => cost + cost_to_free[link.left])
+      upset = [ring, chains].filter_map(cost => cost).min() else panic("a node can always give up")
+      shortfall = @slack(link) + upset
+      if shortfall <= margin { rivals.push(Rival { link: index, shortfall }) }
+    }
+  }
+
+  rivals.sort_by(rival => rival.link)
+  rivals
+}
+
+// What it costs to free each left node, by leaving its right node empty or refilling that from
+// elsewhere. A cost above `margin` may be overstated.
+fn Matching.costs_to_free(self, margin: Int, edit search: graph.Search) -> List<Int> {
+  var starts = List<graph.Step>()
+  for node, held in @chosen_at {
+    cost = if held is some(index) { @prices[@links[index].right] } else { 0 }
+    starts.push(graph.Step { to: node, cost: u32(cost) })
+  }
+
+  @explore(starts, margin, edit search)
+  List.filled_by(@settled(), node => search.paths.cost(node) else panic("every node was a start"))
+}
+
+// Follows every chain that loses at most `margin`.
+fn Matching.explore(self, starts: [graph.Step], margin: Int, edit search: graph.Search) {
+  search.start(starts)
+  while search.next() is some((node, loss)) and loss <= margin {
+    if node != @settled() { @offer_moves(node, edit search) }
+  }
+}

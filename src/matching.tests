@@ -44,3 +44,32 @@ test "no choice scores more, and no node is used twice" (seed: u32) {
   expect chosen.sum(one => one.score) == best_total(links)
   expect chosen.all(one => apart_from(chosen, one).size == chosen.size - 1)
 }
+
+test "two cars that could swap exits are each other's rivals, within the margin" {
+  matching = best(4, [link(0, 1, 60), link(2, 3, 60), link(0, 3, 55), link(2, 1, 55)])
+  expect matching.rivals(10) == [Rival { link: 2, shortfall: 10 }, Rival { link: 3, shortfall: 10 }]
+  expect matching.rivals(9).is_empty()
+}
+
+test "a close link is no rival if taking it would strand another car" {
+  expect best(4, [link(0, 1, 60), link(2, 3, 60), link(0, 3, 60)]).rivals(15).is_empty()
+}
+
+type Margin = Int where 0 <= it <= 70
+
+test "the rivals are the links of every choice that's within the margin" (
+  seed: u32,
+  margin: Margin,
+) {
+  links = random_links(seed)
+  matching = best(node_count, links)
+  var expected = List<Rival>()
+  for index, forced in links {
+    shortfall = best_total(links) - forced.score - best_total(apart_from(links, forced))
+    if shortfall <= margin and not matching.chosen().has(index) {
+      expected.push(Rival { link: index, shortfall })
+    }
+  }
+
+  expect matching.rivals(margin) == expected
+}
