@@ -95,6 +95,7 @@ fn Matching.admit(edit self, newcomer: Size, edit search: graph.Search) {
   }
 
   var visited = List<(Size, Int)>()
+  // allow(slow-guard): there's only one start to check.
   search.start([graph.Step { to: newcomer, cost: 0 }])
   while search.next() is some((node, loss)) and node != @settled() {
     visited.push((node, loss))
@@ -165,6 +166,7 @@ fn Matching.costs_to_free(self, margin: Int, edit search: graph.Search) -> List<
 
 // Follows every chain that loses at most `margin`.
 fn Matching.explore(self, starts: [graph.Step], margin: Int, edit search: graph.Search) {
+  // allow(slow-guard): checking the starts takes no longer than queueing them.
   search.start(starts)
   while search.next() is some((node, loss)) and loss <= margin {
     if node != @settled() { @offer_moves(node, edit search) }
