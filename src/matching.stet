@@ -95,6 +95,7 @@ fn Matching.admit(edit self, newcomer: Size, edit search: graph.Search) {
   }
 
   var visited = List<(Size, Int)>()
+
   // allow(slow-guard): there's only one start to check.
   search.start([graph.Step { to: newcomer, cost: 0 }])
   while search.next() is some((node, loss)) and node != @settled() {
