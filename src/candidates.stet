@@ -1,0 +1,67 @@
+// Lists every entry and exit that could be one stay, and scores them. A score is in points, and 10
+// points stand for roughly ten times the odds.
+import ./lengths { Lengths }
+import ./readings { Reading }
+import ./timeline { Pair, Timeline }
+
+// A pairing with nothing against it beats leaving both readings unmatched by this much.
+const full_score = 60
+
+// Two readings in the same direction within this time may be one passage that was read twice.
+const repeat_window = 1h
+const repeat_cost = 3
+
+pub data Candidate { pair: Pair, score: Int }
+
+// Returns the pairs that score above 0, in order of their entries.
+pub fn find(lot: Timeline, long_stay: Duration) -> List<Candidate> {
+  lengths = Lengths.learn(lot.clear_stays().map(stay => lot.length(stay)), long_stay)
+  var found = List<Candidate>()
+  for entry, arrival in lot.readings {
+    if arrival.direction != :entry { continue }
+    for near in lot.near_plates(entry) {
+      for exit in lot.readings_from(near.plate, arrival.time) {
+        pair = Pair { entry, exit }
+        if not timeline.is_in_order(lot.readings, pair) { continue }
+
+        // Interruptions only add up, so no later exit can do better.
+        remaining = score_after_interruptions(lot, pair) else break
+        score = remaining
+          - plate_cost(near.difference, arrival, lot.readings[exit])
+          - lengths.cost(lot.length(pair))
+        if score > 0 { found.push(Candidate { pair, score }) }
+      }
+    }
+  }
+
+  found
+}
+
+// A difference counts for half if a gate had no confidence, and for one and a half if both were
+// sure, since it's then likelier to be another car. Each unsure reading also costs up to 10.
+fn plate_cost(difference: Int, entry: Reading, exit: Reading) -> Int {
+  weight = 50 + min(entry.confidence, exit.confidence)
+  (difference * weight + (200 - entry.confidence - exit.confidence) * 10) / 100
+}
+
+// A car can't pass a gate while it's parked, so each reading of either plate during the stay counts
+// against it. Returns none if they use up the whole score.
+fn score_after_interruptions(lot: Timeline, pair: Pair) -> Int? {
+  var score = full_score
+  for plate in lot.plates(pair) {
+    for other in lot.readings_during(plate, pair) {
+      if lot.interrupts(other, pair) { score -= interruption_cost(lot, other, pair) }
+      if score <= 0 { return none }
+    }
+  }
+
+  score
+}
+
+// Unless it's a repeat, the reading would have to be another car's, misread.
+fn interruption_cost(lot: Timeline, other: Size, pair: Pair) -> Int {
+  reading = lot.readings[other]
+  same_way = lot.readings[if reading.direction == :entry { pair.entry } else { pair.exit }]
+  if (reading.time - same_way.time).abs() <= repeat_window { return repeat_cost }
+  15 + reading.confidence * 30 / 100
+}
