@@ -1,6 +1,9 @@
 // Short ways to write a lot's inputs in tests.
+import ./ledger { Rules }
+import ./outages
 import ./plates { Confusions }
 import ./readings
+import ./tariff
 import ./timeline { Timeline }
 
 pub fn confusions() -> Confusions {
@@ -23,4 +26,17 @@ pub fn readings_csv(lines: Str) -> Text {
 
 pub fn timeline_of(lines: Str) -> Timeline {
   Timeline.new(readings.parse(readings_csv(lines)), confusions())
+}
+
+pub const tariff_csv = "up_to_minutes,fee\n15,0\n120,2\n720,4.50\n1440,8\n"
+
+// Each outage is "DAY HH:MM HH:MM".
+pub fn rules(outage_times: [Str] = [], long_stay: Duration = 16h) -> Rules {
+  var text = "start,end\n"
+  for outage in outage_times {
+    [day, start, end] = outage.words().list() else panic("three words")
+    text.add("{timestamp(day, start)},{timestamp(day, end)}\n")
+  }
+
+  Rules { tariff: tariff.parse(tariff_csv), outages: outages.parse(text), long_stay }
 }

@@ -1,0 +1,141 @@
+// Decides which of the proposed stays are billed. Whatever the search proposes, the rules that
+// protect drivers are applied here.
+import ./outages { Outage }
+import ./readings { Reading }
+import ./tariff { Money, Tariff }
+import ./timeline { Pair }
+
+// Why a stay goes to review.
+pub type Doubt =
+  | outage        // A gate was out of order during it.
+  | close_rival   // Another pairing of one of its readings is about as good.
+  | long_stay     // It may be two visits, with the readings between them missed.
+  | seen_between  // The car may have passed a gate during it.
+  | weak_match    // Its score is low.
+  | unsure_plate  // It isn't clear whom to bill.
+
+pub data Rules { tariff: Tariff, outages: List<Outage>, long_stay: Duration }
+
+pub data Proposal { pair: Pair, score: Int, plate: Text, doubts: List<Doubt> }
+pub data Stay { pair: Pair, score: Int, plate: Text, doubts: List<Doubt>, minutes: Int, fee: Money }
+
+pub fn Stay.is_firm(self) -> Bool { @doubts.is_empty() }
+
+pub data Ledger { stays: List<Stay>, unmatched: List<Size> }
+
+spec fn has_reading(pair: Pair, reading: Int) -> Bool {
+  pair.entry == reading or pair.exit == reading
+}
+
+spec fn exit_follows_entry(all: [Reading], pair: Pair) -> Bool {
+  pair.entry < all.size
+    and pair.exit < all.size
+    and all[pair.entry].direction == :entry
+    and all[pair.exit].direction == :exit
+    and all[pair.entry].time < all[pair.exit].time
+}
+
+spec fn is_safe_to_bill(all: [Reading], pair: Pair, rivals: [Pair], rules: Rules) -> Bool {
+  arrival = all[pair.entry].time
+  departure = all[pair.exit].time
+  departure - arrival <= rules.long_stay
+    and (every outage in rules.outages {
+      outage.start > departure or (outage.end is some(end) and end < arrival)
+    })
+    and (every rival in rivals {
+      not has_reading(rival, pair.entry) and not has_reading(rival, pair.exit)
+    })
+}
+
+spec fn is_timed_right(all: [Reading], stay: Stay) -> Bool {
+  micros = (all[stay.pair.exit].time - all[stay.pair.entry].time).micros()
+  (stay.minutes - 1) * 60_000_000 < micros <= stay.minutes * 60_000_000
+}
+
+// A stay is firm just when nothing speaks against it.
+spec fn is_judged_right(
+  all: [Reading],
+  proposal: Proposal,
+  stay: Stay,
+  rivals: [Pair],
+  rules: Rules,
+) -> Bool {
+  stay.pair == proposal.pair
+    and exit_follows_entry(all, stay.pair)
+    and is_timed_right(all, stay)
+    and stay.is_firm()
+      == (proposal.doubts.is_empty() and is_safe_to_bill(all, stay.pair, rivals, rules))
+}
+
+pub fn settle(all: [Reading], proposals: [Proposal], rivals: [Pair], rules: Rules) -> Ledger {
+  // Each reading is in exactly one stay, or else is listed once as unmatched.
+  claim every reading in 0..all.size {
+    result.stays.count(stay => has_reading(stay.pair, reading))
+        + result.unmatched.count(listed => listed == reading)
+      == 1
+  }
+
+  // Every proposal becomes a stay.
+  claim result.stays.size == proposals.size
+  claim every at, stay in result.stays { is_judged_right(all, proposals[at], stay, rivals, rules) }
+  claim every stay in result.stays { stay.fee == rules.tariff.fee(stay.minutes) }
+
+  contested = readings_in(rivals)
+  var stays = List<Stay>(), is_used = List.filled(all.size, false)
+  for done, proposal in proposals {
+    invariant stays.size == done
+    invariant every reading in 0..all.size {
+      stays.count(stay => has_reading(stay.pair, reading)) == if is_used[reading] { 1 } else { 0 }
+    }
+
+    invariant every at, stay in stays { is_judged_right(all, proposals[at], stay, rivals, rules) }
+
+    pair = proposal.pair
+    if not timeline.is_in_order(all, pair) { panic("a proposed exit doesn't follow its entry") }
+    if is_used[pair.entry] or is_used[pair.exit] { panic("a reading was proposed twice") }
+    is_used[pair.entry] = true
+    is_used[pair.exit] = true
+    stays.push(judge(all, proposal, contested, rules))
+  }
+
+  var unmatched = List<Size>()
+  for reading in 0..all.size {
+    invariant every other in 0..all.size {
+      unmatched.count(listed => listed == other)
+        == if other < reading and not is_used[other] { 1 } else { 0 }
+    }
+
+    if not is_used[reading] { unmatched.push(reading) }
+  }
+
+  Ledger { stays, unmatched }
+}
+
+fn readings_in(pairs: [Pair]) -> Set<Size> {
+  claim every reading: Size {
+    result.has(reading) == any pair in pairs { has_reading(pair, reading) }
+  }
+
+  var found = Set<Size>()
+  for pair in pairs {
+    found.add(pair.entry)
+    found.add(pair.exit)
+  }
+
+  found
+}
+
+fn judge(all: [Reading], proposal: Proposal, contested: Set<Size>, rules: Rules) -> Stay {
+  pair = proposal.pair
+  arrival = all[pair.entry].time
+  departure = all[pair.exit].time
+  var doubts = List<Doubt>()
+  if outages.any_between(rules.outages, arrival, departure) { doubts.push(:outage) }
+  if contested.has(pair.entry) or contested.has(pair.exit) { doubts.push(:close_rival) }
+  if departure - arrival > rules.long_stay { doubts.push(:long_stay) }
+  doubts.extend(proposal.doubts)
+
+  minutes = tariff.started_minutes(departure - arrival)
+  fee = rules.tariff.fee(minutes)
+  Stay { pair, score: proposal.score, plate: proposal.plate, doubts, minutes, fee }
+}
