@@ -23,11 +23,11 @@ pub fn Stay.is_firm(self) -> Bool { @doubts.is_empty() }
 
 pub data Ledger { stays: List<Stay>, unmatched: List<Size> }
 
-spec fn has_reading(pair: Pair, reading: Int) -> Bool {
+pub spec fn has_reading(pair: Pair, reading: Int) -> Bool {
   pair.entry == reading or pair.exit == reading
 }
 
-spec fn exit_follows_entry(all: [Reading], pair: Pair) -> Bool {
+pub spec fn exit_follows_entry(all: [Reading], pair: Pair) -> Bool {
   pair.entry < all.size
     and pair.exit < all.size
     and all[pair.entry].direction == :entry
@@ -35,7 +35,7 @@ spec fn exit_follows_entry(all: [Reading], pair: Pair) -> Bool {
     and all[pair.entry].time < all[pair.exit].time
 }
 
-spec fn is_safe_to_bill(all: [Reading], pair: Pair, rivals: [Pair], rules: Rules) -> Bool {
+pub spec fn is_safe_to_bill(all: [Reading], pair: Pair, rivals: [Pair], rules: Rules) -> Bool {
   arrival = all[pair.entry].time
   departure = all[pair.exit].time
   departure - arrival <= rules.long_stay

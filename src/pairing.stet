@@ -1,0 +1,53 @@
+// Pairs arrivals with departures across the whole period.
+import ./candidates { Candidate }
+import ./ledger { Doubt, Proposal, Rules, Stay }
+import ./matching { Link }
+import ./timeline { Timeline }
+
+// A stay that scores less than this isn't billed automatically.
+const firm_score = 30
+
+// Two ways to pair the period are about equally good if their totals are at most this far apart.
+// It's under what one confused character costs when both gates were sure.
+const margin = 10
+
+pub data Outcome {
+  stays: List<Stay>,        // In order of their entries.
+  rivals: List<Candidate>,  // Pairings that weren't chosen, but are about as good.
+  unmatched: List<Size>,
+}
+
+pub fn pair_up(lot: Timeline, rules: Rules) -> Outcome {
+  // Each reading is in exactly one stay, or else is listed once as unmatched.
+  claim every reading in 0..lot.readings.size {
+    result.stays.count(stay => ledger.has_reading(stay.pair, reading))
+        + result.unmatched.count(listed => listed == reading)
+      == 1
+  }
+
+  claim every stay in result.stays { ledger.exit_follows_entry(lot.readings, stay.pair) }
+  claim every stay in result.stays {
+    if stay.is_firm() {
+      ledger.is_safe_to_bill(lot.readings, stay.pair, result.rivals.map(rival => rival.pair), rules)
+    }
+  }
+
+  possible = candidates.find(lot, rules.long_stay)
+  links = possible.map(one => Link { left: one.pair.entry, right: one.pair.exit, score: one.score })
+  best = matching.best(lot.readings.size, links)
+  chosen = best.chosen().map(link => possible[link])
+  rivals = best.rivals(margin).map(rival => possible[rival.link])
+
+  settled =
+    ledger.settle(lot.readings, propose(lot, chosen), rivals.map(rival => rival.pair), rules)
+  Outcome { stays: settled.stays, rivals, unmatched: settled.unmatched }
+}
+
+fn propose(lot: Timeline, chosen: [Candidate]) -> List<Proposal> {
+  chosen.map(candidate => {
+    var doubts = List<Doubt>()
+    if candidate.score < firm_score { doubts.push(:weak_match) }
+    plate = lot.readings[candidate.pair.entry].plate
+    Proposal { pair: candidate.pair, score: candidate.score, plate, doubts }
+  })
+}

@@ -1,0 +1,93 @@
+import ./samples { rules, timeline_of }
+import ./timeline { Pair }
+
+// The whole outcome in a line, such as "a-b 4.50, c-d weak_match, rival c-e, unmatched e".
+fn outcome_of(lines: [Text], with_rules: Rules = rules()) -> Text {
+  lot = timeline_of(lines.join("\n"))
+  outcome = pair_up(lot, with_rules)
+  stays = outcome.stays.map(stay => {
+    doubts = stay.doubts.map(doubt => "{doubt.name}").join(" ")
+    "{ids(lot, stay.pair)} {if stay.is_firm() { "{stay.fee}" } else { doubts }}"
+  })
+
+  rivals = outcome.rivals.map(rival => "rival {ids(lot, rival.pair)}")
+  unmatched = outcome.unmatched.map(reading => "unmatched {lot.readings[reading].id}")
+  (stays + rivals + unmatched).join(", ")
+}
+
+fn ids(lot: Timeline, pair: Pair) -> Text {
+  "{lot.readings[pair.entry].id}-{lot.readings[pair.exit].id}"
+}
+
+const monday_in = "a 1 07:30 entry AB12CDE 0.97"
+const monday_out = "b 1 17:30 exit AB12CDE 0.95"
+const tuesday_out = "d 2 17:30 exit AB12CDE 0.96"
+
+test "an empty period has no stays" { expect outcome_of([]) == "" }
+
+test "two visits whose middle readings were misread aren't one overnight stay" {
+  misread = ["b 1 17:30 exit A812CDE 0.6", "c 2 07:30 entry AB1ZCDE 0.55"]
+  expect outcome_of([monday_in, misread[0], misread[1], tuesday_out]) == "a-b 4.50, c-d 4.50"
+}
+
+test "two visits whose middle readings were missed go to review" {
+  expect outcome_of([monday_in, tuesday_out]) == "a-d long_stay"
+  expect outcome_of([monday_in, tuesday_out], rules(long_stay: 48h)) == "a-d 12.50"
+}
+
+test "a missed exit doesn't lengthen the next day's stay" {
+  expect outcome_of([monday_in, "c 2 07:30 entry AB12CDE 0.9", tuesday_out])
+    == "c-d 4.50, unmatched a"
+}
+
+test "a night shift is billed" {
+  expect outcome_of(["a 1 22:00 entry AB12CDE 0.9", "b 2 06:30 exit AB12CDE 0.9"]) == "a-b 4.50"
+}
+
+test "only the stay that spans an outage is held" {
+  lines: List<Text> = [monday_in, monday_out, "c 2 07:30 entry AB12CDE 0.9", tuesday_out]
+  expect outcome_of(lines, rules(["2 12:00 12:01"])) == "a-b 4.50, c-d outage"
+}
+
+test "two cars that could each have made one exit both go to review" {
+  lines: List<Text> = [
+    "a 1 07:30 entry AB10CDE 0.9",
+    "b 1 08:00 entry AB1OCDE 0.8",
+    "c 1 17:00 exit AB1?CDE 0.6",
+  ]
+  expect outcome_of(lines) == "a-c close_rival, rival b-c, unmatched b"
+}
+
+test "a competing car that has its own exit is no rival" {
+  lines: List<Text> = [
+    "a 1 07:30 entry AB12CDE 0.9",
+    "b 1 08:00 entry A812CDE 0.9",
+    "c 1 17:00 exit A?12CDE 0.6",
+    "d 1 18:00 exit A812CDE 0.9",
+  ]
+  expect outcome_of(lines) == "a-c 4.50, b-d 4.50"
+}
+
+test "the lot's ordinary length of stay decides between two near matches" {
+  var lines: List<Text> = [
+    "a 1 08:00 entry AB10CDE 0.9",
+    "b 1 16:50 entry AB1OCDE 0.9",
+    "c 1 17:00 exit AB1?CDE 0.9",
+  ]
+  expect outcome_of(lines) == "a-c close_rival, rival b-c, unmatched b"
+
+  for day in 2..=28 {
+    for letter in "CEFHJKLMNPRTUVWXY".chars {
+      plate = "{letter}".repeat(7)
+      lines.push("{plate}{day}in {day} 08:00 entry {plate} 0.9")
+      lines.push("{plate}{day}out {day} 17:00 exit {plate} 0.9")
+    }
+  }
+
+  outcome = outcome_of(lines)
+  expect outcome.starts_with("a-c 4.50, ") and outcome.ends_with("4.50, unmatched b")
+}
+
+test "a difference that nothing explains is a weak match" {
+  expect outcome_of([monday_in, "b 1 17:30 exit AB12CDX 0.8"]) == "a-b weak_match"
+}
