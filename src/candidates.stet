@@ -19,7 +19,7 @@ pub fn find(lot: Timeline, long_stay: Duration) -> List<Candidate> {
   var found = List<Candidate>()
   for entry, arrival in lot.readings {
     if arrival.direction != :entry { continue }
-    for near in lot.near_plates(entry) {
+    for near in lot.plates_near(lot.plate_of[entry]) {
       for exit in lot.readings_from(near.plate, arrival.time) {
         pair = Pair { entry, exit }
         if not timeline.is_in_order(lot.readings, pair) { continue }

@@ -1,11 +1,9 @@
 // Pairs arrivals with departures across the whole period.
 import ./candidates { Candidate }
-import ./ledger { Doubt, Proposal, Rules, Stay }
+import ./ledger { Rules, Stay }
 import ./matching { Link }
+import ./proposals
 import ./timeline { Timeline }
-
-// A stay that scores less than this isn't billed automatically.
-const firm_score = 30
 
 // Two ways to pair the period are about equally good if their totals are at most this far apart.
 // It's under what one confused character costs when both gates were sure.
@@ -38,16 +36,11 @@ pub fn pair_up(lot: Timeline, rules: Rules) -> Outcome {
   chosen = best.chosen().map(link => possible[link])
   rivals = best.rivals(margin).map(rival => possible[rival.link])
 
-  settled =
-    ledger.settle(lot.readings, propose(lot, chosen), rivals.map(rival => rival.pair), rules)
+  settled = ledger.settle(
+    lot.readings,
+    proposals.of(lot, chosen, rules.long_stay),
+    rivals.map(rival => rival.pair),
+    rules,
+  )
   Outcome { stays: settled.stays, rivals, unmatched: settled.unmatched }
-}
-
-fn propose(lot: Timeline, chosen: [Candidate]) -> List<Proposal> {
-  chosen.map(candidate => {
-    var doubts = List<Doubt>()
-    if candidate.score < firm_score { doubts.push(:weak_match) }
-    plate = lot.readings[candidate.pair.entry].plate
-    Proposal { pair: candidate.pair, score: candidate.score, plate, doubts }
-  })
 }

@@ -55,7 +55,7 @@ test "two cars that could each have made one exit both go to review" {
     "b 1 08:00 entry AB1OCDE 0.8",
     "c 1 17:00 exit AB1?CDE 0.6",
   ]
-  expect outcome_of(lines) == "a-c close_rival, rival b-c, unmatched b"
+  expect outcome_of(lines) == "a-c close_rival seen_between, rival b-c, unmatched b"
 }
 
 test "a competing car that has its own exit is no rival" {
@@ -74,7 +74,7 @@ test "the lot's ordinary length of stay decides between two near matches" {
     "b 1 16:50 entry AB1OCDE 0.9",
     "c 1 17:00 exit AB1?CDE 0.9",
   ]
-  expect outcome_of(lines) == "a-c close_rival, rival b-c, unmatched b"
+  expect outcome_of(lines) == "a-c close_rival seen_between, rival b-c, unmatched b"
 
   for day in 2..=28 {
     for letter in "CEFHJKLMNPRTUVWXY".chars {
@@ -84,10 +84,31 @@ test "the lot's ordinary length of stay decides between two near matches" {
     }
   }
 
+  // The later entry is no rival now, but it could still be the first car coming back.
   outcome = outcome_of(lines)
-  expect outcome.starts_with("a-c 4.50, ") and outcome.ends_with("4.50, unmatched b")
+  expect outcome.starts_with("a-c seen_between, ") and outcome.ends_with("4.50, unmatched b")
+
+  lines[1] = "b 1 02:00 entry AB1OCDE 0.9"
+  earlier = outcome_of(lines)
+  expect earlier.starts_with("a-c 4.50, ") and earlier.ends_with("4.50, unmatched b")
 }
 
 test "a difference that nothing explains is a weak match" {
   expect outcome_of([monday_in, "b 1 17:30 exit AB12CDX 0.8"]) == "a-b weak_match"
+}
+
+test "a stay is held if a similar plate that nothing explains left during it" {
+  lines: List<Text> = [monday_in, "x 1 12:00 exit AB12CD 0.8", monday_out]
+  expect outcome_of(lines) == "a-b seen_between, unmatched x"
+  expect outcome_of(lines + ["w 1 09:00 entry AB12CD 0.8"]) == "a-b 4.50, w-x 4.50"
+}
+
+test "a raised limit on long stays still doesn't bill across a sighting" {
+  lines: List<Text> = [monday_in, "c 2 07:30 entry AB12CXE 0.9", tuesday_out]
+  expect outcome_of(lines, rules(long_stay: 48h)) == "a-d seen_between, unmatched c"
+}
+
+test "a passage that was read twice goes to review" {
+  expect outcome_of([monday_in, "x 1 07:31 entry AB12CDE 0.97", monday_out])
+    == "x-b close_rival, rival a-b, unmatched a"
 }

@@ -7,7 +7,7 @@ pub data Pair { entry: Size, exit: Size }
 
 pub type Timeline {
   pub readonly readings: List<Reading>,  // In order of time.
-  plate_of: List<Size>,                  // By reading.
+  pub readonly plate_of: List<Size>,     // By reading.
   readings_of: List<List<Size>>,         // By plate, in order of time.
   near: List<List<Near>>,                // By plate.
 }
@@ -30,8 +30,8 @@ pub fn Timeline.length(self, pair: Pair) -> Duration {
   @readings[pair.exit].time - @readings[pair.entry].time
 }
 
-// The plates that could be the same car as this reading's. There are none if it's unreadable.
-pub fn Timeline.near_plates(self, reading: Size) -> [Near] { @near[@plate_of[reading]] }
+// The plates that could be the same car as this one. There are none if it's unreadable.
+pub fn Timeline.plates_near(self, plate: Size) -> [Near] { @near[plate] }
 
 // The plates that were read at the two ends, without repeats.
 pub fn Timeline.plates(self, pair: Pair) -> List<Size> {
