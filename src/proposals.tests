@@ -1,0 +1,32 @@
+import ./samples { timeline_of }
+
+// The plate of a stay whose ends were read so, as "PLATE CONFIDENCE". REG1ONE has parked before.
+fn billed(at_entry: Str, at_exit: Str) -> Text {
+  lot = timeline_of(
+    "a 1 08:00 entry REG1ONE 1\nb 1 17:00 exit REG1ONE 1\n"
+      + "c 2 08:00 entry {at_entry}\nd 2 17:00 exit {at_exit}"
+  )
+  proposal = of(lot, [Candidate { pair: Pair { entry: 2, exit: 3 }, score: 60 }], 16h)[0]
+  if proposal.doubts.has(:unsure_plate) { "perhaps {proposal.plate}" } else { proposal.plate }
+}
+
+test "the clearly more confident reading names the plate" {
+  expect billed("AB12CDE 0.95", "A812CDE 0.8") == "AB12CDE"
+  expect billed("AB12CDE 0.8", "A812CDE 0.95") == "A812CDE"
+  expect billed("AB12CDE 0.95", "A812CDE 0.81") == "perhaps AB12CDE"
+}
+
+test "a plate that has parked before is favored" {
+  expect billed("REGIONE 0.9", "REG1ONE 0.8") == "REG1ONE"
+  expect billed("REGIONE 0.99", "REG1ONE 0.6") == "perhaps REGIONE"
+}
+
+test "a plate with an unread character is never billed" {
+  expect billed("A?12CDE 0.99", "AB12CDE 0.6") == "AB12CDE"
+  expect billed("A?12CDE 0.99", each("A?12CDE 0.99", "AB1?CDE 0.6")) == "perhaps A?12CDE"
+}
+
+test "two readings that agree still need some confidence" {
+  expect billed("AB12CDE 0.2", "AB12CDE 0.1") == "AB12CDE"
+  expect billed("AB12CDE 0.19", "AB12CDE 0.1") == "perhaps AB12CDE"
+}
