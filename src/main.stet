@@ -1,28 +1,75 @@
 // The command line and the files. No other module uses a port.
 import cli
+import file_trees
 import io
 import system
 import ./input
+import ./ledger { Rules }
+import ./outages
+import ./pairing
+import ./plates
 import ./readings
+import ./report { Report }
+import ./tariff
+import ./timeline { Timeline }
 
 // Pairs a parking lot's entry and exit readings into stays.
 data Options {
-  readings: cli.File,  // CSV of time, direction, plate, confidence and optionally id
+  readings: cli.File,         // CSV of time, direction, plate, confidence and optionally id
+  confusions: cli.File,       // CSV of first, second: characters that are easily confused
+  tariff: cli.File,           // CSV of up_to_minutes, fee
+  outages: cli.File?,         // CSV of start, end: when a gate was out of order
+  long_stay: Duration = 16h,  // a longer stay goes to review
+  out: cli.File,              // a new folder for firm.csv, review.csv and unmatched.csv
+} where long_stay > 0s, "--long-stay must be more than 0"
+
+Options is cli.Cli {
+  readings as "READINGS"
+  confusions as "--confusions FILE"
+  tariff as "--tariff FILE"
+  outages as "--outages FILE"
+  out as "--out FOLDER"
 }
 
-Options is cli.Cli { readings as "READINGS" }
-
 // The ways that a run can fail. Each one holds the message for the user.
-type Failure = invalid_input(Text) | read_failed(Text)
+type Failure = invalid_input(Text) | read_failed(Text) | write_failed(Text)
 
 fn load<T: Owned>(file: cli.File, parse: fn(Str) -> T fails input.Invalid) -> T {
   text = io.read_text(file.path()) catch e { fail Failure.read_failed(e.unquoted()) }
   parse(text) catch e { fail Failure.invalid_input("{file.text()}: {e.message}") }
 }
 
+// The folder appears whole or not at all, so one run's bills are never beside another's review
+// list. It replaces nothing, so an input or a reviewer's notes can't be lost.
+fn save(folder: cli.File, files: Report) {
+  options = system.TreeOptions {
+    max_total_bytes: Size.largest(),
+    mode: 0o666,
+    allow_empty_target: true,
+  }
+
+  file_trees.save_tree_with(folder.path(), options, tree => {
+    tree.add_file("firm.csv", fill: add => add(files.firm))
+    tree.add_file("review.csv", fill: add => add(files.review))
+    tree.add_file("unmatched.csv", fill: add => add(files.unmatched))
+  }) catch e {
+    fail Failure.write_failed("can't create {folder.text()}: {e}")
+  }
+}
+
 fn run(options: Options) {
-  log = load(options.readings, readings.parse)
-  Console.print(log.size.with_noun("reading", "readings"))
+  confusions = load(options.confusions, plates.parse_confusions)
+  rules = Rules {
+    tariff: load(options.tariff, tariff.parse),
+    outages: if options.outages is some(file) { load(file, outages.parse) } else { [] },
+    long_stay: options.long_stay,
+  }
+
+  lot = Timeline.new(load(options.readings, readings.parse), confusions)
+
+  files = report.of(lot, pairing.pair_up(lot, rules), rules.tariff)
+  save(options.out, files)
+  Console.print(files.summary)
 }
 
 fn report_error(exit_code: u8, message: Str) -> u8 {
@@ -35,6 +82,7 @@ fn main() -> u8 {
     return match failure {
       :invalid_input(message) => report_error(1, message)
       :read_failed(message) => report_error(2, message)
+      :write_failed(message) => report_error(3, message)
     }
   }
 

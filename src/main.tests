@@ -1,31 +1,95 @@
 // These tests run the real main on a simulated machine.
-import server/scenarios { CommandResult, run_command, write_file }
+import server/scenarios {
+  CommandResult, check_all_or_nothing, check_concurrent, read_file, run_command, write_file,
+}
+import ./samples
 
-const readings_file = """
-  id,time,direction,plate,confidence
-  a,2027-01-04T07:30:00Z,entry,AB12CDE,0.97
-  b,2027-01-04T17:10:00Z,exit,AB12CDE,0.95
+const period = """
+  a 1 07:30 entry AB12CDE 0.97
+  b 1 17:30 exit  A812CDE 0.6
+  c 2 07:30 entry AB1ZCDE 0.55
+  d 2 17:30 exit  AB12CDE 0.96
+  e 2 18:00 exit  XY99XYX 0.9
   """
 
+const inputs = "readings.csv --confusions confusions.csv --tariff tariff.csv"
+
 fn with_tool(scene: fn()) {
-  scenarios.run(main, autostart: false, files: [("readings.csv", readings_file)], scene)
+  readings_csv = samples.readings_csv(period)
+  scenarios.run(
+    main,
+    autostart: false,
+    files: [
+      ("readings.csv", readings_csv),
+      ("confusions.csv", "first,second\n8,B\n2,Z\n"),
+      ("tariff.csv", samples.tariff_csv),
+      ("outages.csv", "start,end\n2027-02-02T12:00:00Z,2027-02-02T12:30:00Z\n"),
+    ],
+    scene,
+  )
 }
 
-test "the readings are counted" with scenarios {
+fn rows_of(path: Str) -> List<Text> {
+  text = read_file(path) else panic("the file was written")
+  text.lines()[1..].map(line => "{line}")
+}
+
+test "a run writes the three files" with scenarios {
   with_tool(() => {
-    expect run_command("readings.csv") == CommandResult { stdout: "2 readings\n" }
+    expect run_command("{inputs} --outages outages.csv --out week")
+      == CommandResult { stdout: "1 firm stay, 1 doubtful stay, 1 unmatched reading\n" }
+    expect rows_of("week/firm.csv") == [
+      "AB12CDE,4.50,600,47,a,2027-02-01T07:30:00Z,AB12CDE,0.97,b,2027-02-01T17:30:00Z,A812CDE,0.60",
+    ]
+    expect rows_of("week/review.csv") == [
+      "1,proposed,outage,AB12CDE,4.50,600,47,"
+        + "c,2027-02-02T07:30:00Z,AB1ZCDE,0.55,d,2027-02-02T17:30:00Z,AB12CDE,0.96",
+    ]
+    expect rows_of("week/unmatched.csv") == ["e,2027-02-02T18:00:00Z,XY99XYX,0.90,exit,"]
   })
 }
 
-test "a file that's wrong or missing is named" with scenarios {
+test "the limit on long stays can be moved" with scenarios {
   with_tool(() => {
-    write_file("bad.csv", "time\n")
-    expect run_command("bad.csv") == CommandResult {
+    expect run_command("{inputs} --out a").stdout.starts_with("2 firm stays, 0 doubtful")
+    expect run_command("{inputs} --out b --long-stay 9h").stdout
+      .starts_with("0 firm stays, 2 doubt")
+    expect run_command("{inputs} --out c --long-stay 0s").exit_code == 2
+  })
+}
+
+test "a file that's wrong or missing is named, and nothing is written" with scenarios {
+  with_tool(() => {
+    expect run_command("{inputs} --outages x --out week")
+      == CommandResult { exit_code: 2, stderr: "pair-stays: x: no such file or folder\n" }
+    write_file("readings.csv", "time\n")
+    expect run_command("{inputs} --out week") == CommandResult {
       exit_code: 1,
-      stderr: "pair-stays: bad.csv: line 1: there's no column called direction\n",
+      stderr: "pair-stays: readings.csv: line 1: there's no column called direction\n",
     }
 
-    expect run_command("x")
-      == CommandResult { exit_code: 2, stderr: "pair-stays: x: no such file or folder\n" }
+    expect read_file("week/firm.csv") is none
+  })
+}
+
+test "an earlier report isn't overwritten" with scenarios {
+  with_tool(() => {
+    write_file("week/review.csv", "my notes")
+    expect run_command("{inputs} --out week") == CommandResult {
+      exit_code: 3,
+      stderr: "pair-stays: can't create week: it already exists\n",
+    }
+
+    expect read_file("week/review.csv") == "my notes" and read_file("week/firm.csv") is none
+  })
+}
+
+test "whatever fails, there are three files or none" with scenarios {
+  with_tool(() => check_all_or_nothing("{inputs} --out week"))
+}
+
+test "two runs into one folder don't mix their files" with scenarios {
+  with_tool(() => {
+    check_concurrent("{inputs} --out week", "{inputs} --out week --long-stay 1h", busy: ["busy"])
   })
 }

@@ -1,6 +1,35 @@
 #!/bin/sh
-# Tries the built program, $PROGRAM. It runs in an empty folder.
+# Runs the built program, $PROGRAM, on the README's example. It starts in an empty folder.
 set -eu
+example="$(dirname "$0")/../example"
 
-printf 'time,direction,plate,confidence\n2027-01-04T07:30:00Z,entry,AB12CDE,0.97\n' > readings.csv
-test "$("$PROGRAM" readings.csv)" = '1 reading'
+pair() {
+  "$PROGRAM" "$example/readings.csv" --confusions "$example/confusions.csv" \
+    --tariff "$example/tariff.csv" --outages "$example/outages.csv" --out "$1"
+}
+
+test "$(pair week)" = '2 firm stays, 3 doubtful stays, 2 unmatched readings'
+
+cut -d, -f1,2,5,9 week/firm.csv > firm
+diff - firm <<END
+plate,fee,entry_id,exit_id
+AB12CDE,4.50,r01,r05
+AB12CDE,4.50,r07,r09
+END
+
+cut -d, -f1-5,8,12 week/review.csv > review
+diff - review <<END
+case,role,doubts,plate,fee,entry_id,exit_id
+1,proposed,close_rival,KLS0MNP,4.50,r03,r06
+1,rival,,,4.50,r02,r06
+2,proposed,long_stay,WX77YHT,12.50,r04,r10
+3,proposed,outage,RT33UVE,4.50,r08,r12
+END
+
+# A second run can't overwrite the first, but it can fill an empty folder.
+code=0
+pair week 2> error || code=$?
+test "$code" = 3
+mkdir empty
+pair empty > summary
+diff -r week empty
