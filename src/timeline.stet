@@ -40,6 +40,8 @@ pub fn Timeline.plates(self, pair: Pair) -> List<Size> {
   if at_entry == at_exit { [at_entry] } else { [at_entry, at_exit] }
 }
 
+pub fn Timeline.times_read(self, plate: Size) -> Size { @readings_of[plate].size }
+
 pub fn Timeline.readings_from(self, plate: Size, start: Moment) -> [Size] {
   all = @readings_of[plate]
   all[all.partition_point(reading => @readings[reading].time < start)..]
