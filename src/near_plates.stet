@@ -1,4 +1,5 @@
 // Finds the plates that could be readings of the same car, without comparing every two.
+import parallel
 import ./plates { Confusions }
 
 pub data Near { plate: Size, difference: Int }
@@ -8,7 +9,7 @@ pub data Near { plate: Size, difference: Int }
 pub fn find(distinct_plates: [Text], confusions: Confusions) -> List<List<Near>> {
   spellings = distinct_plates.map(plate => plate.char_list())
   trie = Trie.of(spellings)
-  spellings.map(spelling => {
+  parallel.map(spellings, spelling => {
     trie.search(spelling, confusions).filter_map(plate => {
       Near { plate, difference: try confusions.difference(spelling, spellings[plate]) }
     })
