@@ -112,3 +112,10 @@ test "a passage that was read twice goes to review" {
   expect outcome_of([monday_in, "x 1 07:31 entry AB12CDE 0.97", monday_out])
     == "x-b close_rival, rival a-b, unmatched a"
 }
+
+test "a known car with the next plate in a fleet doesn't hold the stay" {
+  lines: List<Text> = [monday_in, "x 1 08:00 entry AB13CDE 0.9", monday_out]
+  next_day: List<Text> = ["y 2 08:00 entry AB13CDE 0.9", "z 2 17:00 exit AB13CDE 0.9"]
+  expect outcome_of(lines) == "a-b seen_between, unmatched x"
+  expect outcome_of(lines + next_day) == "a-b 4.50, y-z 4.50, unmatched x"
+}

@@ -24,9 +24,10 @@ pub fn of(lot: Timeline, chosen: [Candidate], long_stay: Duration) -> List<Propo
     }
   }
 
+  known_cars = Set.of(lot.clear_stays().map(stay => lot.plate_of[stay.entry]))
   chosen.map(Candidate { pair, score } => {
     var doubts = List<Doubt>()
-    if is_seen_between(lot, pair, is_explained) { doubts.push(:seen_between) }
+    if is_seen_between(lot, pair, is_explained, known_cars) { doubts.push(:seen_between) }
     if score < firm_score { doubts.push(:weak_match) }
     (plate, is_sure) = likeliest_plate(lot, pair)
     if not is_sure { doubts.push(:unsure_plate) }
@@ -36,9 +37,16 @@ pub fn of(lot: Timeline, chosen: [Candidate], long_stay: Duration) -> List<Propo
 
 // Whether the stay is interrupted by a reading of one of its own plates, or by one of a similar
 // plate that isn't explained as another car's.
-fn is_seen_between(lot: Timeline, pair: Pair, is_explained: [Bool]) -> Bool {
+fn is_seen_between(lot: Timeline, pair: Pair, is_explained: [Bool], known_cars: Set<Size>) -> Bool {
   for plate in lot.plates(pair) {
     for near in lot.plates_near(plate) {
+      // A fleet's plates run in sequence, and one car's missed exit mustn't hold all of its peers.
+      if near.difference >= plates.other_cost
+          and near.plate != plate
+          and known_cars.has(near.plate) {
+        continue
+      }
+
       for other in lot.readings_during(near.plate, pair) {
         if (near.plate == plate or not is_explained[other]) and lot.interrupts(other, pair) {
           return true
