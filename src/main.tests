@@ -93,3 +93,27 @@ test "two runs into one folder don't mix their files" with scenarios {
     check_concurrent("{inputs} --out week", "{inputs} --out week --long-stay 1h", busy: ["busy"])
   })
 }
+
+table InputFile | path: Str {
+  readings      | "readings.csv"
+  confusions    | "confusions.csv"
+  tariff        | "tariff.csv"
+  outages       | "outages.csv"
+}
+
+// Changes one byte of a valid file, or truncates the file there.
+test "a damaged file is read or refused, and never crashes the program" (
+  file: InputFile,
+  position: u16,
+  new_byte: u8?,
+) with scenarios {
+  with_tool(() => {
+    var bytes = scenarios.read_file_bytes(file.path) else panic("the file is there")
+    at = Int(position) % bytes.size
+    if new_byte is some(byte) { bytes[at] = byte } else { bytes.truncate(at) }
+    write_file(file.path, bytes)
+
+    result = run_command("{inputs} --outages outages.csv --out week")
+    expect result.exit_code == 0 or result.stderr.starts_with("pair-stays: {file.path}: ")
+  })
+}

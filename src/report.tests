@@ -1,8 +1,10 @@
+import random
+import ./ledger { Rules }
 import ./samples
 
-fn report_of(lines: Str) -> Report {
+fn report_of(lines: Str, rules: Rules = samples.rules()) -> Report {
   lot = samples.timeline_of(lines)
-  of(lot, pairing.pair_up(lot, samples.rules()), samples.rules().tariff)
+  of(lot, pairing.pair_up(lot, rules), rules.tariff)
 }
 
 const mixed_day = """
@@ -40,4 +42,49 @@ test "an unmatched reading names its case, and can't run as a formula" {
     "a,2027-02-01T07:00:00Z,AB10CDE,0.80,entry,2",
     "g,2027-02-01T18:00:00Z,'=SUM(A1),0.05,exit,",
   ]
+}
+
+// A few similar plates on a coarse clock, so that there are many ties and rivals.
+fn crowded_lines(edit rng: random.Rng) -> List<Text> {
+  List.filled_by(rng.below(14), id => {
+    time = "{1 + rng.below(2)} {(rng.below(8) * 3).zero_pad(2)}:00"
+    direction = ["entry", "exit"][rng.below(2)]
+    plate = ["AB12CDE", "AB12CDE", "A812CDE", "A?12CDE", "AB12CD", "XY99XYX", "-"][rng.below(7)]
+    "r{id} {time} {direction} {plate} {["0.3", "0.7", "1"][rng.below(3)]}"
+  })
+}
+
+data Listed {
+  role: Text = "firm",
+  entry_id: Text,
+  exit_id: Text,
+  entry_time: Moment,
+  exit_time: Moment,
+}
+
+Listed is csv.Csv
+
+test "the files keep the rules, whatever the readings and their order" (seed: u32) {
+  var rng = random.new(seed), lines = crowded_lines(edit rng)
+  rules = samples.rules(["2 10:00 11:00"])
+  report = report_of(lines.join("\n"), rules)
+  firm = csv.decode<Listed>(report.firm, ',', csv.RecordOptions { allow_missing: ["role"] })
+  review = csv.decode<Listed>(report.review, ',')
+
+  stays = firm + review.filter(row => row.role == "proposed")
+  ids = stays.map(row => row.entry_id)
+    + stays.map(row => row.exit_id)
+    + csv.rows(report.unmatched, ',')[1..].map(row => row[0])
+  expect ids.sorted() == List.filled_by(lines.size, id => "r{id}").sorted()
+  expect (firm + review).all(row => row.entry_time < row.exit_time)
+
+  outage = rules.outages[0].start
+  for billed in firm {
+    expect billed.exit_time - billed.entry_time <= 16h
+    expect billed.exit_time < outage or outage + 1h < billed.entry_time
+    expect review.all(row => row.entry_id != billed.entry_id and row.exit_id != billed.exit_id)
+  }
+
+  rng.shuffle(edit lines)
+  expect report_of(lines.join("\n"), rules) == report
 }
