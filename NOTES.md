@@ -18,5 +18,30 @@
 2. A stay begins with an entry, and ends with an exit that comes later.
 3. A stay that spans a known gate outage is never billed automatically.
 4. When two pairings are about equally good, both go to review, and neither is billed.
-5. Two daily visits are never billed as one long overnight stay.
+5. Two daily visits are never billed as one long overnight stay, which is one over `--long-stay`.
 6. A firm stay costs what the tariff says, and a shorter stay never costs more than a longer one.
+
+## Other rules
+- Plates are compared and reported in capitals, without spaces, hyphens or dots.
+- Confidence is rounded to two decimals.
+- An exit at the very instant of an entry isn't paired with it.
+- Two plates aren't paired if they differ by more than 40 points, or 6 for each character of the
+  longer one. So there's at most one difference that's neither a listed confusion nor a `?`.
+- Confusions work in both directions, and don't chain: 0/O and O/Q don't make 0/Q.
+- A second reading in the same direction within an hour may be a repeat. It's a rival, so the stay
+  goes to review. With about 20 repeats, the readings are left unmatched.
+- The plate that's billed is the one read with more confidence, less 0.4 if a similar plate was read
+  three times as often in the period. It needs 0.5, a lead of 0.15 over a different plate at the
+  other end, and no `?`.
+- A similar plate doesn't count as `seen_between` if it's in a stay that's neither weak nor long, or
+  if it has a clear stay of its own and differs by 24 points or more. A clear stay is an entry whose
+  plate is next read leaving.
+- A car that was already parked when the period began, or still is at its end, has an unmatched
+  reading.
+- A minute that has begun counts in full. Fees go by elapsed time, and not by the calendar or the
+  time of day.
+- A band's fee is at most 1,000,000, and its length at most a billion minutes, so that no fee can
+  overflow. A longer band can't cost less.
+- One bad row refuses the whole run, since a skipped reading could make two visits look like one.
+- The order of the readings' rows doesn't affect the pairing.
+- An output cell that a spreadsheet would run as a formula gets a `'` in front.
