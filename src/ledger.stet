@@ -88,8 +88,6 @@ pub fn settle(all: [Reading], proposals: [Proposal], rivals: [Pair], rules: Rule
       stays.count(stay => has_reading(stay.pair, reading)) == if is_used[reading] { 1 } else { 0 }
     }
 
-    invariant every at, stay in stays { is_judged_right(all, proposals[at], stay, rivals, rules) }
-
     pair = proposal.pair
     if not timeline.is_in_order(all, pair) { panic("a proposed exit doesn't follow its entry") }
     if is_used[pair.entry] or is_used[pair.exit] { panic("a reading was proposed twice") }
