@@ -28,8 +28,8 @@
 - Two plates aren't paired if they differ by more than 40 points, or 6 for each character of the
   longer one. So there's at most one difference that's neither a listed confusion nor a `?`.
 - Confusions work in both directions, and don't chain: 0/O and O/Q don't make 0/Q.
-- A second reading in the same direction within an hour may be a repeat. It's a rival, so the stay
-  goes to review. With about 20 repeats, the readings are left unmatched.
+- A second reading in the same direction within an hour may be a repeat. If it scores about as well,
+  the stay goes to review. With about 20 repeats, the readings are left unmatched.
 - The plate that's billed is the one read with more confidence, less 0.4 if a similar plate was read
   three times as often in the period. It needs 0.5, a lead of 0.15 over a different plate at the
   other end, and no `?`.

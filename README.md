@@ -64,9 +64,8 @@ A million readings of 100,000 different plates take about 15 seconds on four cor
   within the limit, with both middle readings missed, still look like one.
 - No firm stay shares a reading with a rival that was found. Finding the rivals is only tested.
 - A chosen stay with none of the six doubts is firm. Finding the last three is only tested.
-- A stay is priced by the minutes that it began. Within one round of the tariff it pays for the
-  cheapest band that covers it, no fee is negative, and leaving sooner never costs more. The sum for
-  several rounds is only tested.
+- A stay's fee is what the tariff gives for the minutes that it began, as described above. No fee is
+  negative, and leaving sooner never costs more.
 
 **Checked on every run:** that no other choice of stays has a higher total.
 

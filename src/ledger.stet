@@ -47,7 +47,7 @@ pub spec fn is_safe_to_bill(all: [Reading], pair: Pair, rivals: [Pair], rules: R
     })
 }
 
-spec fn is_timed_right(all: [Reading], stay: Stay) -> Bool {
+pub spec fn is_timed_right(all: [Reading], stay: Stay) -> Bool {
   micros = (all[stay.pair.exit].time - all[stay.pair.entry].time).micros()
   (stay.minutes - 1) * 60_000_000 < micros <= stay.minutes * 60_000_000
 }

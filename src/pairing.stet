@@ -24,6 +24,8 @@ pub fn pair_up(lot: Timeline, rules: Rules) -> Outcome {
   }
 
   claim every stay in result.stays { ledger.exit_follows_entry(lot.readings, stay.pair) }
+  claim every stay in result.stays { ledger.is_timed_right(lot.readings, stay) }
+  claim every stay in result.stays { stay.fee == rules.tariff.fee(stay.minutes) }
   claim every stay in result.stays {
     if stay.is_firm() {
       ledger.is_safe_to_bill(lot.readings, stay.pair, result.rivals.map(rival => rival.pair), rules)

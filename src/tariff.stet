@@ -78,3 +78,16 @@ pub proof fn leaving_sooner_never_costs_more(tariff: Tariff, shorter: Int, longe
   require 1 <= shorter <= longer
   claim 0 <= tariff.fee(shorter) <= tariff.fee(longer)
 }
+
+pub proof fn pays_for_the_cheapest_band_that_covers_it(tariff: Tariff, minutes: Int) {
+  require 1 <= minutes <= tariff.bands[tariff.bands.size - 1].up_to
+  claim any band in tariff.bands { minutes <= band.up_to and tariff.fee(minutes) == band.fee }
+  claim every band in tariff.bands {
+    if minutes <= band.up_to { tariff.fee(minutes) <= band.fee }
+  }
+}
+
+pub proof fn each_round_adds_the_last_bands_fee(tariff: Tariff, minutes: Int, longer: Int) {
+  require minutes >= 1, longer == minutes + tariff.bands[tariff.bands.size - 1].up_to
+  claim tariff.fee(longer) == tariff.fee(minutes) + tariff.bands[tariff.bands.size - 1].fee
+}
