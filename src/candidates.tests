@@ -37,6 +37,14 @@ test "a reading in the middle of a stay counts against it, but a repeat hardly d
   expect scores([arrival, "b 1 16:59 exit AB12CDE 1", departure]) == ["a-b 60", "a-c 57"]
 }
 
+test "a reading may be a repeat for an hour, and no longer" {
+  departure = "c 1 17:00 exit AB12CDE 1"
+  expect scores([arrival, "b 1 09:00 entry AB12CDE 1", departure]) == ["a-c 57", "b-c 60"]
+  expect scores([arrival, "b 1 09:01 entry AB12CDE 1", departure]) == ["a-c 15", "b-c 60"]
+  expect scores([arrival, "b 1 16:00 exit AB12CDE 1", departure]) == ["a-b 60", "a-c 57"]
+  expect scores([arrival, "b 1 15:59 exit AB12CDE 1", departure]) == ["a-b 60", "a-c 15"]
+}
+
 test "a commuter's days aren't paired with each other" {
   var lines = List<Text>()
   for day in 1..=28 {

@@ -119,3 +119,29 @@ test "a known car with the next plate in a fleet doesn't hold the stay" {
   expect outcome_of(lines) == "a-b seen_between, unmatched x"
   expect outcome_of(lines + next_day) == "a-b 4.50, y-z 4.50, unmatched x"
 }
+
+test "a known car still holds the stay if its plate is under 24 points away" {
+  plate = each("A812CDE", "A81?CDE")  // 8 and 20 points.
+  lines: List<Text> = [monday_in, "x 1 08:00 entry {plate} 0.3", monday_out]
+  next_day: List<Text> = ["y 2 08:00 entry {plate} 0.9", "z 2 17:00 exit {plate} 0.9"]
+  expect outcome_of(lines + next_day).starts_with("a-b seen_between, y-z ")
+}
+
+test "a similar plate's reading isn't explained by a long stay" {
+  lines: List<Text> = [monday_in, "x 1 09:00 entry A812CDE 1", monday_out]
+  expect outcome_of(lines + ["y 2 01:00 exit A812CDE 1"]) == "a-b 4.50, x-y 8.00"
+  expect outcome_of(lines + ["y 2 01:01 exit A812CDE 1"]) == "a-b seen_between, x-y long_stay"
+}
+
+test "a pairing that's 10 points worse is a rival, and one that's 11 worse isn't" {
+  lines: List<Text> = ["a 1 08:00 entry AB12CDE 1", "b 1 17:00 exit AB12CDE 1"]
+  expect outcome_of(lines + ["x 1 07:59 entry AB12CDE 0.3"])
+    == "a-b close_rival, rival x-b, unmatched x"
+  expect outcome_of(lines + ["x 1 07:59 entry AB12CDE 0.2"]) == "a-b 4.50, unmatched x"
+}
+
+test "a stay that scores 30 is billed, and one that scores 29 isn't" {
+  arrival = "a 1 08:00 entry AB12CDE 1"
+  expect outcome_of([arrival, "b 1 17:00 exit AX12CDE 0.64"]) == "a-b 4.50"
+  expect outcome_of([arrival, "b 1 17:00 exit AX12CDE 0.65"]) == "a-b weak_match"
+}

@@ -28,11 +28,11 @@ test "only firm stays are in the file for billing" {
 
 test "a rival is listed in the same case as the stay that it competes with" {
   rows = csv.rows(report_of(mixed_day).review, ',')
-  expect rows.map(row => (row[..6] + [row[7], row[11]]).join(",")) == [
-    "case,role,doubts,plate,fee,minutes,entry_id,exit_id",
-    "1,proposed,long_stay,LM44NPR,12.50,1920,b,h",
-    "2,proposed,close_rival,AB1OCDE,4.50,570,d,f",
-    "2,rival,,,4.50,600,a,f",
+  expect rows.map(row => (row[..8] + [row[11]]).join(",")) == [
+    "case,role,doubts,plate,fee,minutes,score,entry_id,exit_id",
+    "1,proposed,long_stay,LM44NPR,12.50,1920,32,b,h",
+    "2,proposed,close_rival,AB1OCDE,4.50,570,42,d,f",
+    "2,rival,,,4.50,600,41,a,f",
   ]
 }
 
