@@ -1,3 +1,4 @@
+import ./readings
 import ./samples { rules, timeline_of }
 import ./timeline { Pair }
 
@@ -144,4 +145,22 @@ test "a stay that scores 30 is billed, and one that scores 29 isn't" {
   arrival = "a 1 08:00 entry AB12CDE 1"
   expect outcome_of([arrival, "b 1 17:00 exit AX12CDE 0.64"]) == "a-b 4.50"
   expect outcome_of([arrival, "b 1 17:00 exit AX12CDE 0.65"]) == "a-b weak_match"
+}
+
+// Without ids, the rows are told apart by their lines, which mustn't decide anything.
+test "an exit and an entry at one instant are paired the same way, whichever row comes first" {
+  leaving = "2027-02-02T12:00:00Z,exit,AB13CDE,0.9\n"
+  arriving = "2027-02-02T12:00:00Z,entry,AB13CDE,0.9\n"
+  text = """
+    time,direction,plate,confidence
+    2027-02-01T07:30:00Z,entry,AB12CDE,0.9
+    2027-02-01T08:00:00Z,entry,AB13CDE,0.9
+    2027-02-01T17:30:00Z,exit,AB12CDE,0.9
+    2027-02-02T08:00:00Z,entry,AB13CDE,0.9
+    2027-02-02T17:00:00Z,exit,AB13CDE,0.9
+
+    """
+    + each(leaving + arriving, arriving + leaving)
+  lot = Timeline.new(readings.parse(text), samples.confusions())
+  expect pair_up(lot, rules()).stays.map(stay => stay.doubts) == [[], [], []]
 }

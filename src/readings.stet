@@ -28,7 +28,11 @@ pub fn parse(text: Str) -> List<Reading> {
     readings.push(reading)
   })
 
-  readings.sort_by(reading => (reading.time, reading.plate[..], reading.confidence, reading.id[..]))
+  readings.sort_by(reading => {
+    is_entry = reading.direction == :entry  // A car may come back just as it left.
+    (reading.time, reading.plate[..], reading.confidence, is_entry, reading.id[..])
+  })
+
   readings
 }
 
