@@ -1,0 +1,204 @@
+// The pairing as README.md and NOTES.md describe it, by trying everything. It has its own numbers,
+// and shares only the difference between two plates, which plates.tests has a model for.
+import random { Rng }
+import ./candidates { Candidate }
+import ./ledger { Doubt, Rules }
+import ./pairing
+import ./plates { Confusions }
+import ./readings { Reading }
+import ./samples
+import ./timeline { Pair, Timeline }
+
+data Model { all: List<Reading>, confusions: Confusions, rules: Rules }
+
+fn Model.difference(self, a: Str, b: Str) -> Int? {
+  @confusions.difference(a.char_list(), b.char_list())
+}
+
+fn Model.length(self, pair: Pair) -> Duration { @all[pair.exit].time - @all[pair.entry].time }
+
+// Every entry with every later exit whose plate is similar.
+fn Model.pairs(self) -> List<Pair> {
+  var pairs = List<Pair>()
+  for entry, first in @all {
+    for exit, second in @all {
+      if first.direction != :entry or second.direction != :exit { continue }
+      if first.time < second.time and @difference(first.plate, second.plate) is not none {
+        pairs.push(Pair { entry, exit })
+      }
+    }
+  }
+
+  pairs
+}
+
+fn Model.clear_stays(self) -> List<Pair> {
+  @pairs().filter(pair => {
+    plate = @all[pair.entry].plate
+    @all[pair.exit].plate == plate
+      and @all[pair.entry + 1..pair.exit].all(between => between.plate != plate)
+  })
+}
+
+fn Model.length_cost(self, length: Duration) -> Int {
+  limit = @rules.long_stay
+  if length > limit {
+    return 25 + nearest(3.0 * (length.float_seconds() / limit.float_seconds()).log2())
+  }
+
+  hours = @clear_stays().filter(stay => @length(stay) <= limit).map(stay => @length(stay) / 1h)
+  peak = hours.map(hour => weight_at(hour, hours)).max() else 0
+  min(20, nearest(10.0 * (F64(peak + 20) / F64(weight_at(length / 1h, hours) + 20)).log10()))
+}
+
+// A stay counts twice at its own hour, and once at the hours on either side.
+fn weight_at(hour: Int, hours: [Int]) -> Int {
+  hours.sum(other => max(0, 2 - (other - hour).abs()))
+}
+
+fn nearest(points: F64) -> Int { points.round().to_int() else panic("it's finite") }
+
+// A car may leave just as a stay begins, or arrive just as it ends.
+fn Model.is_in_the_middle(self, index: Size, pair: Pair) -> Bool {
+  reading = @all[index]
+  if index == pair.entry or index == pair.exit { return false }
+  if reading.time == @all[pair.entry].time { return reading.direction == :entry }
+  if reading.time == @all[pair.exit].time { return reading.direction == :exit }
+  @all[pair.entry].time < reading.time < @all[pair.exit].time
+}
+
+fn Model.score(self, pair: Pair) -> Int {
+  entry = @all[pair.entry]
+  exit = @all[pair.exit]
+  difference = @difference(entry.plate, exit.plate) else panic("the plates are similar")
+  hundredths = difference * (50 + min(entry.confidence, exit.confidence))
+    + 10 * (100 - entry.confidence)
+    + 10 * (100 - exit.confidence)
+  var score = 60 - hundredths / 100 - @length_cost(@length(pair))
+  for index, other in @all {
+    if other.plate != entry.plate and other.plate != exit.plate { continue }
+    if not @is_in_the_middle(index, pair) { continue }
+    gap = if other.direction == :entry { other.time - entry.time } else { exit.time - other.time }
+    score -= if gap <= 1h { 3 } else { 15 + other.confidence * 3 / 10 }
+  }
+
+  score
+}
+
+fn Model.possible(self) -> List<Candidate> {
+  @pairs().map(pair => Candidate { pair, score: @score(pair) }).filter(one => one.score > 0)
+}
+
+fn clash(a: Pair, b: Pair) -> Bool { a.entry == b.entry or a.exit == b.exit }
+
+fn best_total(possible: [Candidate]) -> Int {
+  first = possible.first() else return 0
+  max(best_total(possible[1..]), best_total_with(first, possible))
+}
+
+fn best_total_with(taken: Candidate, possible: [Candidate]) -> Int {
+  taken.score + best_total(possible.filter(other => not clash(other.pair, taken.pair)))
+}
+
+fn Model.is_seen_between(self, pair: Pair, chosen: [Candidate]) -> Bool {
+  sound = chosen.filter(one => one.score >= 30 and @length(one.pair) <= @rules.long_stay)
+  for index, other in @all {
+    if not @is_in_the_middle(index, pair) { continue }
+    is_explained = sound.any(one => one.pair.entry == index or one.pair.exit == index)
+    is_known = @clear_stays().any(stay => @all[stay.entry].plate == other.plate)
+    for end in [pair.entry, pair.exit] {
+      if other.plate == @all[end].plate { return true }
+      difference = @difference(@all[end].plate, other.plate) else continue
+      if not is_explained and not (is_known and difference >= 24) { return true }
+    }
+  }
+
+  false
+}
+
+fn Model.times_read(self, plate: Str) -> Int { @all.count(reading => reading.plate == plate) }
+
+fn Model.support(self, index: Size) -> Int {
+  plate = @all[index].plate
+  if plate.contains("?") { return 0 }
+  is_overshadowed = @all.any(other => {
+    @difference(plate, other.plate) is not none
+      and @times_read(other.plate) >= 3 * @times_read(plate)
+  })
+
+  @all[index].confidence - if is_overshadowed { 40 } else { 0 }
+}
+
+// The end whose plate is billed, and then the other.
+fn Model.ends_by_support(self, pair: Pair) -> (Size, Size) {
+  is_entry_first = @support(pair.entry) >= @support(pair.exit)
+  if is_entry_first { (pair.entry, pair.exit) } else { (pair.exit, pair.entry) }
+}
+
+fn Model.doubts(self, one: Candidate, chosen: [Candidate], rivals: [Candidate]) -> List<Doubt> {
+  arrival = @all[one.pair.entry].time
+  departure = @all[one.pair.exit].time
+  (billed, other) = @ends_by_support(one.pair)
+  Doubt.all.filter(doubt => match doubt {
+    :outage => @rules.outages.any(outage => {
+      max(outage.start, arrival) <= min(outage.end else departure, departure)
+    })
+    :close_rival => rivals.any(rival => clash(rival.pair, one.pair))
+    :long_stay => departure - arrival > @rules.long_stay
+    :seen_between => @is_seen_between(one.pair, chosen)
+    :weak_match => one.score < 30
+    :unsure_plate => @support(billed) < 50
+      or (@all[billed].plate != @all[other].plate and @support(billed) - @support(other) < 15)
+  })
+}
+
+// Several choices may tie, so the model takes the program's, once it's seen to be one of the best.
+fn expect_as_modeled(lines: [Text], rules: Rules) {
+  lot = samples.timeline_of(lines.join("\n"))
+  model = Model { all: lot.readings, confusions: samples.confusions(), rules }
+  possible = model.possible()
+  expect candidates.find(lot, rules.long_stay).sorted_by(one => (one.pair.entry, one.pair.exit))
+    == possible
+
+  outcome = pairing.pair_up(lot, rules)
+  chosen = outcome.stays.map(stay => Candidate { pair: stay.pair, score: stay.score })
+  best = best_total(possible)
+  expect chosen.all(one => possible.has(one)) and chosen.sum(one => one.score) == best
+
+  rivals =
+    possible.filter(one => not chosen.has(one) and best_total_with(one, possible) >= best - 10)
+  expect outcome.rivals.sorted_by(one => (one.pair.entry, one.pair.exit)) == rivals
+  for at, stay in outcome.stays {
+    expect stay.doubts == model.doubts(chosen[at], chosen, rivals)
+    expect stay.plate == model.all[model.ends_by_support(stay.pair).0].plate
+  }
+}
+
+// These are 0, 8, 12, 20, 24, 24 and 32 points from the first, and then come a stranger and a
+// blank.
+const sample_plates: List<Text> = [
+  "AB12CDE", "A812CDE", "A?12CDE", "A81?CDE", "AB13CDE", "AB12CD", "A813CDE", "XY99XYX", "-",
+]
+
+// A few of those plates, on a clock that's coarse enough for ties.
+fn random_lines(edit rng: Rng) -> List<Text> {
+  in_use = List.filled_by(2 + rng.below(3), _ => sample_plates[rng.below(sample_plates.size)])
+  step = [20, 60, 180][rng.below(3)]
+  List.filled_by(rng.below(14), id => {
+    minutes = step * rng.below(16)
+    clock = "{(minutes / 60 % 24).zero_pad(2)}:{(minutes % 60).zero_pad(2)}"
+    direction = ["entry", "exit"][rng.below(2)]
+    plate = in_use[rng.below(in_use.size)]
+    confidence = F64(100 - rng.below([5, 30, 101][rng.below(3)])) / 100.0
+    "r{id} {1 + minutes / 1440} {clock} {direction} {plate} {confidence}"
+  })
+}
+
+// Each run is cheap, and few of them meet any one rule's edge, so a seed makes many.
+test "the stays, scores, rivals, doubts and plates are the plain model's" (seed: u32) {
+  var rng = random.new(seed)
+  for _ in 0..10 {
+    rules = samples.rules(["1 12:00 13:00"], long_stay: 1h * [6, 16, 30][rng.below(3)])
+    expect_as_modeled(random_lines(edit rng), rules)
+  }
+}
