@@ -14,9 +14,17 @@ pub data Reading {
   confidence: Percent,
 }
 
-// Returns the readings in order of time. Ties are broken by their contents, so that the order of
-// the file's rows doesn't affect the result.
+pub spec fn is_in_time_order(all: [Reading]) -> Bool {
+  every later in 0..all.size {
+    every earlier in 0..later { all[earlier].time <= all[later].time }
+  }
+}
+
+// Ties in time are broken by the readings' contents, so that the order of the file's rows doesn't
+// affect the result.
 pub fn parse(text: Str) -> List<Reading> {
+  claim if succeeds { is_in_time_order(result) }
+
   var readings = List<Reading>(), line_of_id = Map<Text, Size>()
   input.each_row(text, ["time", "direction", "plate", "confidence"], row => {
     reading = parse_row(row)

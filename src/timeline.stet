@@ -6,16 +6,47 @@ import ./readings { Reading }
 pub data Pair { entry: Size, exit: Size }
 
 pub type Timeline {
-  pub readonly readings: List<Reading>,  // In order of time.
-  pub readonly plate_of: List<Size>,     // By reading.
-  readings_of: List<List<Size>>,         // By plate, in order of time.
-  near: List<List<Near>>,                // By plate.
+  pub readonly readings: List<Reading>,
+  pub readonly plate_of: List<Size>,  // By reading.
+  readings_of: List<List<Size>>,      // By plate.
+  near: List<List<Near>>,             // By plate.
+}
+  claim readings.is_in_time_order(@readings)
+  claim @plate_of.size == @readings.size
+  claim lists_every_reading(@readings_of, @plate_of) and lists_no_others(@readings_of, @plate_of)
+  // Two readings have the same number just when they have the same plate.
+  claim every a, first in @readings {
+    every b, second in @readings {
+      (@plate_of[a] == @plate_of[b]) == (first.plate == second.plate)
+    }
+  }
+
+spec fn lists_every_reading(readings_of: [List<Size>], plate_of: [Size]) -> Bool {
+  every reading, plate in plate_of { plate < readings_of.size and readings_of[plate].has(reading) }
 }
 
-// The readings have to be in order of time.
+// Each plate's list has only that plate's readings, in order.
+spec fn lists_no_others(readings_of: [List<Size>], plate_of: [Size]) -> Bool {
+  every plate, seen in readings_of {
+    every at, reading in seen {
+      plate_of.get(reading) == plate and every earlier in 0..at { seen[earlier] < reading }
+    }
+  }
+}
+
 pub fn Timeline.new(take in_order: List<Reading>, confusions: Confusions) -> Timeline {
+  proved require readings.is_in_time_order(in_order)
+  claim result.readings == old in_order
+
   var numbers = Map<Text, Size>(), plate_of = List<Size>(), readings_of = List<List<Size>>()
   for index, reading in in_order {
+    invariant plate_of.size == index and numbers.size == readings_of.size
+    invariant lists_every_reading(readings_of, plate_of) and lists_no_others(readings_of, plate_of)
+    invariant every done in 0..index { numbers.get(in_order[done].plate) == plate_of[done] }
+    invariant every text, number in numbers {
+      number < readings_of.size and numbers.keys()[number] == text
+    }
+
     plate = numbers.get_or_insert(reading.plate, readings_of.size)
     if plate == readings_of.size { readings_of.push([]) }
     plate_of.push(plate)
@@ -42,13 +73,28 @@ pub fn Timeline.plates(self, pair: Pair) -> List<Size> {
 
 pub fn Timeline.times_read(self, plate: Size) -> Size { @readings_of[plate].size }
 
+pub spec fn Timeline.is_of_plate(self, reading: Size, plate: Size) -> Bool {
+  reading < @readings.size and @plate_of[reading] == plate
+}
+
 pub fn Timeline.readings_from(self, plate: Size, start: Moment) -> [Size] {
+  claim every reading: Size {
+    result.has(reading) == (@is_of_plate(reading, plate) and start <= @readings[reading].time)
+  }
+
   all = @readings_of[plate]
   all[all.partition_point(reading => @readings[reading].time < start)..]
 }
 
 // The readings of a plate from the pair's entry to its exit, inclusive.
 pub fn Timeline.readings_during(self, plate: Size, pair: Pair) -> [Size] {
+  require pair.entry < @readings.size, pair.exit < @readings.size
+  claim every reading: Size {
+    result.has(reading)
+      == (@is_of_plate(reading, plate)
+        and @readings[pair.entry].time <= @readings[reading].time <= @readings[pair.exit].time)
+  }
+
   later = @readings_from(plate, @readings[pair.entry].time)
   later[..later.partition_point(reading => @readings[reading].time <= @readings[pair.exit].time)]
 }
