@@ -7,6 +7,11 @@ pub data Near { plate: Size, difference: Int }
 // Returns the near matches of each plate, which include itself if it's readable. Plates are
 // numbered by their place in `distinct_plates`.
 pub fn find(distinct_plates: [Text], confusions: Confusions) -> List<List<Near>> {
+  claim result.size == distinct_plates.size
+  claim every matches in result {
+    every near in matches { near.plate < result.size }
+  }
+
   spellings = distinct_plates.map(plate => plate.char_list())
   trie = Trie.of(spellings)
   parallel.map(spellings, spelling => {

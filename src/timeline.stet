@@ -14,6 +14,11 @@ pub type Timeline {
   claim readings.is_in_time_order(@readings)
   claim @plate_of.size == @readings.size
   claim lists_every_reading(@readings_of, @plate_of) and lists_no_others(@readings_of, @plate_of)
+  claim every plate, seen in @readings_of { seen.size == @plate_of.count_of(plate) }
+  claim @near.size == @readings_of.size
+  claim every matches in @near {
+    every near in matches { near.plate < @near.size }
+  }
   // Two readings have the same number just when they have the same plate.
   claim every a, first in @readings {
     every b, second in @readings {
@@ -42,6 +47,7 @@ pub fn Timeline.new(take in_order: List<Reading>, confusions: Confusions) -> Tim
   for index, reading in in_order {
     invariant plate_of.size == index and numbers.size == readings_of.size
     invariant lists_every_reading(readings_of, plate_of) and lists_no_others(readings_of, plate_of)
+    invariant every plate, seen in readings_of { seen.size == plate_of.count_of(plate) }
     invariant every done in 0..index { numbers.get(in_order[done].plate) == plate_of[done] }
     invariant every text, number in numbers {
       number < readings_of.size and numbers.keys()[number] == text
@@ -71,7 +77,11 @@ pub fn Timeline.plates(self, pair: Pair) -> List<Size> {
   if at_entry == at_exit { [at_entry] } else { [at_entry, at_exit] }
 }
 
-pub fn Timeline.times_read(self, plate: Size) -> Size { @readings_of[plate].size }
+pub fn Timeline.times_read(self, plate: Size) -> Size {
+  claim result == @plate_of.count_of(plate)
+
+  @readings_of[plate].size
+}
 
 pub spec fn Timeline.is_of_plate(self, reading: Size, plate: Size) -> Bool {
   reading < @readings.size and @plate_of[reading] == plate
@@ -112,12 +122,33 @@ pub fn Timeline.interrupts(self, reading: Size, pair: Pair) -> Bool {
   }
 }
 
-// The stays that need no guessing: an entry, and as the very next reading of that plate, an exit.
+// A stay that needs no guessing: an entry, and as the very next reading of that plate, an exit.
+pub spec fn Timeline.is_clear_stay(self, pair: Pair) -> Bool {
+  pair.entry < pair.exit < @readings.size
+    and is_in_order(@readings, pair)
+    and @plate_of[pair.entry] == @plate_of[pair.exit]
+    and not @plates_near(@plate_of[pair.entry]).is_empty()
+    and every between in pair.entry + 1..pair.exit { @plate_of[between] != @plate_of[pair.entry] }
+}
+
 pub fn Timeline.clear_stays(self) -> List<Pair> {
+  claim every pair: Pair { result.has(pair) == @is_clear_stay(pair) }
+
   var stays = List<Pair>()
   for plate, seen in @readings_of {
+    invariant every pair: Pair {
+      stays.has(pair) == (@is_clear_stay(pair) and @plate_of[pair.entry] < plate)
+    }
+
     if @near[plate].is_empty() { continue }
     for at in 1..seen.size {
+      invariant every pair: Pair {
+        stays.has(pair)
+          == (@is_clear_stay(pair)
+            and (@plate_of[pair.entry] < plate
+              or (@plate_of[pair.entry] == plate and seen[..at - 1].has(pair.entry))))
+      }
+
       pair = Pair { entry: seen[at - 1], exit: seen[at] }
       if is_in_order(@readings, pair) { stays.push(pair) }
     }
