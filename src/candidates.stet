@@ -1,5 +1,6 @@
 // Lists every entry and exit that could be one stay, and scores them. A score is in points, and 10
 // points stand for roughly ten times the odds.
+import ./ledger
 import ./lengths { Lengths }
 import ./readings { Reading }
 import ./timeline { Pair, Timeline }
@@ -15,6 +16,8 @@ pub data Candidate { pair: Pair, score: Int }
 
 // Returns the pairs that score above 0, in order of their entries.
 pub fn find(lot: Timeline, long_stay: Duration) -> List<Candidate> {
+  claim every one in result { ledger.exit_follows_entry(lot.readings, one.pair) }
+
   lengths = Lengths.learn(lot.clear_stays().map(stay => lot.length(stay)), long_stay)
   var found = List<Candidate>()
   for entry, arrival in lot.readings {

@@ -61,6 +61,8 @@ spec fn is_judged_right(
   rules: Rules,
 ) -> Bool {
   stay.pair == proposal.pair
+    and stay.score == proposal.score
+    and stay.plate == proposal.plate
     and exit_follows_entry(all, stay.pair)
     and is_timed_right(all, stay)
     and stay.is_firm()

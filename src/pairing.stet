@@ -3,6 +3,7 @@ import ./candidates { Candidate }
 import ./ledger { Rules, Stay }
 import ./matching { Link }
 import ./proposals
+import ./readings { Reading }
 import ./timeline { Timeline }
 
 // Two ways to pair the period are about equally good if their totals are at most this far apart.
@@ -13,6 +14,10 @@ pub data Outcome {
   stays: List<Stay>,        // In order of their entries.
   rivals: List<Candidate>,  // Pairings that weren't chosen, but are about as good.
   unmatched: List<Size>,
+}
+
+spec fn is_well_read(plate: Str, reading: Reading) -> Bool {
+  plate == reading.plate and not plate.has('?') and reading.confidence >= 50
 }
 
 pub fn pair_up(lot: Timeline, rules: Rules) -> Outcome {
@@ -29,6 +34,16 @@ pub fn pair_up(lot: Timeline, rules: Rules) -> Outcome {
   claim every stay in result.stays {
     if stay.is_firm() {
       ledger.is_safe_to_bill(lot.readings, stay.pair, result.rivals.map(rival => rival.pair), rules)
+    }
+  }
+
+  claim every stay in result.stays { stay.plate == proposals.most_trusted_plate(lot, stay.pair) }
+
+  // Nobody is billed under a plate that neither gate read in full, with fair confidence.
+  claim every stay in result.stays {
+    if stay.is_firm() {
+      is_well_read(stay.plate, lot.readings[stay.pair.entry])
+        or is_well_read(stay.plate, lot.readings[stay.pair.exit])
     }
   }
 

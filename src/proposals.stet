@@ -15,7 +15,41 @@ const overshadowed_cost = 40
 // A plate is overshadowed by a similar one that was read this many times as often.
 const overshadowing_ratio = 3
 
+// The spec functions spell out their numbers, so that a slip in a constant can't change them too.
+
+// How far a reading's plate can be trusted, in points of confidence.
+pub spec fn trust_in(lot: Timeline, reading: Size) -> Int {
+  plate = lot.plate_of[reading]
+  is_overshadowed = any near in lot.plates_near(plate) {
+    lot.plate_of.count_of(near.plate) >= 3 * lot.plate_of.count_of(plate)
+  }
+
+  if lot.readings[reading].plate.has('?') { return 0 }
+  lot.readings[reading].confidence - if is_overshadowed { 40 } else { 0 }
+}
+
+pub spec fn most_trusted_plate(lot: Timeline, pair: Pair) -> Str {
+  is_entry = trust_in(lot, pair.entry) >= trust_in(lot, pair.exit)
+  lot.readings[if is_entry { pair.entry } else { pair.exit }].plate
+}
+
+pub spec fn is_plate_unsure(lot: Timeline, pair: Pair) -> Bool {
+  at_entry = trust_in(lot, pair.entry)
+  at_exit = trust_in(lot, pair.exit)
+  do_differ = lot.readings[pair.entry].plate != lot.readings[pair.exit].plate
+  (at_entry < 50 and at_exit < 50) or (do_differ and -15 < at_entry - at_exit < 15)
+}
+
 pub fn of(lot: Timeline, chosen: [Candidate], long_stay: Duration) -> List<Proposal> {
+  proved require every one in chosen { ledger.exit_follows_entry(lot.readings, one.pair) }
+  claim result.size == chosen.size
+  claim every at, proposal in result {
+    proposal.pair == chosen[at].pair
+      and proposal.score == chosen[at].score
+      and proposal.plate == most_trusted_plate(lot, proposal.pair)
+      and proposal.doubts.has(:unsure_plate) == is_plate_unsure(lot, proposal.pair)
+  }
+
   var is_explained = List.filled(lot.readings.size, false)
   for Candidate { pair, score } in chosen {
     if score >= firm_score and lot.length(pair) <= long_stay {
@@ -71,7 +105,9 @@ fn likeliest_plate(lot: Timeline, pair: Pair) -> (Text, Bool) {
 
 // Both gates can make the same mistake with a regular's plate, so agreeing isn't enough.
 fn support(lot: Timeline, reading: Size) -> Int {
-  if lot.readings[reading].plate.chars.any(character => character == plates.unread) { return 0 }
+  claim result == trust_in(lot, reading)
+
+  if lot.readings[reading].plate.has(plates.unread) { return 0 }
   plate = lot.plate_of[reading]
   is_overshadowed = lot.plates_near(plate).any(near => {
     lot.times_read(near.plate) >= overshadowing_ratio * lot.times_read(plate)
