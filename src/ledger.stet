@@ -47,12 +47,34 @@ pub spec fn is_safe_to_bill(all: [Reading], pair: Pair, rivals: [Pair], rules: R
     })
 }
 
+// Whether this is one of the three doubts that are found here, and there's reason for it.
+pub spec fn applies(
+  doubt: Doubt,
+  all: [Reading],
+  pair: Pair,
+  rivals: [Pair],
+  rules: Rules,
+) -> Bool {
+  arrival = all[pair.entry].time
+  departure = all[pair.exit].time
+  match doubt {
+    :outage => any outage in rules.outages {
+      outage.start <= departure and (outage.end is not some(end) or arrival <= end)
+    }
+    :close_rival => any rival in rivals {
+      has_reading(rival, pair.entry) or has_reading(rival, pair.exit)
+    }
+    :long_stay => departure - arrival > rules.long_stay
+    :seen_between | :weak_match | :unsure_plate => false
+  }
+}
+
 pub spec fn is_timed_right(all: [Reading], stay: Stay) -> Bool {
   micros = (all[stay.pair.exit].time - all[stay.pair.entry].time).micros()
   (stay.minutes - 1) * 60_000_000 < micros <= stay.minutes * 60_000_000
 }
 
-// A stay is firm just when nothing speaks against it.
+// A stay lists all that speaks against it, and is firm just when nothing does.
 spec fn is_judged_right(
   all: [Reading],
   proposal: Proposal,
@@ -65,6 +87,10 @@ spec fn is_judged_right(
     and stay.plate == proposal.plate
     and exit_follows_entry(all, stay.pair)
     and is_timed_right(all, stay)
+    and (every doubt: Doubt {
+      stay.doubts.has(doubt)
+        == (proposal.doubts.has(doubt) or applies(doubt, all, stay.pair, rivals, rules))
+    })
     and stay.is_firm()
       == (proposal.doubts.is_empty() and is_safe_to_bill(all, stay.pair, rivals, rules))
 }

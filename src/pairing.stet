@@ -1,6 +1,6 @@
 // Pairs arrivals with departures across the whole period.
 import ./candidates { Candidate }
-import ./ledger { Rules, Stay }
+import ./ledger { Doubt, Rules, Stay }
 import ./matching { Link }
 import ./proposals
 import ./readings { Reading }
@@ -14,6 +14,14 @@ pub data Outcome {
   stays: List<Stay>,        // In order of their entries.
   rivals: List<Candidate>,  // Pairings that weren't chosen, but are about as good.
   unmatched: List<Size>,
+}
+
+spec fn as_candidate(stay: Stay) -> Candidate { Candidate { pair: stay.pair, score: stay.score } }
+
+spec fn applies(doubt: Doubt, stay: Stay, outcome: Outcome, lot: Timeline, rules: Rules) -> Bool {
+  chosen = outcome.stays.map(other => as_candidate(other))
+  ledger.applies(doubt, lot.readings, stay.pair, outcome.rivals.map(rival => rival.pair), rules)
+    or proposals.applies(doubt, lot, chosen, rules.long_stay, as_candidate(stay))
 }
 
 spec fn is_well_read(plate: Str, reading: Reading) -> Bool {
@@ -34,6 +42,27 @@ pub fn pair_up(lot: Timeline, rules: Rules) -> Outcome {
   claim every stay in result.stays {
     if stay.is_firm() {
       ledger.is_safe_to_bill(lot.readings, stay.pair, result.rivals.map(rival => rival.pair), rules)
+    }
+  }
+
+  // A stay lists just the doubts that apply to it, and is firm if none does.
+  claim every stay in result.stays {
+    every doubt: Doubt {
+      stay.doubts.has(doubt) == applies(doubt, stay, result, lot, rules)
+    }
+  }
+
+  claim every stay in result.stays {
+    stay.is_firm() == every doubt: Doubt { not applies(doubt, stay, result, lot, rules) }
+  }
+
+  // However high the limit on long stays is, no bill covers a time when its plate passed a gate.
+  claim every stay in result.stays {
+    every reading in lot.readings {
+      if stay.is_firm() and reading.plate == stay.plate {
+        reading.time <= lot.readings[stay.pair.entry].time
+          or reading.time >= lot.readings[stay.pair.exit].time
+      }
     }
   }
 
@@ -59,5 +88,11 @@ pub fn pair_up(lot: Timeline, rules: Rules) -> Outcome {
     rivals.map(rival => rival.pair),
     rules,
   )
-  Outcome { stays: settled.stays, rivals, unmatched: settled.unmatched }
+  outcome = Outcome { stays: settled.stays, rivals, unmatched: settled.unmatched }
+  prove outcome.stays.map(stay => as_candidate(stay)) == chosen
+  prove every stay in outcome.stays {
+    stay.is_firm() or applies(stay.doubts[0], stay, outcome, lot, rules)
+  }
+
+  outcome
 }

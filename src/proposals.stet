@@ -40,6 +40,60 @@ pub spec fn is_plate_unsure(lot: Timeline, pair: Pair) -> Bool {
   (at_entry < 50 and at_exit < 50) or (do_differ and -15 < at_entry - at_exit < 15)
 }
 
+// Whether the reading is in a stay that's neither weak nor long.
+pub spec fn is_in_sound_stay(
+  lot: Timeline,
+  chosen: [Candidate],
+  long_stay: Duration,
+  reading: Size,
+) -> Bool {
+  any one in chosen {
+    ledger.has_reading(one.pair, reading) and one.score >= 30 and lot.length(one.pair) <= long_stay
+  }
+}
+
+pub spec fn has_clear_stay(lot: Timeline, plate: Size) -> Bool {
+  any stay: Pair {
+    lot.is_clear_stay(stay) and lot.plate_of[stay.entry] == plate
+  }
+}
+
+// Whether `reading` could be the car whose plate was read at `end`.
+pub spec fn may_be_same_car(
+  lot: Timeline,
+  chosen: [Candidate],
+  long_stay: Duration,
+  end: Size,
+  reading: Size,
+) -> Bool {
+  lot.readings[reading].plate == lot.readings[end].plate
+    or any near in lot.plates_near(lot.plate_of[end]) {
+      near.plate == lot.plate_of[reading]
+        and not is_in_sound_stay(lot, chosen, long_stay, reading)
+        and (near.difference < 24 or not has_clear_stay(lot, near.plate))
+    }
+}
+
+// Whether this is one of the three doubts that are found here, and there's reason for it.
+pub spec fn applies(
+  doubt: Doubt,
+  lot: Timeline,
+  chosen: [Candidate],
+  long_stay: Duration,
+  one: Candidate,
+) -> Bool {
+  match doubt {
+    :seen_between => any reading in 0..lot.readings.size {
+      lot.interrupts(reading, one.pair)
+        and (may_be_same_car(lot, chosen, long_stay, one.pair.entry, reading)
+          or may_be_same_car(lot, chosen, long_stay, one.pair.exit, reading))
+    }
+    :weak_match => one.score < 30
+    :unsure_plate => is_plate_unsure(lot, one.pair)
+    :outage | :close_rival | :long_stay => false
+  }
+}
+
 pub fn of(lot: Timeline, chosen: [Candidate], long_stay: Duration) -> List<Proposal> {
   proved require every one in chosen { ledger.exit_follows_entry(lot.readings, one.pair) }
   claim result.size == chosen.size
@@ -47,18 +101,16 @@ pub fn of(lot: Timeline, chosen: [Candidate], long_stay: Duration) -> List<Propo
     proposal.pair == chosen[at].pair
       and proposal.score == chosen[at].score
       and proposal.plate == most_trusted_plate(lot, proposal.pair)
-      and proposal.doubts.has(:unsure_plate) == is_plate_unsure(lot, proposal.pair)
   }
 
-  var is_explained = List.filled(lot.readings.size, false)
-  for Candidate { pair, score } in chosen {
-    if score >= firm_score and lot.length(pair) <= long_stay {
-      is_explained[pair.entry] = true
-      is_explained[pair.exit] = true
+  claim every at, proposal in result {
+    every doubt: Doubt {
+      proposal.doubts.has(doubt) == applies(doubt, lot, chosen, long_stay, chosen[at])
     }
   }
 
-  known_cars = Set.of(lot.clear_stays().map(stay => lot.plate_of[stay.entry]))
+  is_explained = explained_readings(lot, chosen, long_stay)
+  known_cars = plates_with_clear_stays(lot)
   chosen.map(Candidate { pair, score } => {
     var doubts = List<Doubt>()
     if is_seen_between(lot, pair, is_explained, known_cars) { doubts.push(:seen_between) }
@@ -69,27 +121,65 @@ pub fn of(lot: Timeline, chosen: [Candidate], long_stay: Duration) -> List<Propo
   })
 }
 
-// Whether the stay is interrupted by a reading of one of its own plates, or by one of a similar
-// plate that isn't explained as another car's.
-fn is_seen_between(lot: Timeline, pair: Pair, is_explained: [Bool], known_cars: Set<Size>) -> Bool {
-  for plate in lot.plates(pair) {
-    for near in lot.plates_near(plate) {
-      // A fleet's plates run in sequence, and one car's missed exit mustn't hold all of its peers.
-      if near.difference >= plates.other_cost
-          and near.plate != plate
-          and known_cars.has(near.plate) {
-        continue
-      }
+fn explained_readings(lot: Timeline, chosen: [Candidate], long_stay: Duration) -> List<Bool> {
+  proved require every one in chosen { ledger.exit_follows_entry(lot.readings, one.pair) }
+  claim result.size == lot.readings.size
+  claim every reading, is_explained in result {
+    is_explained == is_in_sound_stay(lot, chosen, long_stay, reading)
+  }
 
-      for other in lot.readings_during(near.plate, pair) {
-        if (near.plate == plate or not is_explained[other]) and lot.interrupts(other, pair) {
-          return true
-        }
-      }
+  var is_explained = List.filled(lot.readings.size, false)
+  for Candidate { pair, score } in chosen {
+    if score >= firm_score and lot.length(pair) <= long_stay {
+      is_explained[pair.entry] = true
+      is_explained[pair.exit] = true
     }
   }
 
-  false
+  is_explained
+}
+
+fn plates_with_clear_stays(lot: Timeline) -> Set<Size> {
+  claim every plate: Size { result.has(plate) == has_clear_stay(lot, plate) }
+
+  Set.of(lot.clear_stays().map(stay => lot.plate_of[stay.entry]))
+}
+
+// This is `may_be_same_car`, in terms of what `of` has worked out.
+spec fn is_unexcused(
+  lot: Timeline,
+  end: Size,
+  reading: Size,
+  is_explained: [Bool],
+  known_cars: Set<Size>,
+) -> Bool {
+  lot.plate_of[reading] == lot.plate_of[end] or any near in lot.plates_near(lot.plate_of[end]) {
+    near.plate == lot.plate_of[reading]
+      and not is_explained[reading]
+      and (near.difference < 24 or not known_cars.has(near.plate))
+  }
+}
+
+// Whether the stay is interrupted by a reading of one of its own plates, or by one of a similar
+// plate that isn't explained as another car's.
+fn is_seen_between(lot: Timeline, pair: Pair, is_explained: [Bool], known_cars: Set<Size>) -> Bool {
+  proved require ledger.exit_follows_entry(lot.readings, pair)
+  proved require is_explained.size == lot.readings.size
+  claim result == any reading in 0..lot.readings.size {
+    lot.interrupts(reading, pair)
+      and (is_unexcused(lot, pair.entry, reading, is_explained, known_cars)
+        or is_unexcused(lot, pair.exit, reading, is_explained, known_cars))
+  }
+
+  lot.plates(pair).any(plate => {
+    if lot.readings_during(plate, pair).any(other => lot.interrupts(other, pair)) { return true }
+    lot.plates_near(plate).any(near => {
+      // A fleet's plates run in sequence, and one car's missed exit mustn't hold all of its peers.
+      if near.difference >= plates.other_cost and known_cars.has(near.plate) { return false }
+      lot.readings_during(near.plate, pair)
+        .any(other => not is_explained[other] and lot.interrupts(other, pair))
+    })
+  })
 }
 
 // Returns the plate to bill, and whether that's clear enough to bill it automatically.
