@@ -4,19 +4,40 @@
 // It's the Hungarian method on a sparse graph. Each node has a price, and a link's slack is its two
 // prices less its score. If no slack or price is negative, no chosen link has any slack, and every
 // node without a link is free of charge, then no other choice scores more.
+part proofs/matching
+
 import graph
 
 // No node may be the left end of one link and the right end of another.
-pub data Link { left: Size, right: Size, score: Int } where score > 0
+pub data Link { left: Size, right: Size, score: Int } where score > 0, left != right
+
+pub spec fn has_node(link: Link, node: Int) -> Bool { link.left == node or link.right == node }
+
+// A choice is some links, by their places in `links`, of which no two share a node.
+pub spec fn is_choice(links: [Link], choice: [Size]) -> Bool {
+  (every index in choice { index < links.size }) and every at, index in choice {
+    every earlier in choice[..at] {
+      not has_node(links[earlier], links[index].left)
+        and not has_node(links[earlier], links[index].right)
+    }
+  }
+}
+
+pub spec fn total(links: [Link], choice: [Size]) -> Int {
+  choice.sum(index => links.get(index)?.score else 0)
+}
 
 pub type Matching {
-  links: List<Link>,
+  pub readonly links: List<Link>,
   links_from: List<List<Size>>,  // By left node.
   chosen_at: List<Size?>,        // By node.
   prices: List<Int>,             // By node.
 }
+  claim @links_from.size == @prices.size and @chosen_at.size == @prices.size
 
 pub fn best(node_count: Size, take links: List<Link>) -> Matching {
+  claim result.links == old links and result.is_certified()
+
   var links_from = List.filled_by(node_count, _ => List<Size>())
   for index, link in links { links_from[link.left].push(index) }
 
@@ -38,8 +59,19 @@ pub fn best(node_count: Size, take links: List<Link>) -> Matching {
 
 // The chosen links, by their places in the list that `best` was given.
 pub fn Matching.chosen(self) -> List<Size> {
+  proved require @is_certified()
+  claim result == @choice() and is_choice(@links, result)
+  claim every other: List<Size> {
+    if is_choice(@links, other) { total(@links, other) <= total(@links, result) }
+  } by {
+    slack_is_lost(@links, other, @prices)
+  }
+
+  proof scores_the_prices(self, @prices)
   var chosen = List<Size>()
   for index in 0..@links.size {
+    invariant chosen == @chosen_below(index)
+
     if @is_chosen(index) { chosen.push(index) }
   }
 
@@ -50,16 +82,85 @@ fn Matching.is_chosen(self, index: Size) -> Bool { @chosen_at[@links[index].left
 
 fn Matching.slack(self, link: Link) -> Int { @prices[link.left] + @prices[link.right] - link.score }
 
+pub spec fn Matching.choice(self) -> [Size] { @chosen_below(@links.size) }
+
+spec fn Matching.chosen_below(self, end: Size) -> [Size] {
+  decreases end
+  claim every index: Size { result.has(index) == (index < end and @holds(index)) }
+  claim every at, index in result {
+    every earlier in result[..at] { earlier < index }
+  }
+
+  if end == 0 { return [] }
+  last: Size = end - 1
+  if @holds(last) { @chosen_below(last) + [last] } else { @chosen_below(last) }
+}
+
+spec fn Matching.holds(self, index: Size) -> Bool {
+  @links.get(index) is some(link) and link.left < @chosen_at.size and @chosen_at[link.left] == index
+}
+
+// The two ends of a chosen link both hold it, and no node is on both sides.
+spec fn Matching.is_consistent(self) -> Bool {
+  (every link in @links { link.left < @prices.size and link.right < @prices.size })
+    and (every node, held in @chosen_at {
+      if held is some(index) {
+        index < @links.size
+          and has_node(@links[index], node)
+          and @chosen_at[@links[index].left] == index
+          and @chosen_at[@links[index].right] == index
+      }
+    })
+    and every link in @links {
+      (@chosen_at[link.left] is not some(index) or @links[index].left == link.left)
+        and (@chosen_at[link.right] is not some(index) or @links[index].right == link.right)
+    }
+}
+
+// These prices meet the conditions at the top of this file.
+spec fn Matching.is_certified_by(self, prices: [Int]) -> Bool {
+  prices.size == @prices.size
+    and are_high_enough(@links, prices)
+    and every node, held in @chosen_at {
+      if held is some(index) {
+        price_of(@links[index], prices) == @links[index].score
+      } else {
+        prices[node] == 0
+      }
+    }
+}
+
+pub spec fn Matching.is_certified(self) -> Bool { @is_consistent() and @is_certified_by(@prices) }
+
 fn Matching.is_best(self) -> Bool {
-  for index, link in @links {
-    if @slack(link) < 0 or (@is_chosen(index) and @slack(link) > 0) { return false }
+  claim if result { @is_certified() }
+
+  for link in @links {
+    if @slack(link) < 0 { return false }
+    if @chosen_at[link.left] is some(held) and @links[held].left != link.left { return false }
+    if @chosen_at[link.right] is some(held) and @links[held].right != link.right { return false }
   }
 
   for node, price in @prices {
-    if price < 0 or (@chosen_at[node] is none and price > 0) { return false }
+    is_fair = if @chosen_at[node] is some(held) {
+      price >= 0 and @is_tight(held, node)
+    } else {
+      price == 0
+    }
+
+    if not is_fair { return false }
   }
 
   true
+}
+
+// Whether `node` is an end of this link, which has no slack and is held at both ends.
+fn Matching.is_tight(self, index: Size, node: Size) -> Bool {
+  link = @links[index]
+  (node == link.left or node == link.right)
+    and @chosen_at[link.left] == index
+    and @chosen_at[link.right] == index
+    and @slack(link) == 0
 }
 
 // A search follows a chain of displacements: a left node takes another link, which displaces the
