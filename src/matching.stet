@@ -34,6 +34,7 @@ pub type Matching {
   prices: List<Int>,             // By node.
 }
   claim @links_from.size == @prices.size and @chosen_at.size == @prices.size
+  claim every index, link in @links { @links_from.get(link.left) is some(own) and own.has(index) }
 
 pub fn best(node_count: Size, take links: List<Link>) -> Matching {
   claim result.links == old links and result.is_certified()
@@ -227,50 +228,144 @@ pub data Rival { link: Size, shortfall: Int }
 // Returns every link whose shortfall is at most `margin`. Taking one costs its own slack, a chain
 // that moves the left node that it displaces, and a chain that frees its own left node. The two
 // chains may also join in a ring, as when two cars swap exits.
-pub fn Matching.rivals(self, margin: Int) -> List<Rival> {
-  var close_links = Map<Size, List<Size>>()  // By the node that they'd displace.
-  for index, link in @links {
-    if not @is_chosen(index) and @slack(link) <= margin {
-      close_links.get_or_insert(@displaced_by(link), []).push(index)
-    }
+pub fn Matching.rivals(self, margin: Size) -> List<Rival> {
+  proved require @is_certified()
+
+  // None is missed: a link that's neither chosen nor a rival is in no choice within the margin.
+  claim every index in 0..@links.size {
+    @choice().has(index) or result.any(rival => rival.link == index) or @is_ruled_out(index, margin)
   }
 
   var search = @new_search(), rivals = List<Rival>()
-  cost_to_free = @costs_to_free(margin, edit search)
-  for displaced, indexes in close_links {
-    @explore([graph.Step { to: displaced, cost: 0 }], margin, edit search)
-    for index in indexes {
+  to_free = @costs_to_free(margin, edit search)
+  close = @close_links(margin)
+  for displaced, indexes in close {
+    invariant every done, listed in close {
+      every index in listed {
+        _rest.has(done) or rivals.any(rival => rival.link == index) or @is_ruled_out(index, margin)
+      }
+    }
+
+    to_reach = @explore([graph.Step { to: displaced, cost: 0 }], margin, edit search)
+    spec before = rivals
+    for at, index in indexes {
+      invariant every rival in before { rivals.has(rival) }
+      invariant every done in indexes[..at] {
+        rivals.any(rival => rival.link == done) or @is_ruled_out(done, margin)
+      }
+
       link = @links[index]
-      ring = search.paths.cost(link.left)
-      chains = search.paths.cost(@settled()).map(cost => cost + cost_to_free[link.left])
-      upset = [ring, chains].filter_map(cost => cost).min() else panic("a node can always give up")
-      shortfall = @slack(link) + upset
+      ring = to_reach.at(link.left)
+      chains = to_reach.at(@settled()) + to_free.at(link.left)
+      shortfall = @slack(link) + min(ring, chains)
+      proof falls_short(self, to_reach, to_free, index, margin)
       if shortfall <= margin { rivals.push(Rival { link: index, shortfall }) }
     }
+  }
+
+  prove every index, link in @links {
+    if slack_of(link, @prices) > margin { @is_ruled_out(index, margin) }
+  } by {
+    slack_rules_out(self, @prices, index, margin)
   }
 
   rivals.sort_by(rival => rival.link)
   rivals
 }
 
+// Every choice that has this link scores more than `margin` less than the chosen links do.
+pub spec fn Matching.is_ruled_out(self, index: Size, margin: Int) -> Bool {
+  opaque
+  every other: List<Size> {
+    if is_choice(@links, other) and other.has(index) {
+      total(@links, other) < total(@links, @choice()) - margin
+    }
+  }
+}
+
+// The unchosen links whose slack is at most `margin`, by the node that they'd displace.
+fn Matching.close_links(self, margin: Size) -> Map<Size, List<Size>> {
+  proved require @is_certified()
+  claim every displaced, indexes in result {
+    every index in indexes {
+      index < @links.size and @holder_of(@links[index]) == displaced
+    }
+  }
+
+  claim every index, link in @links {
+    if not @holds(index) and slack_of(link, @prices) <= margin {
+      result.get(@holder_of(link)) is some(indexes) and indexes.has(index)
+    }
+  }
+
+  var close = Map<Size, List<Size>>()
+  for index, link in @links {
+    if not @is_chosen(index) and @slack(link) <= margin {
+      close.get_or_insert(@displaced_by(link), []).push(index)
+    }
+  }
+
+  close
+}
+
+// What the cheapest chain to each node loses. Anything over the margin counts as `too_much`.
+type Losses { within_margin: Map<Size, Size>, too_much: Size }
+
+fn Losses.at(self, node: Size) -> Size { min(@within_margin.get(node) else @too_much, @too_much) }
+
 // What it costs to free each left node, by leaving its right node empty or refilling that from
-// elsewhere. A cost above `margin` may be overstated.
-fn Matching.costs_to_free(self, margin: Int, edit search: graph.Search) -> List<Int> {
+// elsewhere.
+fn Matching.costs_to_free(self, margin: Size, edit search: graph.Search) -> Losses {
+  proved require @is_certified()
+  claim @has_no_shortcut(result) and @is_at_most_vacating(result)
+
   var starts = List<graph.Step>()
-  for node, held in @chosen_at {
-    cost = if held is some(index) { @prices[@links[index].right] } else { 0 }
+  for node, own in @links_from {
+    invariant every done in 0..node {
+      @links_from[done].is_empty()
+        or any start in starts { start.to == done and start.cost == @partners_price(done) }
+    }
+
+    if own.is_empty() { continue }
+    cost = if @chosen_at[node] is some(held) { @prices[@links[held].right] } else { 0 }
     starts.push(graph.Step { to: node, cost: u32(cost) })
   }
 
   @explore(starts, margin, edit search)
-  List.filled_by(@settled(), node => search.paths.cost(node) else panic("every node was a start"))
 }
 
 // Follows every chain that loses at most `margin`.
-fn Matching.explore(self, starts: [graph.Step], margin: Int, edit search: graph.Search) {
+fn Matching.explore(self, starts: [graph.Step], margin: Size, edit search: graph.Search) -> Losses {
+  proved require @is_certified()
+  claim @has_no_shortcut(result)
+  claim every start in starts { result.at(start.to) <= start.cost }
+
+  var within_margin = Map<Size, Size>()
+
   // allow(slow-guard): checking the starts takes no longer than queueing them.
   search.start(starts)
   while search.next() is some((node, loss)) and loss <= margin {
+    within_margin[node] = loss
     if node != @settled() { @offer_moves(node, edit search) }
   }
+
+  losses = Losses { within_margin, too_much: margin + 1 }
+  if not (starts.all(start => losses.at(start.to) <= start.cost) and @is_complete(losses)) {
+    panic("the search for rivals missed a chain")
+  }
+
+  losses
+}
+
+// A rival that was missed would let a stay be billed, so each search is checked.
+fn Matching.is_complete(self, losses: Losses) -> Bool {
+  proved require @is_certified()
+  claim if result { @has_no_shortcut(losses) }
+
+  losses.within_margin.all((node, loss) => {
+    if node == @settled() { return true }
+    losses.at(@settled()) <= loss + @prices[node] and @links_from[node].all(index => {
+      losses.at(@displaced_by(@links[index])) <= loss + @slack(@links[index])
+    })
+  })
 }

@@ -73,3 +73,12 @@ test "the rivals are the links of every choice that's within the margin" (
 
   expect matching.rivals(margin) == expected
 }
+
+test "the check of a search notices a chain that it missed" {
+  matching = best(4, [link(0, 1, 60), link(2, 3, 60), link(0, 3, 55), link(2, 1, 55)])
+  var search = matching.new_search()
+  var losses = matching.explore([graph.Step { to: 0, cost: 0 }], 10, edit search)
+  expect matching.is_complete(losses)
+  expect losses.within_margin.swap_remove(2) is not none
+  expect not matching.is_complete(losses)
+}

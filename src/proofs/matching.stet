@@ -5,6 +5,8 @@ spec fn price_of(link: Link, prices: [Int]) -> Int {
   (prices.get(link.left) else 0) + (prices.get(link.right) else 0)
 }
 
+spec fn slack_of(link: Link, prices: [Int]) -> Int { price_of(link, prices) - link.score }
+
 spec fn total_price(links: [Link], choice: [Size], prices: [Int]) -> Int {
   choice.sum(index => if links.get(index) is some(link) { price_of(link, prices) } else { 0 })
 }
@@ -57,7 +59,7 @@ proof fn slack_is_lost(links: [Link], choice: [Size], prices: [Int]) {
   require is_choice(links, choice), are_high_enough(links, prices)
   claim total(links, choice) <= prices.sum()
   claim every index in choice {
-    total(links, choice) + price_of(links[index], prices) - links[index].score <= prices.sum()
+    total(links, choice) + slack_of(links[index], prices) <= prices.sum()
   }
 
   pays_each_price_once(links, choice, prices)
@@ -69,8 +71,7 @@ proof fn slack_adds_up(links: [Link], choice: [Size], prices: [Int]) {
   require are_high_enough(links, prices)
   claim total(links, choice) <= total_price(links, choice, prices)
   claim every index in choice {
-    total(links, choice) + price_of(links[index], prices) - links[index].score
-      <= total_price(links, choice, prices)
+    total(links, choice) + slack_of(links[index], prices) <= total_price(links, choice, prices)
   }
 
   if not choice.is_empty() { slack_adds_up(links, choice[..choice.size - 1], prices) }
@@ -87,4 +88,87 @@ proof fn scores_the_prices(matching: Matching, prices: [Int]) {
   prove are_all_paid(matching.links, choice, prices)
   pays_each_price_once(matching.links, choice, prices)
   prove total(matching.links, choice) == total_price(matching.links, choice, prices)
+}
+
+proof fn slack_rules_out(matching: Matching, prices: [Int], index: Size, margin: Int) {
+  require matching.is_consistent(), matching.is_certified_by(prices), index < matching.links.size
+  claim if slack_of(matching.links[index], prices) > margin { matching.is_ruled_out(index, margin) }
+
+  scores_the_prices(matching, prices)
+  prove every other: List<Size> {
+    if is_choice(matching.links, other) and other.has(index) {
+      total(matching.links, other) + slack_of(matching.links[index], prices) <= prices.sum()
+    }
+  } by {
+    slack_is_lost(matching.links, other, prices)
+  }
+}
+
+spec fn Matching.holder_of(self, link: Link) -> Size {
+  if @chosen_at[link.right] is some(held) { @links[held].left } else { @prices.size }
+}
+
+spec fn Matching.partners_price(self, left: Size) -> Int {
+  if @chosen_at[left] is some(held) { @prices[@links[held].right] } else { 0 }
+}
+
+// No move reaches a node for less than `losses` says.
+spec fn Matching.has_no_shortcut(self, losses: Losses) -> Bool {
+  every link in @links {
+    losses.at(@holder_of(link)) <= losses.at(link.left) + slack_of(link, @prices)
+      and losses.at(@settled()) <= losses.at(link.left) + @prices[link.left]
+  }
+}
+
+spec fn Matching.is_at_most_vacating(self, to_free: Losses) -> Bool {
+  every link in @links { to_free.at(link.left) <= @partners_price(link.left) }
+}
+
+// How much of a chosen link's price can move from its right end to its left one.
+spec fn Matching.shift(self, to_reach: Losses, to_free: Losses, left: Size) -> Int {
+  min(to_reach.at(left) - to_reach.at(@settled()), to_free.at(left))
+}
+
+spec fn Matching.shifted_price(self, to_reach: Losses, to_free: Losses, node: Size) -> Int {
+  held = @chosen_at[node] else return 0
+  shift = @shift(to_reach, to_free, @links[held].left)
+  if node == @links[held].left { @prices[node] + shift } else { @prices[node] - shift }
+}
+
+// The two searches give other prices that certify the same links. Under those, the link's slack is
+// at least the shortfall that `rivals` works out.
+proof fn falls_short(
+  matching: Matching,
+  to_reach: Losses,
+  to_free: Losses,
+  index: Size,
+  margin: Int,
+) {
+  require matching.is_certified(), index < matching.links.size
+  require matching.has_no_shortcut(to_reach), matching.has_no_shortcut(to_free)
+  require matching.is_at_most_vacating(to_free)
+  require to_reach.at(matching.holder_of(matching.links[index])) == 0
+
+  spec link = matching.links[index]
+  spec upset = min(to_reach.at(link.left), to_reach.at(matching.settled()) + to_free.at(link.left))
+  claim if slack_of(link, matching.prices) + upset > margin { matching.is_ruled_out(index, margin) }
+
+  spec shifted =
+    range_list(0, matching.prices.size).map(node => matching.shifted_price(to_reach, to_free, node))
+  prove every node, price in shifted { price == matching.shifted_price(to_reach, to_free, node) }
+  prove every other in matching.links {
+    shifted[other.left]
+      == matching.prices[other.left] + matching.shift(to_reach, to_free, other.left)
+  }
+
+  prove every other in matching.links {
+    shifted[other.right]
+      == matching.prices[other.right] - matching.shift(to_reach, to_free, matching.holder_of(other))
+  }
+
+  prove every price in shifted { price >= 0 }
+  prove every other in matching.links { slack_of(other, shifted) >= 0 }
+  prove matching.is_certified_by(shifted)
+  prove slack_of(link, shifted) >= slack_of(link, matching.prices) + upset
+  slack_rules_out(matching, shifted, index, margin)
 }
