@@ -62,11 +62,6 @@ pub fn best(node_count: Size, take links: List<Link>) -> Matching {
 pub fn Matching.chosen(self) -> List<Size> {
   proved require @is_certified()
   claim result == @choice() and is_choice(@links, result)
-  claim every other: List<Size> {
-    if is_choice(@links, other) { total(@links, other) <= total(@links, result) }
-  } by {
-    slack_is_lost(@links, other, @prices)
-  }
 
   proof scores_the_prices(self, @prices)
   var chosen = List<Size>()
@@ -77,6 +72,14 @@ pub fn Matching.chosen(self) -> List<Size> {
   }
 
   chosen
+}
+
+pub proof fn no_choice_scores_more(matching: Matching, other: [Size]) {
+  require matching.is_certified(), is_choice(matching.links, other)
+  claim total(matching.links, other) <= total(matching.links, matching.choice())
+
+  scores_the_prices(matching, matching.prices)
+  slack_is_lost(matching.links, other, matching.prices)
 }
 
 fn Matching.is_chosen(self, index: Size) -> Bool { @chosen_at[@links[index].left] == index }

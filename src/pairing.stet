@@ -1,4 +1,6 @@
 // Pairs arrivals with departures across the whole period.
+part proofs/pairing
+
 import ./candidates { Candidate }
 import ./ledger { Doubt, Rules, Stay }
 import ./matching { Link }
@@ -16,12 +18,30 @@ pub data Outcome {
   unmatched: List<Size>,
 }
 
+// A way to pair the period is some of the possible stays, of which no two share a reading.
+spec fn is_pairing(stays: [Candidate], possible: [Candidate]) -> Bool {
+  (every one in stays { possible.has(one) }) and every at, one in stays {
+    every earlier in stays[..at] { not clash(earlier, one) }
+  }
+}
+
+spec fn clash(a: Candidate, b: Candidate) -> Bool {
+  ledger.has_reading(a.pair, b.pair.entry) or ledger.has_reading(a.pair, b.pair.exit)
+}
+
+spec fn total(stays: [Candidate]) -> Int { stays.sum(one => one.score) }
+
+spec fn is_about_as_good(other: [Candidate], chosen: [Candidate], possible: [Candidate]) -> Bool {
+  is_pairing(other, possible) and total(other) >= total(chosen) - 10
+}
+
 spec fn as_candidate(stay: Stay) -> Candidate { Candidate { pair: stay.pair, score: stay.score } }
 
+spec fn Outcome.chosen(self) -> [Candidate] { @stays.map(stay => as_candidate(stay)) }
+
 spec fn applies(doubt: Doubt, stay: Stay, outcome: Outcome, lot: Timeline, rules: Rules) -> Bool {
-  chosen = outcome.stays.map(other => as_candidate(other))
   ledger.applies(doubt, lot.readings, stay.pair, outcome.rivals.map(rival => rival.pair), rules)
-    or proposals.applies(doubt, lot, chosen, rules.long_stay, as_candidate(stay))
+    or proposals.applies(doubt, lot, outcome.chosen(), rules.long_stay, as_candidate(stay))
 }
 
 spec fn is_well_read(plate: Str, reading: Reading) -> Bool {
@@ -42,6 +62,22 @@ pub fn pair_up(lot: Timeline, rules: Rules) -> Outcome {
   claim every stay in result.stays {
     if stay.is_firm() {
       ledger.is_safe_to_bill(lot.readings, stay.pair, result.rivals.map(rival => rival.pair), rules)
+    }
+  }
+
+  // No way to pair the possible stays has a higher total.
+  spec all_possible = candidates.find(lot, rules.long_stay)
+  claim is_pairing(result.chosen(), all_possible)
+  claim every other: List<Candidate> {
+    if is_pairing(other, all_possible) { total(other) <= total(result.chosen()) }
+  }
+
+  // If another way is about as good, then each stay that's only in that one is listed as a rival,
+  // and each that's only in this one goes to review.
+  claim every other: List<Candidate> {
+    if is_about_as_good(other, result.chosen(), all_possible) {
+      (every one in other { result.chosen().has(one) or result.rivals.has(one) })
+        and every stay in result.stays { other.has(as_candidate(stay)) or not stay.is_firm() }
     }
   }
 
@@ -77,11 +113,7 @@ pub fn pair_up(lot: Timeline, rules: Rules) -> Outcome {
   }
 
   possible = candidates.find(lot, rules.long_stay)
-  links = possible.map(one => Link { left: one.pair.entry, right: one.pair.exit, score: one.score })
-  best = matching.best(lot.readings.size, links)
-  chosen = best.chosen().map(link => possible[link])
-  rivals = best.rivals(margin).map(rival => possible[rival.link])
-
+  (chosen, rivals) = choose(lot.readings.size, possible)
   settled = ledger.settle(
     lot.readings,
     proposals.of(lot, chosen, rules.long_stay),
@@ -89,10 +121,77 @@ pub fn pair_up(lot: Timeline, rules: Rules) -> Outcome {
     rules,
   )
   outcome = Outcome { stays: settled.stays, rivals, unmatched: settled.unmatched }
-  prove outcome.stays.map(stay => as_candidate(stay)) == chosen
+  prove outcome.chosen() == chosen
   prove every stay in outcome.stays {
     stay.is_firm() or applies(stay.doubts[0], stay, outcome, lot, rules)
   }
 
   outcome
+}
+
+// Returns the best way to pair the period, and its rivals.
+fn choose(reading_count: Size, possible: [Candidate]) -> (List<Candidate>, List<Candidate>) {
+  claim is_pairing(result.0, possible) and every rival in result.1 { possible.has(rival) }
+  claim every other: List<Candidate> {
+    if is_pairing(other, possible) { total(other) <= total(result.0) }
+  }
+
+  claim every other: List<Candidate> {
+    if is_about_as_good(other, result.0, possible) {
+      every one in other { result.0.has(one) or result.1.has(one) }
+    }
+  }
+
+  // A stay that scores more than the margin can't just be left out.
+  claim every other: List<Candidate> {
+    if is_about_as_good(other, result.0, possible) {
+      every one in result.0 {
+        one.score <= 10 or any taken in other { clash(taken, one) }
+      }
+    }
+  }
+
+  links = possible.map(one => Link { left: one.pair.entry, right: one.pair.exit, score: one.score })
+  best = matching.best(reading_count, links)
+  places = best.chosen()
+  chosen = places.map(link => possible[link])
+  found = best.rivals(margin)
+  rivals = found.map(rival => possible[rival.link])
+
+  proof is_the_same_as_its_links(chosen, places, possible, best.links)
+  prove every other: List<Candidate> {
+    if is_pairing(other, possible) { total(other) <= total(chosen) }
+  } by {
+    scores_no_more(other, best, possible)
+  }
+
+  prove every other: List<Candidate> {
+    if is_about_as_good(other, chosen, possible) {
+      every one in other { chosen.has(one) or rivals.has(one) }
+    }
+  } by {
+    spec taken = places_of(other, possible)
+    is_the_same_as_its_links(other, taken, possible, best.links)
+    prove every index in taken { not best.is_ruled_out(index, margin) } by {
+      unfold best.is_ruled_out(index, margin)
+    }
+  }
+
+  prove every other: List<Candidate> {
+    if is_about_as_good(other, chosen, possible) {
+      every one in chosen {
+        one.score <= 10 or any taken in other { clash(taken, one) }
+      }
+    }
+  } by {
+    prove every one in chosen {
+      one.score <= 10 or any taken in other { clash(taken, one) }
+    } by {
+      if every taken in other { not clash(taken, one) } {
+        scores_no_more(other + [one], best, possible)
+      }
+    }
+  }
+
+  (chosen, rivals)
 }

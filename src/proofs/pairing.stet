@@ -1,0 +1,48 @@
+// Carries what matching.stet proves of links over to the possible stays that they stand for.
+part of pairing
+
+spec fn are_links_of(links: [Link], possible: [Candidate]) -> Bool {
+  links.size == possible.size and every index, one in possible {
+    links[index].left == one.pair.entry
+      and links[index].right == one.pair.exit
+      and links[index].score == one.score
+  }
+}
+
+spec fn places_of(stays: [Candidate], possible: [Candidate]) -> [Size] {
+  claim if possible.size <= Size.largest() and every one in stays { possible.has(one) } {
+    are_at(stays, result, possible)
+  }
+
+  last = stays.last() else return []
+  found = possible.find(last) else 0
+  place: Size = if found <= Size.largest() { found } else { 0 }
+  places_of(stays[..stays.size - 1], possible) + [place]
+}
+
+spec fn are_at(stays: [Candidate], places: [Size], possible: [Candidate]) -> Bool {
+  stays.size == places.size and every at, place in places { possible.get(place) == stays[at] }
+}
+
+proof fn is_the_same_as_its_links(
+  stays: [Candidate],
+  places: [Size],
+  possible: [Candidate],
+  links: [Link],
+) {
+  require are_links_of(links, possible), are_at(stays, places, possible)
+  claim matching.is_choice(links, places) == is_pairing(stays, possible)
+  claim matching.total(links, places) == total(stays)
+
+  if not stays.is_empty() {
+    is_the_same_as_its_links(stays[..stays.size - 1], places[..places.size - 1], possible, links)
+  }
+}
+
+proof fn scores_no_more(other: [Candidate], best: matching.Matching, possible: [Candidate]) {
+  require best.is_certified(), are_links_of(best.links, possible), is_pairing(other, possible)
+  claim total(other) <= matching.total(best.links, best.choice())
+
+  is_the_same_as_its_links(other, places_of(other, possible), possible, best.links)
+  matching.no_choice_scores_more(best, places_of(other, possible))
+}
