@@ -49,9 +49,9 @@ fn save(folder: cli.File, files: Report) {
   }
 
   file_trees.save_tree_with(folder.path(), options, tree => {
-    tree.add_file("firm.csv", fill: add => add(files.firm))
-    tree.add_file("review.csv", fill: add => add(files.review))
-    tree.add_file("unmatched.csv", fill: add => add(files.unmatched))
+    tree.add_file("firm.csv", fill: add => add(files.firm.text))
+    tree.add_file("review.csv", fill: add => add(files.review.text))
+    tree.add_file("unmatched.csv", fill: add => add(files.unmatched.text))
   }) catch e {
     fail Failure.write_failed("can't create {folder.text()}: {e}")
   }

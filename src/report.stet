@@ -1,19 +1,55 @@
 // Writes the outcome as the three files that the operator gets.
-import csv
 import graph
 import ./ledger { Stay }
 import ./pairing { Outcome }
 import ./readings { Reading }
+import ./sheets { Draft, Sheet }
 import ./tariff { Money, Tariff }
 import ./timeline { Pair, Timeline }
 
-pub data Report { firm: Text, review: Text, unmatched: Text, summary: Text }
+pub data Report { firm: Sheet, review: Sheet, unmatched: Sheet, summary: Text }
 
 const stay_columns: List<Text> = ["plate", "fee", "minutes", "score"]
   + ["entry_id", "entry_time", "entry_plate", "entry_confidence"]
   + ["exit_id", "exit_time", "exit_plate", "exit_confidence"]
 
+// The four cells that begin at `at` describe this reading.
+spec fn shows_reading(row: [Text], at: Size, reading: Reading) -> Bool {
+  row.get(at) == reading.id
+    and row.get(at + 1) == reading.time_text
+    and row.get(at + 2) == reading.plate
+}
+
+spec fn shows_pair(row: [Text], at: Size, lot: Timeline, pair: Pair) -> Bool {
+  (lot.readings.get(pair.entry) is some(entry) and shows_reading(row, at, entry))
+    and lot.readings.get(pair.exit) is some(exit)
+    and shows_reading(row, at + 4, exit)
+}
+
+spec fn shows_stay(row: [Text], at: Size, lot: Timeline, stay: Stay) -> Bool {
+  row.get(at) == stay.plate
+    and row.get(at + 1) == "{stay.fee}"
+    and row.get(at + 2) == "{stay.minutes}"
+    and row.get(at + 3) == "{stay.score}"
+    and shows_pair(row, at + 4, lot, stay.pair)
+}
+
+// Below its header, the sheet has one row for each of these stays, and no others.
+pub spec fn bills_just(sheet: Sheet, lot: Timeline, stays: [Stay]) -> Bool {
+  sheet.rows.size == 1 + stays.size
+    and every at, stay in stays { shows_stay(sheet.rows[1 + at], 0, lot, stay) }
+}
+
+pub spec fn lists_just(sheet: Sheet, lot: Timeline, readings: [Size]) -> Bool {
+  sheet.rows.size == 1 + readings.size and every at, index in readings {
+    lot.readings.get(index) is some(reading) and shows_reading(sheet.rows[1 + at], 0, reading)
+  }
+}
+
 pub fn of(lot: Timeline, outcome: Outcome, prices: Tariff) -> Report {
+  claim bills_just(result.firm, lot, outcome.stays.filter(stay => stay.is_firm()))
+  claim lists_just(result.unmatched, lot, outcome.unmatched)
+
   cases = case_numbers(outcome)
   firm_count = outcome.stays.count(stay => stay.is_firm())
   Report {
@@ -47,16 +83,23 @@ fn case_numbers(outcome: Outcome) -> Map<Size, Int> {
   cases
 }
 
-fn firm_csv(lot: Timeline, outcome: Outcome) -> Text {
-  var out = new_writer(stay_columns)
-  for stay in outcome.stays {
-    if stay.is_firm() { out.write_row(stay_cells(lot, stay)) }
+fn firm_csv(lot: Timeline, outcome: Outcome) -> Sheet {
+  claim bills_just(result, lot, outcome.stays.filter(stay => stay.is_firm()))
+
+  var out = Draft.new(stay_columns)
+  for done, stay in outcome.stays {
+    spec billed = outcome.stays[..done].filter(other => other.is_firm())
+
+    invariant out.rows.size == 1 + billed.size
+    invariant every at, other in billed { shows_stay(out.rows[1 + at], 0, lot, other) }
+
+    if stay.is_firm() { out.add(stay_cells(lot, stay)) }
   }
 
-  out.take_text()
+  out.finish()
 }
 
-fn review_csv(lot: Timeline, outcome: Outcome, cases: Map<Size, Int>, prices: Tariff) -> Text {
+fn review_csv(lot: Timeline, outcome: Outcome, cases: Map<Size, Int>, prices: Tariff) -> Sheet {
   var rows = List<(Size, List<Text>)>()  // Each with its entry.
   for stay in outcome.stays {
     if stay.is_firm() { continue }
@@ -73,34 +116,31 @@ fn review_csv(lot: Timeline, outcome: Outcome, cases: Map<Size, Int>, prices: Ta
 
   rows.sort_by_int(((entry, _)) => case_of(cases, entry))
   heading: List<Text> = ["case", "role", "doubts"]
-  var out = new_writer(heading + stay_columns)
-  for (entry, cells) in rows { out.write_row(["{case_of(cases, entry)}"] + cells) }
-  out.take_text()
+  var out = Draft.new(heading + stay_columns)
+  for (entry, cells) in rows { out.add(["{case_of(cases, entry)}"] + cells) }
+  out.finish()
 }
 
 fn case_of(cases: Map<Size, Int>, reading: Size) -> Int {
   cases.get(reading) else panic("each row for review has a case")
 }
 
-fn unmatched_csv(lot: Timeline, outcome: Outcome, cases: Map<Size, Int>) -> Text {
-  var out = new_writer(["id", "time", "plate", "confidence", "direction", "case"])
+fn unmatched_csv(lot: Timeline, outcome: Outcome, cases: Map<Size, Int>) -> Sheet {
+  claim lists_just(result, lot, outcome.unmatched)
+
+  var out = Draft.new(["id", "time", "plate", "confidence", "direction", "case"])
   for index in outcome.unmatched {
     reading = lot.readings[index]
     case = if cases.get(index) is some(number) { "{number}" } else { "" }
-    out.write_row(reading_cells(reading) + ["{reading.direction.name}", case])
+    out.add(reading_cells(reading) + ["{reading.direction.name}", case])
   }
 
-  out.take_text()
-}
-
-// Anyone can show a gate a plate that reads as a formula, and staff open these in spreadsheets.
-fn new_writer(columns: [Text]) -> csv.Writer {
-  var out = csv.Writer.for_people(',', line_ending: :lf)
-  out.write_row(columns)
-  out
+  out.finish()
 }
 
 fn stay_cells(lot: Timeline, stay: Stay) -> List<Text> {
+  claim shows_stay(result, 0, lot, stay)
+
   [stay.plate] + pair_cells(lot, stay.pair, stay.fee, stay.minutes, stay.score)
 }
 

@@ -1,3 +1,4 @@
+import csv
 import random
 import ./ledger { Rules }
 import ./samples
@@ -20,14 +21,14 @@ const mixed_day = """
 
 test "only firm stays are in the file for billing" {
   report = report_of(mixed_day)
-  expect report.firm.lines()[1..] == [
+  expect report.firm.text.lines()[1..] == [
     "XY77XYX,2.00,100,58,c,2027-02-01T07:20:00Z,XY77XYX,0.90,e,2027-02-01T09:00:00Z,XY77XYX,0.90",
   ]
   expect report.summary == "1 firm stay, 2 doubtful stays, 2 unmatched readings"
 }
 
 test "a rival is listed in the same case as the stay that it competes with" {
-  rows = csv.rows(report_of(mixed_day).review, ',')
+  rows = csv.rows(report_of(mixed_day).review.text, ',')
   expect rows.map(row => (row[..8] + [row[11]]).join(",")) == [
     "case,role,doubts,plate,fee,minutes,score,entry_id,exit_id",
     "1,proposed,long_stay,LM44NPR,12.50,1920,32,b,h",
@@ -37,7 +38,7 @@ test "a rival is listed in the same case as the stay that it competes with" {
 }
 
 test "an unmatched reading names its case, and can't run as a formula" {
-  expect csv.rows(report_of(mixed_day).unmatched, ',').map(row => row.join(",")) == [
+  expect csv.rows(report_of(mixed_day).unmatched.text, ',').map(row => row.join(",")) == [
     "id,time,plate,confidence,direction,case",
     "a,2027-02-01T07:00:00Z,AB10CDE,0.80,entry,2",
     "g,2027-02-01T18:00:00Z,'=SUM(A1),0.05,exit,",
@@ -64,17 +65,21 @@ data Listed {
 
 Listed is csv.Csv
 
+fn texts_of(report: Report) -> List<Text> {
+  [report.firm.text, report.review.text, report.unmatched.text, report.summary]
+}
+
 test "the files keep the rules, whatever the readings and their order" (seed: u32) {
   var rng = random.new(seed), lines = crowded_lines(edit rng)
   rules = samples.rules(["2 10:00 11:00"])
   report = report_of(lines.join("\n"), rules)
-  firm = csv.decode<Listed>(report.firm, ',', csv.RecordOptions { allow_missing: ["role"] })
-  review = csv.decode<Listed>(report.review, ',')
+  firm = csv.decode<Listed>(report.firm.text, ',', csv.RecordOptions { allow_missing: ["role"] })
+  review = csv.decode<Listed>(report.review.text, ',')
 
   stays = firm + review.filter(row => row.role == "proposed")
   ids = stays.map(row => row.entry_id)
     + stays.map(row => row.exit_id)
-    + csv.rows(report.unmatched, ',')[1..].map(row => row[0])
+    + csv.rows(report.unmatched.text, ',')[1..].map(row => row[0])
   expect ids.sorted() == List.filled_by(lines.size, id => "r{id}").sorted()
   expect (firm + review).all(row => row.entry_time < row.exit_time)
 
@@ -86,5 +91,5 @@ test "the files keep the rules, whatever the readings and their order" (seed: u3
   }
 
   rng.shuffle(edit lines)
-  expect report_of(lines.join("\n"), rules) == report
+  expect texts_of(report_of(lines.join("\n"), rules)) == texts_of(report)
 }
