@@ -1,5 +1,6 @@
 // Writes the outcome as the three files that the operator gets.
 import graph
+import ./candidates { Candidate }
 import ./ledger { Stay }
 import ./pairing { Outcome }
 import ./readings { Reading }
@@ -7,7 +8,13 @@ import ./sheets { Draft, Sheet }
 import ./tariff { Money, Tariff }
 import ./timeline { Pair, Timeline }
 
-pub data Report { firm: Sheet, review: Sheet, unmatched: Sheet, summary: Text }
+pub data Report {
+  firm: Sheet,
+  review: Sheet,
+  unmatched: Sheet,
+  summary: Text,
+  cases: ProofOnly<Map<Size, Int>>,  // By reading.
+}
 
 const stay_columns: List<Text> = ["plate", "fee", "minutes", "score"]
   + ["entry_id", "entry_time", "entry_plate", "entry_confidence"]
@@ -35,20 +42,52 @@ spec fn shows_stay(row: [Text], at: Size, lot: Timeline, stay: Stay) -> Bool {
 }
 
 // Below its header, the sheet has one row for each of these stays, and no others.
-pub spec fn bills_just(sheet: Sheet, lot: Timeline, stays: [Stay]) -> Bool {
+spec fn bills_just(sheet: Sheet, lot: Timeline, stays: [Stay]) -> Bool {
   sheet.rows.size == 1 + stays.size
     and every at, stay in stays { shows_stay(sheet.rows[1 + at], 0, lot, stay) }
 }
 
-pub spec fn lists_just(sheet: Sheet, lot: Timeline, readings: [Size]) -> Bool {
+spec fn lists_just(sheet: Sheet, lot: Timeline, readings: [Size]) -> Bool {
   sheet.rows.size == 1 + readings.size and every at, index in readings {
     lot.readings.get(index) is some(reading) and shows_reading(sheet.rows[1 + at], 0, reading)
   }
 }
 
+// The row names the case of both readings, so rows that share a reading are in one case.
+spec fn shows_case(row: [Text], pair: Pair, cases: Map<Size, Int>) -> Bool {
+  cases.get(pair.entry) is some(case) and cases.get(pair.exit) == case and row.get(0) == "{case}"
+}
+
+spec fn shows_doubtful(row: [Text], lot: Timeline, stay: Stay, cases: Map<Size, Int>) -> Bool {
+  shows_case(row, stay.pair, cases) and row.get(1) == "proposed" and shows_stay(row, 3, lot, stay)
+}
+
+spec fn shows_rival(row: [Text], lot: Timeline, rival: Candidate, cases: Map<Size, Int>) -> Bool {
+  shows_case(row, rival.pair, cases)
+    and row.get(1) == "rival"
+    and row.get(6) == "{rival.score}"
+    and shows_pair(row, 7, lot, rival.pair)
+}
+
+// The sheet has a row for each doubtful stay and each rival, and only as many rows as those.
+spec fn reviews_just(sheet: Sheet, lot: Timeline, outcome: Outcome, cases: Map<Size, Int>) -> Bool {
+  sheet.rows.size == 1 + outcome.stays.count(stay => not stay.is_firm()) + outcome.rivals.size
+    and (every stay in outcome.stays {
+      stay.is_firm() or any row in sheet.rows[1..] { shows_doubtful(row, lot, stay, cases) }
+    })
+    and every rival in outcome.rivals {
+      any row in sheet.rows[1..] { shows_rival(row, lot, rival, cases) }
+    }
+}
+
+pub spec fn Report.is_true_to(self, lot: Timeline, outcome: Outcome) -> Bool {
+  bills_just(@firm, lot, outcome.stays.filter(stay => stay.is_firm()))
+    and reviews_just(@review, lot, outcome, @cases)
+    and lists_just(@unmatched, lot, outcome.unmatched)
+}
+
 pub fn of(lot: Timeline, outcome: Outcome, prices: Tariff) -> Report {
-  claim bills_just(result.firm, lot, outcome.stays.filter(stay => stay.is_firm()))
-  claim lists_just(result.unmatched, lot, outcome.unmatched)
+  claim result.is_true_to(lot, outcome)
 
   cases = case_numbers(outcome)
   firm_count = outcome.stays.count(stay => stay.is_firm())
@@ -61,19 +100,38 @@ pub fn of(lot: Timeline, outcome: Outcome, prices: Tariff) -> Report {
       (outcome.stays.size - firm_count).with_noun("doubtful stay", "doubtful stays"),
       outcome.unmatched.size.with_noun("unmatched reading", "unmatched readings"),
     ].join(", "),
+    cases: proof_only(cases),
   }
 }
 
 // Doubtful stays and rivals that share readings have to be settled together, so they're one case.
 // Returns the case of each reading that's in one. Cases are numbered from 1, in order of time.
 fn case_numbers(outcome: Outcome) -> Map<Size, Int> {
+  claim has_every_case(result, outcome)
+
   doubtful = outcome.stays.filter_map(stay => if stay.is_firm() { none } else { stay.pair })
   pairs = doubtful + outcome.rivals.map(rival => rival.pair)
   var groups = graph.UnionFind.new()
-  for pair in pairs { _ = groups.union(pair.entry, pair.exit) }
+  for done, pair in pairs {
+    invariant every joined in pairs[..done] {
+      groups.smallest_in_set(joined.entry) == groups.smallest_in_set(joined.exit)
+    }
 
+    _ = groups.union(pair.entry, pair.exit)
+  }
+
+  spec grouped = groups
   var numbers = Map<Size, Int>(), cases = Map<Size, Int>()
-  for pair in pairs {
+  for done, pair in pairs {
+    invariant every reading: Size {
+      groups.smallest_in_set(reading) == grouped.smallest_in_set(reading)
+    }
+
+    invariant every reading, case in cases { numbers.get(grouped.smallest_in_set(reading)) == case }
+    invariant every numbered in pairs[..done] {
+      cases.has(numbered.entry) and cases.has(numbered.exit)
+    }
+
     next = numbers.size + 1
     number = numbers.get_or_insert(groups.find(pair.entry), next)
     cases[pair.entry] = number
@@ -81,6 +139,15 @@ fn case_numbers(outcome: Outcome) -> Map<Size, Int> {
   }
 
   cases
+}
+
+spec fn is_in_one_case(pair: Pair, cases: Map<Size, Int>) -> Bool {
+  cases.has(pair.entry) and cases.get(pair.entry) == cases.get(pair.exit)
+}
+
+spec fn has_every_case(cases: Map<Size, Int>, outcome: Outcome) -> Bool {
+  (every stay in outcome.stays { stay.is_firm() or is_in_one_case(stay.pair, cases) })
+    and every rival in outcome.rivals { is_in_one_case(rival.pair, cases) }
 }
 
 fn firm_csv(lot: Timeline, outcome: Outcome) -> Sheet {
@@ -99,26 +166,54 @@ fn firm_csv(lot: Timeline, outcome: Outcome) -> Sheet {
   out.finish()
 }
 
+data ReviewRow { case: Int, cells: List<Text> }
+
 fn review_csv(lot: Timeline, outcome: Outcome, cases: Map<Size, Int>, prices: Tariff) -> Sheet {
-  var rows = List<(Size, List<Text>)>()  // Each with its entry.
-  for stay in outcome.stays {
-    if stay.is_firm() { continue }
-    heading: List<Text> = ["proposed", stay.doubts.map(doubt => doubt.name).join(" ")]
-    rows.push((stay.pair.entry, heading + stay_cells(lot, stay)))
+  proved require has_every_case(cases, outcome)
+  claim reviews_just(result, lot, outcome, cases)
+
+  doubtful = outcome.stays.filter(stay => not stay.is_firm())
+  var rows = doubtful.map(stay => doubtful_row(lot, stay, cases))
+    + outcome.rivals.map(rival => rival_row(lot, rival, cases, prices))
+  prove every stay in doubtful {
+    any row in rows { shows_doubtful(row.cells, lot, stay, cases) }
   }
 
-  for rival in outcome.rivals {
-    minutes = tariff.started_minutes(lot.length(rival.pair))
-    heading: List<Text> = ["rival", "", ""]
-    cells = pair_cells(lot, rival.pair, prices.fee(minutes), minutes, rival.score)
-    rows.push((rival.pair.entry, heading + cells))
+  prove every rival in outcome.rivals {
+    any row in rows { shows_rival(row.cells, lot, rival, cases) }
   }
 
-  rows.sort_by_int(((entry, _)) => case_of(cases, entry))
+  rows.sort_by_int(row => row.case)
+
   heading: List<Text> = ["case", "role", "doubts"]
   var out = Draft.new(heading + stay_columns)
-  for (entry, cells) in rows { out.add(["{case_of(cases, entry)}"] + cells) }
+  for done, row in rows {
+    invariant out.rows.size == 1 + done
+    invariant every at in 0..done { out.rows[1 + at] == rows[at].cells }
+
+    out.add(row.cells)
+  }
+
+  prove every row in rows { out.rows[1..].has(row.cells) }
   out.finish()
+}
+
+fn doubtful_row(lot: Timeline, stay: Stay, cases: Map<Size, Int>) -> ReviewRow {
+  claim if is_in_one_case(stay.pair, cases) { shows_doubtful(result.cells, lot, stay, cases) }
+
+  case = case_of(cases, stay.pair.entry)
+  heading: List<Text> = ["{case}", "proposed", stay.doubts.map(doubt => doubt.name).join(" ")]
+  ReviewRow { case, cells: heading + stay_cells(lot, stay) }
+}
+
+fn rival_row(lot: Timeline, rival: Candidate, cases: Map<Size, Int>, prices: Tariff) -> ReviewRow {
+  claim if is_in_one_case(rival.pair, cases) { shows_rival(result.cells, lot, rival, cases) }
+
+  case = case_of(cases, rival.pair.entry)
+  minutes = tariff.started_minutes(lot.length(rival.pair))
+  heading: List<Text> = ["{case}", "rival", "", ""]
+  cells = pair_cells(lot, rival.pair, prices.fee(minutes), minutes, rival.score)
+  ReviewRow { case, cells: heading + cells }
 }
 
 fn case_of(cases: Map<Size, Int>, reading: Size) -> Int {
