@@ -13,6 +13,13 @@ import ./report { Report }
 import ./tariff
 import ./timeline { Timeline }
 
+// All that's ever written is a report that's true to what `pair_up` decided.
+claim before save(_, saved) {
+  any pairing.pair_up(lot, _) returned outcome { saved.is_true_to(lot, outcome) }
+}
+
+claim never uses files except [files.read, save]
+
 // Pairs a parking lot's entry and exit readings into stays.
 data Options {
   readings: cli.File,         // CSV of time, direction, plate, confidence and optionally id
