@@ -1,10 +1,12 @@
 // What a stay costs.
 import ./input
 
-// A fee for the longest time that two timestamps can span still fits in a Money.
 pub type Money = Decimal(2)
 type Price = Money where 0 <= it <= 1_000_000
 type Minutes = Int where 1 <= it <= 1_000_000_000
+
+// This is more than any two Moments are apart.
+const max_stay_minutes = 20_000_000_000
 
 data Band { up_to: Minutes, fee: Price }
 
@@ -55,7 +57,8 @@ pub fn started_minutes(length: Duration) -> Int { length.micros().ceil_div(60_00
 
 // A stay that outlasts the last band pays for that band, and starts again from the first.
 pub fn Tariff.fee(self, minutes: Int) -> Money {
-  require minutes >= 1
+  require 1 <= minutes <= max_stay_minutes
+  claim never panics  // In particular, no fee overflows.
 
   last = @bands[@bands.size - 1]
   whole_rounds = (minutes - 1) / last.up_to
@@ -63,6 +66,8 @@ pub fn Tariff.fee(self, minutes: Int) -> Money {
 }
 
 fn Tariff.band_fee(self, minutes: Int) -> Price {
+  require minutes <= @bands[@bands.size - 1].up_to
+
   // It's the fee of a band that's long enough, and no such band is cheaper.
   claim any band in @bands { minutes <= band.up_to and result == band.fee }
   claim every band in @bands {
@@ -74,8 +79,13 @@ fn Tariff.band_fee(self, minutes: Int) -> Price {
   band.fee
 }
 
+pub proof fn every_stay_has_a_fee(arrival: Moment, departure: Moment) {
+  require arrival < departure
+  claim 1 <= started_minutes(departure - arrival) <= max_stay_minutes
+}
+
 pub proof fn leaving_sooner_never_costs_more(tariff: Tariff, shorter: Int, longer: Int) {
-  require 1 <= shorter <= longer
+  require 1 <= shorter <= longer <= max_stay_minutes
   claim 0 <= tariff.fee(shorter) <= tariff.fee(longer)
 }
 
@@ -88,6 +98,7 @@ pub proof fn pays_for_the_cheapest_band_that_covers_it(tariff: Tariff, minutes: 
 }
 
 pub proof fn each_round_adds_the_last_bands_fee(tariff: Tariff, minutes: Int, longer: Int) {
-  require minutes >= 1, longer == minutes + tariff.bands[tariff.bands.size - 1].up_to
+  require 1 <= minutes <= longer <= max_stay_minutes
+  require longer == minutes + tariff.bands[tariff.bands.size - 1].up_to
   claim tariff.fee(longer) == tariff.fee(minutes) + tariff.bands[tariff.bands.size - 1].fee
 }
