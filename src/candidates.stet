@@ -17,6 +17,10 @@ pub data Candidate { pair: Pair, score: Int }
 // Returns the pairs that score above 0, in order of their entries.
 pub fn find(lot: Timeline, long_stay: Duration) -> List<Candidate> {
   claim every one in result { ledger.exit_follows_entry(lot.readings, one.pair) }
+  claim every one in result {
+    not lot.readings[one.pair.entry].plate.is_empty()
+      and not lot.readings[one.pair.exit].plate.is_empty()
+  }
 
   lengths = Lengths.learn(lot.clear_stays().map(stay => lot.length(stay)), long_stay)
   var found = List<Candidate>()

@@ -12,6 +12,12 @@ pub fn find(distinct_plates: [Text], confusions: Confusions) -> List<List<Near>>
     every near in matches { near.plate < result.size }
   }
 
+  claim every plate, matches in result {
+    every near in matches {
+      not distinct_plates[plate].is_empty() and not distinct_plates[near.plate].is_empty()
+    }
+  }
+
   spellings = distinct_plates.map(plate => plate.char_list())
   trie = Trie.of(spellings)
   parallel.map(spellings, spelling => {

@@ -45,7 +45,10 @@ spec fn applies(doubt: Doubt, stay: Stay, outcome: Outcome, lot: Timeline, rules
 }
 
 spec fn is_well_read(plate: Str, reading: Reading) -> Bool {
-  plate == reading.plate and not plate.has('?') and reading.confidence >= 50
+  plate == reading.plate
+    and not plate.is_empty()
+    and not plate.has('?')
+    and reading.confidence >= 50
 }
 
 pub fn pair_up(lot: Timeline, rules: Rules) -> Outcome {

@@ -19,6 +19,14 @@ pub type Timeline {
   claim every matches in @near {
     every near in matches { near.plate < @near.size }
   }
+  // A blank plate is near no plate, and none is near it.
+  claim every at, reading in @readings {
+    every plate, matches in @near {
+      every near in matches {
+        if reading.plate.is_empty() { @plate_of[at] != plate and @plate_of[at] != near.plate }
+      }
+    }
+  }
   // Two readings have the same number just when they have the same plate.
   claim every a, first in @readings {
     every b, second in @readings {
