@@ -113,7 +113,10 @@ pub fn of(lot: Timeline, chosen: [Candidate], long_stay: Duration) -> List<Propo
   known_cars = plates_with_clear_stays(lot)
   chosen.map(Candidate { pair, score } => {
     var doubts = List<Doubt>()
-    if is_seen_between(lot, pair, is_explained, known_cars) { doubts.push(:seen_between) }
+    if lot.plates(pair).any(plate => is_seen_between(lot, plate, pair, is_explained, known_cars)) {
+      doubts.push(:seen_between)
+    }
+
     if score < firm_score { doubts.push(:weak_match) }
     (plate, is_sure) = likeliest_plate(lot, pair)
     if not is_sure { doubts.push(:unsure_plate) }
@@ -145,41 +148,36 @@ fn plates_with_clear_stays(lot: Timeline) -> Set<Size> {
   Set.of(lot.clear_stays().map(stay => lot.plate_of[stay.entry]))
 }
 
-// This is `may_be_same_car`, in terms of what `of` has worked out.
-spec fn is_unexcused(
+// Whether the stay is interrupted by a reading of this plate, or by one of a similar plate that
+// isn't explained as another car's.
+fn is_seen_between(
   lot: Timeline,
-  end: Size,
-  reading: Size,
+  plate: Size,
+  pair: Pair,
   is_explained: [Bool],
   known_cars: Set<Size>,
 ) -> Bool {
-  lot.plate_of[reading] == lot.plate_of[end] or any near in lot.plates_near(lot.plate_of[end]) {
-    near.plate == lot.plate_of[reading]
-      and not is_explained[reading]
-      and (near.difference < 24 or not known_cars.has(near.plate))
-  }
-}
-
-// Whether the stay is interrupted by a reading of one of its own plates, or by one of a similar
-// plate that isn't explained as another car's.
-fn is_seen_between(lot: Timeline, pair: Pair, is_explained: [Bool], known_cars: Set<Size>) -> Bool {
   proved require ledger.exit_follows_entry(lot.readings, pair)
-  proved require is_explained.size == lot.readings.size
+  proved require lot.plate_of.has(plate), is_explained.size == lot.readings.size
   claim result == any reading in 0..lot.readings.size {
     lot.interrupts(reading, pair)
-      and (is_unexcused(lot, pair.entry, reading, is_explained, known_cars)
-        or is_unexcused(lot, pair.exit, reading, is_explained, known_cars))
+      and (lot.plate_of[reading] == plate or any near in lot.plates_near(plate) {
+        near.plate == lot.plate_of[reading]
+          and not is_explained[reading]
+          and (near.difference < 24 or not known_cars.has(near.plate))
+      })
   }
 
-  lot.plates(pair).any(plate => {
-    if lot.readings_during(plate, pair).any(other => lot.interrupts(other, pair)) { return true }
-    lot.plates_near(plate).any(near => {
-      // A fleet's plates run in sequence, and one car's missed exit mustn't hold all of its peers.
-      if near.difference >= plates.other_cost and known_cars.has(near.plate) { return false }
-      lot.readings_during(near.plate, pair)
-        .any(other => not is_explained[other] and lot.interrupts(other, pair))
-    })
-  })
+  if lot.readings_during(plate, pair).any(other => lot.interrupts(other, pair)) { return true }
+  for near in lot.plates_near(plate) {
+    // A fleet's plates run in sequence, and one car's missed exit mustn't hold all of its peers.
+    if near.difference >= plates.other_cost and known_cars.has(near.plate) { continue }
+    for other in lot.readings_during(near.plate, pair) {
+      if not is_explained[other] and lot.interrupts(other, pair) { return true }
+    }
+  }
+
+  false
 }
 
 // Returns the plate to bill, and whether that's clear enough to bill it automatically.
