@@ -58,6 +58,16 @@ test "the limit on long stays can be moved" with scenarios {
   })
 }
 
+test "by default, a stay of 16 hours is billed, and one a second longer isn't" with scenarios {
+  with_tool(() => {
+    text = samples.readings_csv("a 1 07:00 entry AB12CDE 1\nb 1 23:00 exit AB12CDE 1")
+    write_file("readings.csv", text)
+    expect run_command("{inputs} --out a").stdout.starts_with("1 firm stay, 0 doubtful")
+    write_file("readings.csv", text.replace("23:00:00", "23:00:01"))
+    expect run_command("{inputs} --out b").stdout.starts_with("0 firm stays, 1 doubtful")
+  })
+}
+
 test "a file that's wrong or missing is named, and nothing is written" with scenarios {
   with_tool(() => {
     expect run_command("{inputs} --outages x --out week")

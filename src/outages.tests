@@ -23,3 +23,8 @@ test "an outage can't end before it starts" {
     message: "line 2: end is before start",
   }
 }
+
+test "an outage may last just an instant" {
+  outages = parse("start,end\n2027-02-01T12:00:00Z,2027-02-01T12:00:00Z\n")
+  expect any_between(outages, at("08:00"), at("17:00"))
+}

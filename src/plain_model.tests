@@ -202,3 +202,20 @@ test "the stays, scores, rivals, doubts and plates are the plain model's" (seed:
     expect_as_modeled(random_lines(edit rng), rules)
   }
 }
+
+// In a file without ids, a reading's id is its line, so it changes with the order.
+fn numbered_by_line(lines: [Text]) -> Text {
+  List.filled_by(lines.size, at => "{at} {lines[at].cut(' ').1 else panic("six words")}").join("\n")
+}
+
+test "neither the order of the rows nor their ids affect the pairing" (seed: u32) {
+  var rng = random.new(seed), lines = random_lines(edit rng)
+
+  // Each of these is like another reading in all but its direction.
+  lines += lines
+    .filter(line => line.contains("entry") and rng.chance(0.3))
+    .map(line => line.replace("entry", "exit"))
+  before = pairing.pair_up(samples.timeline_of(numbered_by_line(lines)), samples.rules())
+  rng.shuffle(edit lines)
+  expect pairing.pair_up(samples.timeline_of(numbered_by_line(lines)), samples.rules()) == before
+}

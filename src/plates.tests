@@ -24,6 +24,13 @@ test "plates with too little in common aren't compared" {
   expect apart("", "") is none and apart("???", "???") is none
 }
 
+test "the limit is 6 points for each character, and at most 40" {
+  expect apart("AB12", "AX12") == 24
+  expect apart("AB1", "A8?") is none  // 20 points.
+  expect apart("AB10CDEFG", "A81OCDEFX") == 40
+  expect apart("AB10CDEFG", "A8?0CDEFX") is none  // 44 points.
+}
+
 test "a cell of the table holds one character" {
   expect parse_confusions("first,second\n0," + each("", "OO", "?", "-")) fails input.Invalid {
     message: "line 2: second must be one character of a plate",

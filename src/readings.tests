@@ -40,3 +40,8 @@ test "a mistake is reported with its line" {
   expect problem_with("") == "line 1: there's no column called time"
   expect problem_with(header + "a,b\n").starts_with("line 2: ")
 }
+
+test "a file with two columns of one name is refused" {
+  expect problem_with("time,direction,plate,confidence,{each("plate", " Plate")}\n")
+    .starts_with("line 1: ")
+}

@@ -24,6 +24,10 @@ test "the dearest tariff can price ten thousand years" {
   expect parse(header + "1,1000000\n").fee(5_300_000_000) == 5_300_000_000_000_000
 }
 
+test "a band may cost the same as the one above it, and last a billion minutes" {
+  expect parse(header + "60,2\n1000000000,2\n").fee(1_000_000_000) == 2
+}
+
 test "a tariff that makes no sense is refused" {
   expect problem_with("") == "line 1: the tariff has no bands"
   expect problem_with(each("0,1", "1.5,1", "1000000001,1")).starts_with("line 2: up_to_minutes")
