@@ -37,6 +37,13 @@ test "a rival is listed in the same case as the stay that it competes with" {
   ]
 }
 
+test "a stay's row names all of its doubts" {
+  report = report_of("a 1 07:00 entry AB12CDE 0.4\nb 2 07:00 exit AB12CDE 0.4", samples.rules([
+    "1 12:00 13:00",
+  ]))
+  expect csv.rows(report.review.text, ',')[1][2] == "outage long_stay weak_match unsure_plate"
+}
+
 test "an unmatched reading names its case, and can't run as a formula" {
   expect csv.rows(report_of(mixed_day).unmatched.text, ',').map(row => row.join(",")) == [
     "id,time,plate,confidence,direction,case",
@@ -92,4 +99,41 @@ test "the files keep the rules, whatever the readings and their order" (seed: u3
 
   rng.shuffle(edit lines)
   expect texts_of(report_of(lines.join("\n"), rules)) == texts_of(report)
+}
+
+data Reviewed { case: Int, role: Text, entry_id: Text, exit_id: Text, entry_time: Moment }
+
+Reviewed is csv.Csv
+
+// The readings that `start` leads to, by way of rows that share one.
+fn linked_readings(start: Reviewed, rows: [Reviewed]) -> Set<Text> {
+  var ids = Set.of([start.entry_id])
+  for _ in rows {
+    for row in rows {
+      if ids.has(row.entry_id) or ids.has(row.exit_id) { ids.extend([row.entry_id, row.exit_id]) }
+    }
+  }
+
+  ids
+}
+
+test "a case is just the rows that are linked by their readings, and cases are in order" (
+  seed: u32,
+) {
+  var rng = random.new(seed)
+  report = report_of(crowded_lines(edit rng).join("\n"))
+  rows = csv.decode<Reviewed>(report.review.text, ',')
+  for row in rows {
+    linked = linked_readings(row, rows)
+    expect rows.all(other => (other.case == row.case) == linked.has(other.entry_id))
+  }
+
+  firsts = rows.chunks_by(row => row.case).map(case => case[0])
+  expect firsts.map(row => row.case) == List.filled_by(firsts.size, at => at + 1)
+  expect firsts.all(row => row.role == "proposed") and firsts.map(row => row.entry_time).is_sorted()
+
+  for cells in csv.rows(report.unmatched.text, ',')[1..] {
+    in_rival = rows.first_where(row => row.entry_id == cells[0] or row.exit_id == cells[0])
+    expect cells[5] == if in_rival is some(row) { "{row.case}" } else { "" }
+  }
 }
