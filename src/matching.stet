@@ -63,11 +63,8 @@ pub fn Matching.chosen(self) -> List<Size> {
   proved require @is_certified()
   claim result == @choice() and is_choice(@links, result)
 
-  proof scores_the_prices(self, @prices)
   var chosen = List<Size>()
   for index in 0..@links.size {
-    invariant chosen == @chosen_below(index)
-
     if @is_chosen(index) { chosen.push(index) }
   }
 

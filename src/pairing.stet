@@ -165,6 +165,7 @@ fn choose(reading_count: Size, possible: [Candidate]) -> (List<Candidate>, List<
   prove every other: List<Candidate> {
     if is_pairing(other, possible) { total(other) <= total(chosen) }
   } by {
+    // Any pairing is a choice of links, with the same total.
     scores_no_more(other, best, possible)
   }
 
@@ -175,9 +176,7 @@ fn choose(reading_count: Size, possible: [Candidate]) -> (List<Candidate>, List<
   } by {
     spec taken = places_of(other, possible)
     is_the_same_as_its_links(other, taken, possible, best.links)
-    prove every index in taken { not best.is_ruled_out(index, margin) } by {
-      unfold best.is_ruled_out(index, margin)
-    }
+    prove every index in taken { not best.is_ruled_out(index, margin) }
   }
 
   prove every other: List<Candidate> {

@@ -20,7 +20,7 @@ const stay_columns: List<Text> = ["plate", "fee", "minutes", "score"]
   + ["entry_id", "entry_time", "entry_plate", "entry_confidence"]
   + ["exit_id", "exit_time", "exit_plate", "exit_confidence"]
 
-// The four cells that begin at `at` describe this reading.
+// The cells that begin at `at` name this reading. Its confidence, which comes next, is only tested.
 spec fn shows_reading(row: [Text], at: Size, reading: Reading) -> Bool {
   row.get(at) == reading.id
     and row.get(at + 1) == reading.time_text

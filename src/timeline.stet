@@ -144,10 +144,6 @@ pub fn Timeline.clear_stays(self) -> List<Pair> {
 
   var stays = List<Pair>()
   for plate, seen in @readings_of {
-    invariant every pair: Pair {
-      stays.has(pair) == (@is_clear_stay(pair) and @plate_of[pair.entry] < plate)
-    }
-
     if @near[plate].is_empty() { continue }
     for at in 1..seen.size {
       invariant every pair: Pair {

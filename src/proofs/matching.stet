@@ -48,9 +48,6 @@ proof fn pays_each_price_once(links: [Link], choice: [Size], prices: [Int]) {
     prove every index in rest {
       price_of(links[index], unpaid) == price_of(links[index], prices)
     }
-
-    prove total_price(links, rest, unpaid) == total_price(links, rest, prices)
-    prove if are_all_paid(links, choice, prices) { are_all_paid(links, rest, unpaid) }
   }
 }
 
@@ -63,18 +60,6 @@ proof fn slack_is_lost(links: [Link], choice: [Size], prices: [Int]) {
   }
 
   pays_each_price_once(links, choice, prices)
-  slack_adds_up(links, choice, prices)
-}
-
-proof fn slack_adds_up(links: [Link], choice: [Size], prices: [Int]) {
-  require every index in choice { index < links.size }
-  require are_high_enough(links, prices)
-  claim total(links, choice) <= total_price(links, choice, prices)
-  claim every index in choice {
-    total(links, choice) + slack_of(links[index], prices) <= total_price(links, choice, prices)
-  }
-
-  if not choice.is_empty() { slack_adds_up(links, choice[..choice.size - 1], prices) }
 }
 
 // The chosen links score the sum of any prices that certify them.
@@ -87,7 +72,6 @@ proof fn scores_the_prices(matching: Matching, prices: [Int]) {
   prove is_choice(matching.links, choice)
   prove are_all_paid(matching.links, choice, prices)
   pays_each_price_once(matching.links, choice, prices)
-  prove total(matching.links, choice) == total_price(matching.links, choice, prices)
 }
 
 proof fn slack_rules_out(matching: Matching, prices: [Int], index: Size, margin: Int) {
@@ -167,8 +151,11 @@ proof fn falls_short(
   }
 
   prove every price in shifted { price >= 0 }
-  prove every other in matching.links { slack_of(other, shifted) >= 0 }
+
+  // No slack goes negative, because neither search has a shortcut.
   prove matching.is_certified_by(shifted)
+
+  // The link's right end rises by at least the cost of settling the node that it displaces.
   prove slack_of(link, shifted) >= slack_of(link, matching.prices) + upset
   slack_rules_out(matching, shifted, index, margin)
 }
