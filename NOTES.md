@@ -32,7 +32,7 @@
   the stay goes to review. With about 20 repeats, the readings are left unmatched.
 - The plate that's billed is the one read with more confidence, less 0.4 if a similar plate was read
   three times as often in the period. It needs 0.5, a lead of 0.15 over a different plate at the
-  other end, and no `?`.
+  other end, and no `?`. On a tie, the entry's plate is the one that's shown.
 - A similar plate doesn't count as `seen_between` if it's in a stay that's neither weak nor long, or
   if it has a clear stay of its own and differs by 24 points or more. A clear stay is an entry whose
   plate is next read leaving.
@@ -43,5 +43,6 @@
 - A band's fee is at most 1,000,000, and its length at most a billion minutes, so that no fee can
   overflow. A longer band can't cost less.
 - One bad row refuses the whole run, since a skipped reading could make two visits look like one.
-- The order of the readings' rows doesn't affect the pairing.
+- The order of the readings' rows doesn't affect the pairing. Of two readings that differ only in
+  direction, the exit counts as the earlier.
 - An output cell that a spreadsheet would run as a formula gets a `'` in front.

@@ -56,21 +56,42 @@ only on simulated lots.
 A million readings of 100,000 different plates take about 15 seconds on four cores, and 400 MB.
 
 ## What's proved, and what isn't
-**Proved,** for the stays that are handed to the code that writes the files:
-- Each reading is in exactly one stay, or else is listed once as unmatched, and each stay is an entry
-  and a later exit. The search isn't proved to propose only such stays. That's checked on every run,
-  which would stop before it wrote anything.
-- No firm stay overlaps a listed outage, or is longer than the limit. Two visits that together fit
-  within the limit, with both middle readings missed, still look like one.
-- No firm stay shares a reading with a rival that was found. Finding the rivals is only tested.
-- A chosen stay with none of the six doubts is firm. Finding the last three is only tested.
-- A stay's fee is what the tariff gives for the minutes that it began, as described above. No fee is
-  negative, and leaving sooner never costs more.
+The proofs start from the readings, tariff and outages as they were parsed, and end at the text of
+the three files. They cover runs that finish. Which plates are similar, which stays are possible and
+what each scores are only tested, so the proofs take those as they were found.
 
-**Checked on every run:** that no other choice of stays has a higher total.
+**Proved:**
+- No firm stay overlaps a listed outage, is longer than the limit, or has the plate that it bills
+  read at a gate between its entry and its exit. Two visits that together fit within the limit, with
+  both middle readings missed, still look like one.
+- A firm stay bills a plate that was read at its entry or its exit, with a confidence of 0.5 or more.
+  That plate isn't blank, has no `?`, and is the one that the rule in NOTES.md picks.
+- Each stay has just the doubts that apply to it, and is firm if none does. `close_rival` goes by the
+  rivals that are listed. Whether a reading at the very instant of an entry or an exit counts as
+  `seen_between` is only tested.
+- A stay is an entry and a later exit. Its fee is what the tariff gives for the minutes that it
+  began, as described above. No fee is negative or overflows, and leaving sooner never costs more.
+- firm.csv has a row for each firm stay and no others, with its plate, fee, minutes, score and
+  readings. So does review.csv for the doubtful stays, and it has each rival's score and readings.
+  Rows that share a reading are in one case. unmatched.csv has just the unmatched readings. All this
+  leaves aside the quotes and apostrophes that CSV adds.
+- The command changes no files except by saving such a report, of its own pairing.
 
-**Only tested:** reading and writing the files, the scores, and the choice of plate. The search for
-near plates, the matching and the rivals are compared with slow versions that try everything. The
-output folder appears whole or not at all under simulated crashes. On simulated lots with 3% of
-readings missed, 8% misread and a tenth of the plates looking like another's, 87% of visits are
-billed automatically, none as two visits merged, and under 1 bill in 1,000 is wrong.
+**Checked on every run,** which would stop before it wrote anything. The searches aren't proved, but
+it's proved that these follow whenever the checks pass:
+- Each reading is in exactly one stay, or else is listed once as unmatched.
+- No other way to pair the possible stays has a higher total.
+- If another way is within 10 points, then each stay that's only in that way is listed as a rival,
+  and each that's only in the chosen way goes to review.
+
+**Only tested:**
+- The possible stays and their scores, and that no more rivals are listed than have to be. These,
+  the doubts and the plates are compared with a plain model that tries everything, on small random
+  lots. The search for near plates and the matching have models of their own.
+- Reading the files and the options, and that the order of the rows doesn't matter.
+- Quoting, the headers, and that each file gets the right name. Also the cells that aren't named
+  above, such as the list of doubts and a rival's fee, and that unrelated rows are in separate cases.
+- That the output folder appears whole or not at all, under simulated crashes.
+- On simulated lots with 3% of readings missed, 8% misread and a tenth of the plates looking like
+  another's, 87% of visits are billed automatically, none as two visits merged, and under 1 bill in
+  1,000 is wrong.
