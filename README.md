@@ -64,10 +64,10 @@ what each scores are only tested, so the proofs take those as they were found.
 - No firm stay overlaps a listed outage, is longer than the limit, or has the plate that it bills
   read at a gate between its entry and its exit. Two visits that together fit within the limit, with
   both middle readings missed, still look like one.
-- A firm stay bills a plate that was read at its entry or its exit, with a confidence of 0.5 or more.
-  That plate isn't blank, has no `?`, and is the one that the rule in NOTES.md picks.
-- Each stay has just the doubts that apply to it, and is firm if none does. `close_rival` goes by the
-  rivals that are listed. Whether a reading at the very instant of an entry or an exit counts as
+- A firm stay bills a plate that was read at its entry or its exit, with a confidence of 0.5 or
+  more. That plate isn't blank, has no `?`, and is the one that the rule in NOTES.md picks.
+- Each stay has just the doubts that apply to it, and is firm if none does. `close_rival` goes by
+  the rivals that are listed. Whether a reading at the very instant of an entry or an exit counts as
   `seen_between` is only tested.
 - A stay is an entry and a later exit. Its fee is what the tariff gives for the minutes that it
   began, as described above. No fee is negative or overflows, and leaving sooner never costs more.
@@ -90,7 +90,8 @@ it's proved that these follow whenever the checks pass:
   lots. The search for near plates and the matching have models of their own.
 - Reading the files and the options, and that the order of the rows doesn't matter.
 - Quoting, the headers, and that each file gets the right name. Also the cells that aren't named
-  above, such as the list of doubts and a rival's fee, and that unrelated rows are in separate cases.
+  above, such as the list of doubts and a rival's fee, and that unrelated rows are in separate
+  cases.
 - That the output folder appears whole or not at all, under simulated crashes.
 - On simulated lots with 3% of readings missed, 8% misread and a tenth of the plates looking like
   another's, 87% of visits are billed automatically, none as two visits merged, and under 1 bill in
