@@ -82,6 +82,24 @@ test "a file that's wrong or missing is named, and nothing is written" with scen
   })
 }
 
+test "an option that's given twice is refused, so that no file is ignored" with scenarios {
+  with_tool(() => {
+    write_file("none.csv", "start,end\n")
+    (option, value) = each(
+      ("--outages", "none.csv"),
+      ("--confusions", "confusions.csv"),
+      ("--tariff", "tariff.csv"),
+    )
+    expect run_command("{inputs} --outages outages.csv {option} {value} --out week")
+      == CommandResult {
+        exit_code: 2,
+        stderr: "pair-stays: {option} was given twice (see --help)\n",
+      }
+
+    expect read_file("week/firm.csv") is none
+  })
+}
+
 test "an earlier report isn't overwritten" with scenarios {
   with_tool(() => {
     write_file("week/review.csv", "my notes")
