@@ -42,6 +42,7 @@
   time of day.
 - A band's fee is at most 1,000,000, and its length at most a billion minutes, so that no fee can
   overflow. A longer band can't cost less.
+- An option that's given twice refuses the run, so all the gates' outages go in one file.
 - One bad row refuses the whole run, since a skipped reading could make two visits look like one.
 - The order of the readings' rows doesn't affect the pairing. Of two readings that differ only in
   direction, the exit counts as the earlier.

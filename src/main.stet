@@ -84,7 +84,8 @@ fn report_error(exit_code: u8, message: Str) -> u8 {
 }
 
 fn main() -> u8 {
-  options = cli.read<Options>("pair-stays") catch e { return cli.report(e) }
+  // A second --outages would otherwise replace the first, whose stays would then be billed.
+  options = cli.read<Options>("pair-stays", reject_repeats: true) catch e { return cli.report(e) }
   run(options) catch failure {
     return match failure {
       :invalid_input(message) => report_error(1, message)
