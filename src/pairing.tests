@@ -41,6 +41,27 @@ test "a missed exit doesn't lengthen the next day's stay" {
     == "c-d 4.50, unmatched a"
 }
 
+test "two drop-offs that each fit in one tick of the gates' clock aren't billed as a stay" {
+  lines: List<Text> = [
+    "a 1 17:00 entry AB12CDE 0.95",
+    "b 1 17:00 exit {each("AB12CDE", "A812CDE")} 0.95",
+    "c 2 07:00 entry {each("AB12CDE", "AB1ZCDE")} 0.95",
+    "d 2 07:00 exit AB12CDE 0.95",
+  ]
+  expect outcome_of(lines).starts_with("a-d seen_between, unmatched")
+}
+
+test "a day between two such drop-offs isn't billed, though each reading has a partner" {
+  var lines = List<Text>()
+  for visit, time in ["1 07:00", "1 17:00", "2 07:00", "2 17:00"] {
+    lines += ["in{visit} {time} entry AB12CDE 0.95", "out{visit} {time} exit AB12CDE 0.95"]
+  }
+
+  expect outcome_of(lines)
+    == "in0-out1 seen_between, in1-out2 seen_between, in2-out3 seen_between, "
+      + "unmatched out0, unmatched in3"
+}
+
 test "a night shift is billed" {
   expect outcome_of(["a 1 22:00 entry AB12CDE 0.9", "b 2 06:30 exit AB12CDE 0.9"]) == "a-b 4.50"
 }
