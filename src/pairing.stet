@@ -95,12 +95,14 @@ pub fn pair_up(lot: Timeline, rules: Rules) -> Outcome {
     stay.is_firm() == every doubt: Doubt { not applies(doubt, stay, result, lot, rules) }
   }
 
-  // However high the limit on long stays is, no bill covers a time when its plate passed a gate.
+  // However high the limit on long stays is, no bill covers a time when its plate passed a gate,
+  // even if that's the bill's first or last instant.
   claim every stay in result.stays {
-    every reading in lot.readings {
+    every at, reading in lot.readings {
       if stay.is_firm() and reading.plate == stay.plate {
-        reading.time <= lot.readings[stay.pair.entry].time
-          or reading.time >= lot.readings[stay.pair.exit].time
+        ledger.has_reading(stay.pair, at)
+          or reading.time < lot.readings[stay.pair.entry].time
+          or reading.time > lot.readings[stay.pair.exit].time
       }
     }
   }
