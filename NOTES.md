@@ -24,7 +24,8 @@
 ## Other rules
 - Plates are compared and reported in capitals, without spaces, hyphens or dots.
 - Confidence is rounded to two decimals.
-- An exit at the very instant of an entry isn't paired with it.
+- An exit at the very instant of an entry isn't paired with it. Either one counts as
+  `seen_between` for a stay that has the other, since the car may have only dropped someone off.
 - Two plates aren't paired if they differ by more than 40 points, or 6 for each character of the
   longer one. So there's at most one difference that's neither a listed confusion nor a `?`.
 - Confusions work in both directions, and don't chain: 0/O and O/Q don't make 0/Q.

@@ -62,13 +62,12 @@ what each scores are only tested, so the proofs take those as they were found.
 
 **Proved:**
 - No firm stay overlaps a listed outage, is longer than the limit, or has the plate that it bills
-  read at a gate between its entry and its exit. Two visits that together fit within the limit, with
+  read again from the instant of its entry to that of its exit. Two visits that together fit within the limit, with
   both middle readings missed, still look like one.
 - A firm stay bills a plate that was read at its entry or its exit, with a confidence of 0.5 or
   more. That plate isn't blank, has no `?`, and is the one that the rule in NOTES.md picks.
 - Each stay has just the doubts that apply to it, and is firm if none does. `close_rival` goes by
-  the rivals that are listed. Whether a reading at the very instant of an entry or an exit counts as
-  `seen_between` is only tested.
+  the rivals that are listed.
 - A stay is an entry and a later exit. Its fee is what the tariff gives for the minutes that it
   began, as described above. No fee is negative or overflows, and leaving sooner never costs more.
 - firm.csv has a row for each firm stay and no others, with its plate, fee, minutes, score and

@@ -183,5 +183,6 @@ test "an exit and an entry at one instant are paired the same way, whichever row
     """
     + each(leaving + arriving, arriving + leaving)
   lot = Timeline.new(readings.parse(text), samples.confusions())
-  expect pair_up(lot, rules()).stays.map(stay => stay.doubts) == [[], [], []]
+  expect pair_up(lot, rules()).stays.map(stay => stay.doubts)
+    == [[], [:seen_between], [:seen_between]]
 }

@@ -103,7 +103,8 @@ fn best_total_with(taken: Candidate, possible: [Candidate]) -> Int {
 fn Model.is_seen_between(self, pair: Pair, chosen: [Candidate]) -> Bool {
   sound = chosen.filter(one => one.score >= 30 and @length(one.pair) <= @rules.long_stay)
   for index, other in @all {
-    if not @is_in_the_middle(index, pair) { continue }
+    if index == pair.entry or index == pair.exit { continue }
+    if other.time < @all[pair.entry].time or other.time > @all[pair.exit].time { continue }
     is_explained = sound.any(one => one.pair.entry == index or one.pair.exit == index)
     is_known = @clear_stays().any(stay => @all[stay.entry].plate == other.plate)
     for end in [pair.entry, pair.exit] {

@@ -58,6 +58,13 @@ pub spec fn has_clear_stay(lot: Timeline, plate: Size) -> Bool {
   }
 }
 
+// A stay's first and last instants count. If a car is read both ways at one instant, it may have
+// only dropped someone off, and never have parked.
+pub spec fn is_during(lot: Timeline, reading: Size, pair: Pair) -> Bool {
+  not ledger.has_reading(pair, reading)
+    and lot.readings[pair.entry].time <= lot.readings[reading].time <= lot.readings[pair.exit].time
+}
+
 // Whether `reading` could be the car whose plate was read at `end`.
 pub spec fn may_be_same_car(
   lot: Timeline,
@@ -84,7 +91,7 @@ pub spec fn applies(
 ) -> Bool {
   match doubt {
     :seen_between => any reading in 0..lot.readings.size {
-      lot.interrupts(reading, one.pair)
+      is_during(lot, reading, one.pair)
         and (may_be_same_car(lot, chosen, long_stay, one.pair.entry, reading)
           or may_be_same_car(lot, chosen, long_stay, one.pair.exit, reading))
     }
@@ -148,8 +155,8 @@ fn plates_with_clear_stays(lot: Timeline) -> Set<Size> {
   Set.of(lot.clear_stays().map(stay => lot.plate_of[stay.entry]))
 }
 
-// Whether the stay is interrupted by a reading of this plate, or by one of a similar plate that
-// isn't explained as another car's.
+// Whether this plate was read during the stay, or a similar one that isn't explained as another
+// car's.
 fn is_seen_between(
   lot: Timeline,
   plate: Size,
@@ -160,7 +167,7 @@ fn is_seen_between(
   proved require ledger.exit_follows_entry(lot.readings, pair)
   proved require lot.plate_of.has(plate), is_explained.size == lot.readings.size
   claim result == any reading in 0..lot.readings.size {
-    lot.interrupts(reading, pair)
+    is_during(lot, reading, pair)
       and (lot.plate_of[reading] == plate or any near in lot.plates_near(plate) {
         near.plate == lot.plate_of[reading]
           and not is_explained[reading]
@@ -168,12 +175,12 @@ fn is_seen_between(
       })
   }
 
-  if lot.readings_during(plate, pair).any(other => lot.interrupts(other, pair)) { return true }
+  if lot.readings_during(plate, pair).any(other => not pair.has(other)) { return true }
   for near in lot.plates_near(plate) {
     // A fleet's plates run in sequence, and one car's missed exit mustn't hold all of its peers.
     if near.difference >= plates.other_cost and known_cars.has(near.plate) { continue }
     for other in lot.readings_during(near.plate, pair) {
-      if not is_explained[other] and lot.interrupts(other, pair) { return true }
+      if not is_explained[other] and not pair.has(other) { return true }
     }
   }
 

@@ -5,6 +5,8 @@ import ./readings { Reading }
 
 pub data Pair { entry: Size, exit: Size }
 
+pub fn Pair.has(self, reading: Size) -> Bool { reading == @entry or reading == @exit }
+
 pub type Timeline {
   pub readonly readings: List<Reading>,
   pub readonly plate_of: List<Size>,  // By reading.
@@ -120,7 +122,7 @@ pub fn Timeline.readings_during(self, plate: Size, pair: Pair) -> [Size] {
 // Whether the same car could not have made both this reading and the stay. It may have left just as
 // the stay began, or come back just as it ended.
 pub fn Timeline.interrupts(self, reading: Size, pair: Pair) -> Bool {
-  if reading == pair.entry or reading == pair.exit { return false }
+  if pair.has(reading) { return false }
   start = @readings[pair.entry].time
   end = @readings[pair.exit].time
   time = @readings[reading].time
