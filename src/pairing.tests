@@ -135,6 +135,16 @@ test "a passage that was read twice goes to review" {
     == "x-b close_rival, rival a-b, unmatched a"
 }
 
+test "a car that each gate read twice, once badly, isn't billed twice" {
+  lines: List<Text> = [
+    "a 1 07:30 entry AB12CDE 0.97",
+    "b 1 07:31 entry ??12CDE 0.15",
+    "c 1 17:30 exit AB12C?? 0.15",
+    "d 1 17:31 exit AB12CDE 0.97",
+  ]
+  expect outcome_of(lines) == "a-c parked_twice, b-d parked_twice"
+}
+
 test "a known car with the next plate in a fleet doesn't hold the stay" {
   lines: List<Text> = [monday_in, "x 1 08:00 entry AB13CDE 0.9", monday_out]
   next_day: List<Text> = ["y 2 08:00 entry AB13CDE 0.9", "z 2 17:00 exit AB13CDE 0.9"]
