@@ -107,6 +107,17 @@ pub fn pair_up(lot: Timeline, rules: Rules) -> Outcome {
     }
   }
 
+  // A car can't be parked twice at once, so nobody pays twice for the same time, even if a doubtful
+  // stay is billed after its review.
+  claim every at, stay in result.stays {
+    every other_at, other in result.stays {
+      if stay.is_firm() and other_at != at and other.plate == stay.plate {
+        lot.readings[other.pair.exit].time <= lot.readings[stay.pair.entry].time
+          or lot.readings[other.pair.entry].time >= lot.readings[stay.pair.exit].time
+      }
+    }
+  }
+
   claim every stay in result.stays { stay.plate == proposals.most_trusted_plate(lot, stay.pair) }
 
   // Nobody is billed under a plate that neither gate read in full, with fair confidence.
