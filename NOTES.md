@@ -20,6 +20,7 @@
 4. When two pairings are about equally good, both go to review, and neither is billed.
 5. Two daily visits are never billed as one long overnight stay, which is one over `--long-stay`.
 6. A firm stay costs what the tariff says, and a shorter stay never costs more than a longer one.
+7. No plate is billed twice for the same time.
 
 ## Other rules
 - Plates are compared and reported in capitals, without spaces, hyphens or dots.

@@ -40,6 +40,7 @@ Each file is UTF-8 CSV with a header, and other columns are ignored. Times need 
 | `seen_between` | Its plate, or a similar one that nothing explains, passed a gate during it. |
 | `weak_match` | It scores under 30. |
 | `unsure_plate` | It isn't clear which plate to bill. |
+| `parked_twice` | Another stay has the same plate and overlaps it, so the two may be one visit. |
 
 ## How it pairs
 A possible stay starts with 60 points, and loses:
@@ -66,6 +67,7 @@ what each scores are only tested, so the proofs take those as they were found.
   both middle readings missed, still look like one.
 - A firm stay bills a plate that was read at its entry or its exit, with a confidence of 0.5 or
   more. That plate isn't blank, has no `?`, and is the one that the rule in NOTES.md picks.
+- No firm stay overlaps another stay with the same plate, whether that one is firm or doubtful.
 - Each stay has just the doubts that apply to it, and is firm if none does. `close_rival` goes by
   the rivals that are listed.
 - A stay is an entry and a later exit. Its fee is what the tariff gives for the minutes that it

@@ -14,8 +14,15 @@ const repeat_cost = 3
 
 pub data Candidate { pair: Pair, score: Int }
 
-// Returns the pairs that score above 0, in order of their entries.
+pub spec fn is_in_entry_order(all: [Candidate]) -> Bool {
+  every at, one in all {
+    every earlier in 0..at { all[earlier].pair.entry <= one.pair.entry }
+  }
+}
+
+// Returns the pairs that score above 0.
 pub fn find(lot: Timeline, long_stay: Duration) -> List<Candidate> {
+  claim is_in_entry_order(result)
   claim every one in result { ledger.exit_follows_entry(lot.readings, one.pair) }
   claim every one in result {
     not lot.readings[one.pair.entry].plate.is_empty()

@@ -13,6 +13,7 @@ pub type Doubt =
   | seen_between  // The car may have passed a gate during it.
   | weak_match    // Its score is low.
   | unsure_plate  // It isn't clear whom to bill.
+  | parked_twice  // Another stay of its plate overlaps it.
 
 pub data Rules { tariff: Tariff, outages: List<Outage>, long_stay: Duration }
 
@@ -65,7 +66,7 @@ pub spec fn applies(
       has_reading(rival, pair.entry) or has_reading(rival, pair.exit)
     }
     :long_stay => departure - arrival > rules.long_stay
-    :seen_between | :weak_match | :unsure_plate => false
+    :seen_between | :weak_match | :unsure_plate | :parked_twice => false
   }
 }
 

@@ -147,6 +147,7 @@ pub fn pair_up(lot: Timeline, rules: Rules) -> Outcome {
 
 // Returns the best way to pair the period, and its rivals.
 fn choose(reading_count: Size, possible: [Candidate]) -> (List<Candidate>, List<Candidate>) {
+  claim if candidates.is_in_entry_order(possible) { proposals.has_rising_entries(result.0) }
   claim is_pairing(result.0, possible) and every rival in result.1 { possible.has(rival) }
   claim every other: List<Candidate> {
     if is_pairing(other, possible) { total(other) <= total(result.0) }

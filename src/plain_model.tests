@@ -150,6 +150,11 @@ fn Model.doubts(self, one: Candidate, chosen: [Candidate], rivals: [Candidate]) 
     :weak_match => one.score < 30
     :unsure_plate => @support(billed) < 50
       or (@all[billed].plate != @all[other].plate and @support(billed) - @support(other) < 15)
+    :parked_twice => chosen.any(second => {
+      second != one
+        and @all[@ends_by_support(second.pair).0].plate == @all[billed].plate
+        and max(arrival, @all[second.pair.entry].time) < min(departure, @all[second.pair.exit].time)
+    })
   })
 }
 

@@ -1,6 +1,7 @@
 // Looks for reasons to doubt the pairs that the search chose.
 import ./candidates { Candidate }
 import ./ledger { Doubt, Proposal }
+import ./overlaps { Parked }
 import ./plates
 import ./timeline { Pair, Timeline }
 
@@ -81,7 +82,22 @@ pub spec fn may_be_same_car(
     }
 }
 
-// Whether this is one of the three doubts that are found here, and there's reason for it.
+pub spec fn is_parked_twice(lot: Timeline, chosen: [Candidate], pair: Pair) -> Bool {
+  any other in chosen {
+    other.pair != pair
+      and most_trusted_plate(lot, other.pair) == most_trusted_plate(lot, pair)
+      and lot.readings[other.pair.entry].time < lot.readings[pair.exit].time
+      and lot.readings[pair.entry].time < lot.readings[other.pair.exit].time
+  }
+}
+
+pub spec fn has_rising_entries(chosen: [Candidate]) -> Bool {
+  every at, one in chosen {
+    every earlier in 0..at { chosen[earlier].pair.entry < one.pair.entry }
+  }
+}
+
+// Whether this is one of the four doubts that are found here, and there's reason for it.
 pub spec fn applies(
   doubt: Doubt,
   lot: Timeline,
@@ -97,12 +113,14 @@ pub spec fn applies(
     }
     :weak_match => one.score < 30
     :unsure_plate => is_plate_unsure(lot, one.pair)
+    :parked_twice => is_parked_twice(lot, chosen, one.pair)
     :outage | :close_rival | :long_stay => false
   }
 }
 
 pub fn of(lot: Timeline, chosen: [Candidate], long_stay: Duration) -> List<Proposal> {
   proved require every one in chosen { ledger.exit_follows_entry(lot.readings, one.pair) }
+  proved require has_rising_entries(chosen)
   claim result.size == chosen.size
   claim every at, proposal in result {
     proposal.pair == chosen[at].pair
@@ -118,7 +136,9 @@ pub fn of(lot: Timeline, chosen: [Candidate], long_stay: Duration) -> List<Propo
 
   is_explained = explained_readings(lot, chosen, long_stay)
   known_cars = plates_with_clear_stays(lot)
-  chosen.map(Candidate { pair, score } => {
+  is_overlapped = overlapped_stays(lot, chosen)
+  List.filled_by(chosen.size, at => {
+    Candidate { pair, score } = chosen[at]
     var doubts = List<Doubt>()
     if lot.plates(pair).any(plate => is_seen_between(lot, plate, pair, is_explained, known_cars)) {
       doubts.push(:seen_between)
@@ -127,6 +147,7 @@ pub fn of(lot: Timeline, chosen: [Candidate], long_stay: Duration) -> List<Propo
     if score < firm_score { doubts.push(:weak_match) }
     (plate, is_sure) = likeliest_plate(lot, pair)
     if not is_sure { doubts.push(:unsure_plate) }
+    if is_overlapped[at] { doubts.push(:parked_twice) }
     Proposal { pair, score, plate, doubts }
   })
 }
@@ -147,6 +168,19 @@ fn explained_readings(lot: Timeline, chosen: [Candidate], long_stay: Duration) -
   }
 
   is_explained
+}
+
+fn overlapped_stays(lot: Timeline, chosen: [Candidate]) -> List<Bool> {
+  proved require every one in chosen { ledger.exit_follows_entry(lot.readings, one.pair) }
+  proved require has_rising_entries(chosen)
+  claim result.size == chosen.size
+  claim every at, one in chosen { result[at] == is_parked_twice(lot, chosen, one.pair) }
+
+  overlaps.find(chosen.map(one => Parked {
+    plate: likeliest_plate(lot, one.pair).0,
+    start: lot.readings[one.pair.entry].time,
+    end: lot.readings[one.pair.exit].time,
+  }))
 }
 
 fn plates_with_clear_stays(lot: Timeline) -> Set<Size> {
