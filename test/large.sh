@@ -4,8 +4,8 @@ set -eu
 example="$(dirname "$0")/../example"
 
 pair() {
-  "$PROGRAM" "$1.csv" --confusions "$example/confusions.csv" --tariff "$example/tariff.csv" \
-    --out "$1"
+  timeout 90 "$PROGRAM" "$1.csv" --confusions "$example/confusions.csv" \
+    --tariff "$example/tariff.csv" --out "$1"
 }
 
 # Each reading has to be in exactly one firm stay, proposed stay or unmatched row.
@@ -52,6 +52,11 @@ awk '
 pair year
 check_accounts year
 test "$(wc -l < year/firm.csv)" -gt 450000  # Of 504,000 visits.
+
+# The entry camera gives every car the same plate, all year.
+awk -F, -v OFS=, '$3 == "entry" { $4 = "NOREAD" } 1' year.csv > stuck_entry.csv
+pair stuck_entry
+check_accounts stuck_entry
 
 # Both cameras give every car the same plate, for a day.
 awk 'BEGIN {
