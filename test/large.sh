@@ -1,5 +1,5 @@
 #!/bin/sh
-# Runs the built program, $PROGRAM, on a year at a large lot, and on a camera that's stuck.
+# Runs the built program, $PROGRAM, on a year at a large lot, and on cameras that are stuck.
 set -eu
 example="$(dirname "$0")/../example"
 
@@ -53,12 +53,14 @@ pair year
 check_accounts year
 test "$(wc -l < year/firm.csv)" -gt 450000  # Of 504,000 visits.
 
-# The entry camera gives every car the same plate, all year.
-awk -F, -v OFS=, '$3 == "entry" { $4 = "NOREAD" } 1' year.csv > stuck_entry.csv
-pair stuck_entry
-check_accounts stuck_entry
+# However often one plate is read, in either direction or both, a year takes seconds.
+for stuck in exit entry_exit entry; do
+  awk -F, -v OFS=, -v stuck=$stuck 'index(stuck, $3) { $4 = "NOREAD" } 1' year.csv > $stuck.csv
+  pair $stuck
+  check_accounts $stuck
+done
 
-# Both cameras give every car the same plate, for a day.
+# Both cameras give every car the same plate for a day, while cars keep coming and going.
 awk 'BEGIN {
   print "id,time,direction,plate,confidence"
   for (t = 0; t < 86400; t += 4) {
