@@ -34,9 +34,8 @@ pub fn find(lot: Timeline, long_stay: Duration) -> List<Candidate> {
   for entry, arrival in lot.readings {
     if arrival.direction != :entry { continue }
     for near in lot.plates_near(lot.plate_of[entry]) {
-      for exit in lot.readings_from(near.plate, arrival.time) {
+      for exit in lot.exits_after(near.plate, arrival.time) {
         pair = Pair { entry, exit }
-        if not timeline.is_in_order(lot.readings, pair) { continue }
 
         // Interruptions only add up, so no later exit can do better.
         remaining = score_after_interruptions(lot, pair) else break

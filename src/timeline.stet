@@ -11,12 +11,17 @@ pub type Timeline {
   pub readonly readings: List<Reading>,
   pub readonly plate_of: List<Size>,  // By reading.
   readings_of: List<List<Size>>,      // By plate.
+  exits_of: List<List<Size>>,         // By plate.
   near: List<List<Near>>,             // By plate.
 }
   claim readings.is_in_time_order(@readings)
   claim @plate_of.size == @readings.size
   claim lists_every_reading(@readings_of, @plate_of) and lists_no_others(@readings_of, @plate_of)
   claim every plate, seen in @readings_of { seen.size == @plate_of.count_of(plate) }
+  claim lists_no_others(@exits_of, @plate_of)
+  claim every exits in @exits_of {
+    every exit in exits { @readings[exit].direction == :exit }
+  }
   claim @near.size == @readings_of.size
   claim every matches in @near {
     every near in matches { near.plate < @near.size }
@@ -69,8 +74,9 @@ pub fn Timeline.new(take in_order: List<Reading>, confusions: Confusions) -> Tim
     readings_of[plate].push(index)
   }
 
+  exits_of = readings_of.map(seen => seen.filter(reading => in_order[reading].direction == :exit))
   near = near_plates.find(numbers.keys(), confusions)
-  Timeline { readings: in_order, plate_of, readings_of, near }
+  Timeline { readings: in_order, plate_of, readings_of, exits_of, near }
 }
 
 pub fn Timeline.length(self, pair: Pair) -> Duration {
@@ -97,7 +103,16 @@ pub spec fn Timeline.is_of_plate(self, reading: Size, plate: Size) -> Bool {
   reading < @readings.size and @plate_of[reading] == plate
 }
 
-pub fn Timeline.readings_from(self, plate: Size, start: Moment) -> [Size] {
+pub fn Timeline.exits_after(self, plate: Size, time: Moment) -> [Size] {
+  claim every exit in result {
+    @is_of_plate(exit, plate) and @readings[exit].direction == :exit and time < @readings[exit].time
+  }
+
+  all = @exits_of[plate]
+  all[all.partition_point(exit => @readings[exit].time <= time)..]
+}
+
+fn Timeline.readings_from(self, plate: Size, start: Moment) -> [Size] {
   claim every reading: Size {
     result.has(reading) == (@is_of_plate(reading, plate) and start <= @readings[reading].time)
   }
