@@ -4,6 +4,12 @@ test "case and separators aren't part of a plate" {
   expect normalize(" - ") == ""
 }
 
+test "a typeset hyphen, a Japanese dot or a separate accent doesn't make another plate" {
+  expect normalize("AB\u{2011}12\u{2011}CDE") == "AB12CDE"
+  expect normalize("・・12") == "12"
+  expect normalize("MU\u{308}-X 1") == "MÜX1"
+}
+
 fn apart(a: Str, b: Str) -> Int? {
   parse_confusions("first,second\n8,b\n0,O\nO,Q\n").difference(a.char_list(), b.char_list())
 }
