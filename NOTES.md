@@ -23,7 +23,8 @@
 7. No plate is billed twice for the same time.
 
 ## Other rules
-- Plates are compared and reported in capitals, without spaces, hyphens or dots.
+- Plates are compared and reported in capitals, without spaces, dashes, dots or invisible
+  characters. A letter is the same whether or not its accent is written as a separate character.
 - Confidence is rounded to two decimals.
 - An exit at the very instant of an entry isn't paired with it. Either one counts as
   `seen_between` for a stay that has the other, since the car may have only dropped someone off.

@@ -14,18 +14,23 @@ pub const other_cost = 24  // A wrong character that the table doesn't explain, 
 pub const max_difference = 40
 const max_difference_per_character = 6
 
-// Gates differ in case and in how they group a plate's characters, so neither is compared.
+// Gates differ in case, in how they group a plate's characters and in how they encode an accent, so
+// none of those is compared.
 pub fn normalize(as_read: Str) -> Text {
   var plate = ""
   for character in unicode.upper(as_read).chars {
     if not is_separator(character) { plate.push_char(character) }
   }
 
-  plate
+  unicode.nfc(plate)
 }
 
 fn is_separator(character: Char) -> Bool {
-  character.is_space() or character is '-' | '.' | '·' | '–'
+  character.is_space()
+    or unicode.is_default_ignorable(character)
+    or unicode.category(character) == :dash_punctuation
+    or character is '−' | '⁻' | '₋' | '⁓'  // Unicode files these dashes under other categories.
+    or character is '.' | '．' | '·' | '•' | '∙' | '⋅' | '‧' | '・' | '･'
 }
 
 // The operator's table of easily confused characters. Each pair works in both directions.
