@@ -4,13 +4,28 @@
 - **May a real overnight stay be billed automatically?** If the gates miss both the evening exit and
   the morning entry, two visits leave exactly the readings of one overnight stay. So every stay over
   16 hours goes to review, however well its plates match. `--long-stay` moves that limit.
+- **Should a stay within that limit be held if it may be two visits?** Today it's billed unless its
+  plate or a similar one was read during it. An entry at 18:00 and an exit at 09:30 are billed as
+  one night, even with an unmatched exit `AB1????` and entry `????CDE` between them, and even if
+  nobody else stays that long. Holding every night's stay, or every rare length, would catch this,
+  but send real night shifts to review. A lower `--long-stay` catches the longer ones today.
+- **Are two similar plates that pass both gates together one car?** If each gate reads a car twice
+  and both make the same mistake, `AB12CDE` and `A812CDE` are each billed, though they came and left
+  within seconds. They could be held instead, if the lot's lanes can't pass two cars that quickly.
+- **Do the gates write a word when they can't read a plate?** Only a blank or `?` means unread, so
+  `NOREAD` or `AB1*CDE` is billed like any plate if its confidence is 0.5 or more.
+- **Can a separator tell two plates apart?** Here it can't, so the German B-AB 123 and BA-B 123 are
+  one car, and are billed as `BAB123`. Keeping it would split a car whose gates group it
+  differently.
+- **Do the gates' clocks agree?** They're taken to. If the exit's runs behind, a quick drop-off
+  seems to leave before it arrives, and its entry can be billed with the next drop-off's exit.
 - **How can both pairings go to review, if a reading belongs to at most one stay?** One of them is
   the proposed stay, and the other is listed beside it as a rival, which isn't a stay. A reading
   that's only in a rival is listed as unmatched, with the number of its review case.
 - **What does it mean to span an outage?** Here it's any overlap with an outage of any gate, even
   for an instant at either end, since the car could have used that gate unseen.
-- **Who says what an ordinary length of stay is?** The spec doesn't list it among the inputs, so it's
-  learned from the period's own clear stays.
+- **Who says what an ordinary length of stay is?** The spec doesn't list it among the inputs, so
+  it's learned from the period's own clear stays.
 
 ## Rules that must always hold
 1. Each reading belongs to at most one stay, and none is lost: it's in a firm stay, in a doubtful
@@ -32,7 +47,7 @@
   longer one. So there's at most one difference that's neither a listed confusion nor a `?`.
 - Confusions work in both directions, and don't chain: 0/O and O/Q don't make 0/Q.
 - A second reading in the same direction within an hour may be a repeat. If it scores about as well,
-  the stay goes to review. With about 20 repeats, the readings are left unmatched.
+  the stay goes to review. About 20 repeats at one instant are all left unmatched.
 - The plate that's billed is the one read with more confidence, less 0.4 if a similar plate was read
   three times as often in the period. It needs 0.5, a lead of 0.15 over a different plate at the
   other end, and no `?`. On a tie, the entry's plate is the one that's shown.
@@ -45,6 +60,8 @@
   time of day.
 - A band's fee is at most 1,000,000, and its length at most a billion minutes, so that no fee can
   overflow. A longer band can't cost less.
+- No two columns of a file may have the same name, even if they're ignored.
+- `--out` can't be `.` or a link, and the folder that it's in has to exist.
 - An option that's given twice refuses the run, so all the gates' outages go in one file.
 - One bad row refuses the whole run, since a skipped reading could make two visits look like one.
 - The order of the readings' rows doesn't affect the pairing. Of two readings that differ only in

@@ -54,7 +54,9 @@ The program chooses the stays with the highest total. A pairing is a rival if th
 be paired around it for at most 10 points less. The weights are set by hand, and have been tried
 only on simulated lots.
 
-A million readings of 100,000 different plates take about 15 seconds on four cores, and 400 MB.
+A million readings of 100,000 different plates take about 15 seconds on four cores, and 400 MB. It's
+much slower if most plates are similar and many readings are missed: a month of 1,000 consecutive
+plates with 30% missed takes half a minute.
 
 ## What's proved, and what isn't
 The proofs start from the readings, tariff and outages as they were parsed, and end at the text of
@@ -63,8 +65,8 @@ what each scores are only tested, so the proofs take those as they were found.
 
 **Proved:**
 - No firm stay overlaps a listed outage, is longer than the limit, or has the plate that it bills
-  read again from the instant of its entry to that of its exit. Two visits that together fit within the limit, with
-  both middle readings missed, still look like one.
+  read again from the instant of its entry to that of its exit. Two visits that together fit within
+  the limit, with both middle readings missed, blank or badly misread, still look like one.
 - A firm stay bills a plate that was read at its entry or its exit, with a confidence of 0.5 or
   more. That plate isn't blank, has no `?`, and is the one that the rule in NOTES.md picks.
 - No firm stay overlaps another stay with the same plate, whether that one is firm or doubtful.
@@ -89,7 +91,8 @@ it's proved that these follow whenever the checks pass:
 - The possible stays and their scores, and that no more rivals are listed than have to be. These,
   the doubts and the plates are compared with a plain model that tries everything, on small random
   lots. The search for near plates and the matching have models of their own.
-- Reading the files and the options, and that the order of the rows doesn't matter.
+- Reading the files and the options, and handing all of them to the pairing. Also that the order of
+  the rows doesn't matter.
 - Quoting, the headers, and that each file gets the right name. Also the cells that aren't named
   above, such as the list of doubts and a rival's fee, and that unrelated rows are in separate
   cases.
