@@ -68,6 +68,58 @@ test "by default, a stay of 16 hours is billed, and one a second longer isn't" w
   })
 }
 
+// Runs the command on these readings. Returns its summary, then the plate of each firm stay, and
+// then the role, doubts and plate of each row for review.
+fn verdicts(lines: Str, options: Str = "") -> List<Text> {
+  write_file("readings.csv", samples.readings_csv(lines))
+  result = run_command("{inputs} --out week {options}")
+  expect result.exit_code == 0
+  [result.stdout]
+    + rows_of("week/firm.csv").map(row => "firm {row.cut(',').0}")
+    + rows_of("week/review.csv").map(row => row.split(',').list()[1..4].join(" "))
+}
+
+test "drop-offs aren't billed as days and nights when the exit's clock is behind" with scenarios {
+  lines = """
+    a 1 06:59:30 exit  AB12CDE 0.95
+    b 1 07:00:00 entry AB12CDE 0.95
+    c 1 16:59:30 exit  AB12CDE 0.95
+    d 1 17:00:00 entry AB12CDE 0.95
+    e 2 06:59:30 exit  AB12CDE 0.95
+    f 2 07:00:00 entry AB12CDE 0.95
+    """
+  with_tool(() => {
+    expect verdicts(lines) == [
+      "0 firm stays, 2 doubtful stays, 2 unmatched readings\n",
+      "proposed seen_between AB12CDE",
+      "proposed seen_between AB12CDE",
+    ]
+  })
+}
+
+test "a stay is held by an exit five minutes before it, or an entry five after" with scenarios {
+  lines = """
+    a 1 06:55:00 exit  AB12CDE 0.95
+    b 1 07:00:00 entry AB12CDE 0.95
+    c 1 17:00:00 exit  AB12CDE 0.95
+    d 1 07:00:00 entry KL34MNP 0.95
+    e 1 17:00:00 exit  KL34MNP 0.95
+    f 1 17:05:00 entry KL34MNP 0.95
+    g 1 06:54:59 exit  WX77YHT 0.95
+    h 1 07:00:00 entry WX77YHT 0.95
+    i 1 17:00:00 exit  WX77YHT 0.95
+    j 1 17:05:01 entry WX77YHT 0.95
+    """
+  with_tool(() => {
+    expect verdicts(lines) == [
+      "1 firm stay, 2 doubtful stays, 4 unmatched readings\n",
+      "firm WX77YHT",
+      "proposed seen_between AB12CDE",
+      "proposed seen_between KL34MNP",
+    ]
+  })
+}
+
 test "a file that's wrong or missing is named, and nothing is written" with scenarios {
   with_tool(() => {
     expect run_command("{inputs} --outages x --out week")

@@ -10,8 +10,10 @@ pub fn confusions() -> Confusions {
   plates.parse_confusions("first,second\n8,B\n0,O\n0,D\n1,I\n2,Z\n5,S\n6,G\n")
 }
 
-// Day 1 is the 1st of February 2027.
-pub fn timestamp(day: Str, clock: Str) -> Text { "2027-02-{day.pad_start(2, '0')}T{clock}:00Z" }
+// Day 1 is the 1st of February 2027. The clock may leave out its seconds.
+pub fn timestamp(day: Str, clock: Str) -> Text {
+  "2027-02-{day.pad_start(2, '0')}T{clock}{if clock.count(":") == 1 { ":00" } else { "" }}Z"
+}
 
 // Each line is "ID DAY HH:MM entry|exit PLATE CONFIDENCE".
 pub fn readings_csv(lines: Str) -> Text {
