@@ -51,6 +51,16 @@ spec fn is_well_read(plate: Str, reading: Reading) -> Bool {
     and reading.confidence >= 50
 }
 
+// The reading was before or after the stay, even if the exit's clock is up to five minutes behind.
+spec fn is_well_outside(reading: Reading, stay: Stay, lot: Timeline) -> Bool {
+  before = lot.readings[stay.pair.entry].time - reading.time
+  after = reading.time - lot.readings[stay.pair.exit].time
+  match reading.direction {
+    :entry => before > 0s or after > 5m
+    :exit => before > 5m or after > 0s
+  }
+}
+
 pub fn pair_up(lot: Timeline, rules: Rules) -> Outcome {
   // Each reading is in exactly one stay, or else is listed once as unmatched.
   claim every reading in 0..lot.readings.size {
@@ -96,13 +106,11 @@ pub fn pair_up(lot: Timeline, rules: Rules) -> Outcome {
   }
 
   // However high the limit on long stays is, no bill covers a time when its plate passed a gate,
-  // even if that's the bill's first or last instant.
+  // even if that's the bill's first or last instant, or the exit's clock is five minutes behind.
   claim every stay in result.stays {
     every at, reading in lot.readings {
       if stay.is_firm() and reading.plate == stay.plate {
-        ledger.has_reading(stay.pair, at)
-          or reading.time < lot.readings[stay.pair.entry].time
-          or reading.time > lot.readings[stay.pair.exit].time
+        ledger.has_reading(stay.pair, at) or is_well_outside(reading, stay, lot)
       }
     }
   }

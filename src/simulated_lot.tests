@@ -116,3 +116,29 @@ test "most visits are billed, and hardly any wrongly" {
   // Some mistakes can't be seen, as when a gate misses one car and takes its lookalike for it.
   expect (mispaired + wrong_plate) * 1000 <= billed
 }
+
+// One driver's drop-offs, 1 to 15 hours apart. Each takes up to three minutes.
+test "no two drop-offs are billed as a stay, with the exit's clock up to 5 minutes behind" (
+  seed: u32,
+) {
+  var rng = random.new(seed), seen = List<Reading>(), arrival = Moment.epoch()
+  lag = 30s * rng.below(11)
+  for visit in 0..2 + rng.below(10) {
+    arrival += 1h * (1 + rng.below(15))
+    entry = Reading {
+      id: "{visit}",
+      time: arrival,
+      time_text: "",
+      direction: :entry,
+      plate: "AB12CDE",
+      confidence: 75 + rng.below(26),
+    }
+
+    seen += [entry, Reading { ..entry, time: arrival + 30s * rng.below(7) - lag, direction: :exit }]
+  }
+
+  seen.sort_by(reading => reading.time)
+  for stay in pairing.pair_up(Timeline.new(seen, samples.confusions()), samples.rules()).stays {
+    expect not stay.is_firm() or seen[stay.pair.entry].id == seen[stay.pair.exit].id
+  }
+}
