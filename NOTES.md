@@ -17,8 +17,6 @@
 - **Can a separator tell two plates apart?** Here it can't, so the German B-AB 123 and BA-B 123 are
   one car, and are billed as `BAB123`. Keeping it would split a car whose gates group it
   differently.
-- **Do the gates' clocks agree?** They're taken to. If the exit's runs behind, a quick drop-off
-  seems to leave before it arrives, and its entry can be billed with the next drop-off's exit.
 - **How can both pairings go to review, if a reading belongs to at most one stay?** One of them is
   the proposed stay, and the other is listed beside it as a rival, which isn't a stay. A reading
   that's only in a rival is listed as unmatched, with the number of its review case.
@@ -36,13 +34,14 @@
 5. Two daily visits are never billed as one long overnight stay, which is one over `--long-stay`.
 6. A firm stay costs what the tariff says, and a shorter stay never costs more than a longer one.
 7. No plate is billed twice for the same time.
+8. A stay is never billed automatically if its plate left up to five minutes before its entry, or
+   entered up to five minutes after its exit.
 
 ## Other rules
 - Plates are compared and reported in capitals, without spaces, dashes, dots or invisible
   characters. A letter is the same whether or not its accent is written as a separate character.
 - Confidence is rounded to two decimals.
-- An exit at the very instant of an entry isn't paired with it. Either one counts as
-  `seen_between` for a stay that has the other, since the car may have only dropped someone off.
+- An exit at the very instant of an entry isn't paired with it.
 - Two plates aren't paired if they differ by more than 40 points, or 6 for each character of the
   longer one. So there's at most one difference that's neither a listed confusion nor a `?`.
 - Confusions work in both directions, and don't chain: 0/O and O/Q don't make 0/Q.

@@ -42,6 +42,11 @@ Each file is UTF-8 CSV with a header, and other columns are ignored. Times need 
 | `unsure_plate` | It isn't clear which plate to bill. |
 | `parked_twice` | Another stay has the same plate and overlaps it, so the two may be one visit. |
 
+For `seen_between`, an exit up to five minutes before a stay's entry counts as during the stay, and
+so does an entry up to five minutes after its exit. That's how a drop-off looks when the exit's
+clock is behind. A car that really does come back within five minutes has both stays reviewed.
+**Limit:** if the exit's clock is over five minutes behind, two drop-offs can be billed as a stay.
+
 ## How it pairs
 A possible stay starts with 60 points, and loses:
 - 8 for a listed confusion, 12 for a `?`, and 24 for another wrong or dropped character. These count
@@ -65,7 +70,7 @@ what each scores are only tested, so the proofs take those as they were found.
 
 **Proved:**
 - No firm stay overlaps a listed outage, is longer than the limit, or has the plate that it bills
-  read again from the instant of its entry to that of its exit. Two visits that together fit within
+  read again during it, which includes the five minutes above. Two visits that together fit within
   the limit, with both middle readings missed, blank or badly misread, still look like one.
 - A firm stay bills a plate that was read at its entry or its exit, with a confidence of 0.5 or
   more. That plate isn't blank, has no `?`, and is the one that the rule in NOTES.md picks.

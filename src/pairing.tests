@@ -62,6 +62,16 @@ test "a day between two such drop-offs isn't billed, though each reading has a p
       + "unmatched out0, unmatched in3"
 }
 
+test "a similar plate's exit just before a stay, or its entry just after, holds it" {
+  other = each("x 1 07:25 exit A812CDE 0.6", "x 1 17:35 entry A812CDE 0.6")
+  expect outcome_of([monday_in, monday_out, other]) == "a-b seen_between, unmatched x"
+}
+
+test "a similar plate's entry just before a stay, or its exit just after, doesn't hold it" {
+  other = each("x 1 07:29 entry A812CDE 0.6", "x 1 17:31 exit A812CDE 0.6")
+  expect outcome_of([monday_in, monday_out, other]) == "a-b 4.50, unmatched x"
+}
+
 test "a night shift is billed" {
   expect outcome_of(["a 1 22:00 entry AB12CDE 0.9", "b 2 06:30 exit AB12CDE 0.9"]) == "a-b 4.50"
 }

@@ -100,11 +100,20 @@ fn best_total_with(taken: Candidate, possible: [Candidate]) -> Int {
   taken.score + best_total(possible.filter(other => not clash(other.pair, taken.pair)))
 }
 
+fn Model.is_during(self, index: Size, pair: Pair) -> Bool {
+  if index == pair.entry or index == pair.exit { return false }
+  Reading { time, direction, .. } = @all[index]
+  arrival = @all[pair.entry].time
+  departure = @all[pair.exit].time
+  arrival <= time <= departure
+    or (direction == :exit and arrival - 5m <= time < arrival)
+    or (direction == :entry and departure < time <= departure + 5m)
+}
+
 fn Model.is_seen_between(self, pair: Pair, chosen: [Candidate]) -> Bool {
   sound = chosen.filter(one => one.score >= 30 and @length(one.pair) <= @rules.long_stay)
   for index, other in @all {
-    if index == pair.entry or index == pair.exit { continue }
-    if other.time < @all[pair.entry].time or other.time > @all[pair.exit].time { continue }
+    if not @is_during(index, pair) { continue }
     is_explained = sound.any(one => one.pair.entry == index or one.pair.exit == index)
     is_known = @clear_stays().any(stay => @all[stay.entry].plate == other.plate)
     for end in [pair.entry, pair.exit] {
@@ -186,17 +195,19 @@ const sample_plates: List<Text> = [
   "AB12CDE", "A812CDE", "A?12CDE", "A81?CDE", "AB13CDE", "AB12CD", "A813CDE", "XY99XYX", "-",
 ]
 
-// A few of those plates, on a clock that's coarse enough for ties.
+// A few of those plates, on a clock that's coarse enough for ties. In half of the lots, readings
+// are also a little off that clock.
 fn random_lines(edit rng: Rng) -> List<Text> {
   in_use = List.filled_by(2 + rng.below(3), _ => sample_plates[rng.below(sample_plates.size)])
   step = [20, 60, 180][rng.below(3)]
+  offsets: List<Int> = if rng.chance(0.5) { [0] } else { [0, 1, 300, 301] }
   List.filled_by(rng.below(14), id => {
-    minutes = step * rng.below(16)
-    clock = "{(minutes / 60 % 24).zero_pad(2)}:{(minutes % 60).zero_pad(2)}"
+    seconds = 60 * step * rng.below(16) + offsets[rng.below(offsets.size)]
+    clock = [seconds / 3600 % 24, seconds / 60 % 60, seconds % 60].map(n => n.zero_pad(2)).join(":")
     direction = ["entry", "exit"][rng.below(2)]
     plate = in_use[rng.below(in_use.size)]
     confidence = F64(100 - rng.below([5, 30, 101][rng.below(3)])) / 100.0
-    "r{id} {1 + minutes / 1440} {clock} {direction} {plate} {confidence}"
+    "r{id} {1 + seconds / 86_400} {clock} {direction} {plate} {confidence}"
   })
 }
 

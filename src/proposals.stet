@@ -16,6 +16,9 @@ const overshadowed_cost = 40
 // A plate is overshadowed by a similar one that was read this many times as often.
 const overshadowing_ratio = 3
 
+// The exit's clock may be this far behind the entry's.
+const clock_lag = 5m
+
 // The spec functions spell out their numbers, so that a slip in a constant can't change them too.
 
 // How far a reading's plate can be trusted, in points of confidence.
@@ -59,11 +62,15 @@ pub spec fn has_clear_stay(lot: Timeline, plate: Size) -> Bool {
   }
 }
 
-// A stay's first and last instants count. If a car is read both ways at one instant, it may have
-// only dropped someone off, and never have parked.
+// A stay's first and last instants count, as do an exit just before it and an entry just after it.
+// The car may have only dropped someone off there, and never have parked.
 pub spec fn is_during(lot: Timeline, reading: Size, pair: Pair) -> Bool {
-  not ledger.has_reading(pair, reading)
-    and lot.readings[pair.entry].time <= lot.readings[reading].time <= lot.readings[pair.exit].time
+  before = lot.readings[pair.entry].time - lot.readings[reading].time
+  after = lot.readings[reading].time - lot.readings[pair.exit].time
+  not ledger.has_reading(pair, reading) and match lot.readings[reading].direction {
+    :entry => before <= 0s and after <= 5m
+    :exit => before <= 5m and after <= 0s
+  }
 }
 
 // Whether `reading` could be the car whose plate was read at `end`.
@@ -209,16 +216,34 @@ fn is_seen_between(
       })
   }
 
-  if lot.readings_during(plate, pair).any(other => not pair.has(other)) { return true }
+  if is_read_during(lot, plate, pair, _ => true) { return true }
   for near in lot.plates_near(plate) {
     // A fleet's plates run in sequence, and one car's missed exit mustn't hold all of its peers.
     if near.difference >= plates.other_cost and known_cars.has(near.plate) { continue }
-    for other in lot.readings_during(near.plate, pair) {
-      if not is_explained[other] and not pair.has(other) { return true }
-    }
+    if is_read_during(lot, near.plate, pair, other => not is_explained[other]) { return true }
   }
 
   false
+}
+
+// Whether this plate has a reading during the stay that `counts`.
+fn is_read_during(lot: Timeline, plate: Size, pair: Pair, counts: fn(Size) -> Bool) -> Bool {
+  proved require ledger.exit_follows_entry(lot.readings, pair)
+  claim result == any reading in 0..lot.readings.size {
+    lot.plate_of[reading] == plate and is_during(lot, reading, pair) and counts(reading)
+  }
+
+  arrival = lot.readings[pair.entry].time
+  departure = lot.readings[pair.exit].time
+  lot.readings_between(plate, arrival - clock_lag, departure + clock_lag).any(other => {
+    time = lot.readings[other].time
+    is_inside = match lot.readings[other].direction {
+      :entry => time >= arrival
+      :exit => time <= departure
+    }
+
+    is_inside and not pair.has(other) and counts(other)
+  })
 }
 
 // Returns the plate to bill, and whether that's clear enough to bill it automatically.

@@ -121,17 +121,20 @@ fn Timeline.readings_from(self, plate: Size, start: Moment) -> [Size] {
   all[all.partition_point(reading => @readings[reading].time < start)..]
 }
 
-// The readings of a plate from the pair's entry to its exit, inclusive.
-pub fn Timeline.readings_during(self, plate: Size, pair: Pair) -> [Size] {
-  require pair.entry < @readings.size, pair.exit < @readings.size
+// The readings of a plate from `start` to `end`, inclusive.
+pub fn Timeline.readings_between(self, plate: Size, start: Moment, end: Moment) -> [Size] {
   claim every reading: Size {
     result.has(reading)
-      == (@is_of_plate(reading, plate)
-        and @readings[pair.entry].time <= @readings[reading].time <= @readings[pair.exit].time)
+      == (@is_of_plate(reading, plate) and start <= @readings[reading].time <= end)
   }
 
-  later = @readings_from(plate, @readings[pair.entry].time)
-  later[..later.partition_point(reading => @readings[reading].time <= @readings[pair.exit].time)]
+  later = @readings_from(plate, start)
+  later[..later.partition_point(reading => @readings[reading].time <= end)]
+}
+
+// The readings of a plate from the pair's entry to its exit, inclusive.
+pub fn Timeline.readings_during(self, plate: Size, pair: Pair) -> [Size] {
+  @readings_between(plate, @readings[pair.entry].time, @readings[pair.exit].time)
 }
 
 // Whether the same car could not have made both this reading and the stay. It may have left just as
