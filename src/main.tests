@@ -120,6 +120,41 @@ test "a stay is held by an exit five minutes before it, or an entry five after" 
   })
 }
 
+test "two visits with partly read plates between them aren't billed as a night" with scenarios {
+  lines = """
+    a 1 18:00 entry AB12CDE 0.95
+    b 1 19:00 exit  AB1???? 0.3
+    c 2 07:00 entry ????CDE 0.3
+    d 2 09:30 exit  AB12CDE 0.95
+    e 1 18:00 entry KL34MNP 0.95
+    f 1 20:00 exit  K??4??P 0.3
+    g 2 09:30 exit  KL34MNP 0.95
+    """
+  with_tool(() => {
+    expect verdicts(lines) == [
+      "0 firm stays, 2 doubtful stays, 3 unmatched readings\n",
+      "proposed seen_between AB12CDE",
+      "proposed seen_between KL34MNP",
+    ]
+  })
+}
+
+test "a night is billed if no partly read plate during it fits" with scenarios {
+  lines = """
+    a 1 22:00 entry AB12CDE 0.95
+    b 1 22:30 exit  AB????? 0.3
+    c 1 23:00 exit  AB1???  0.3
+    d 1 23:30 exit  A81???? 0.3
+    e 2 05:00 entry -       0.0
+    f 2 06:30 exit  AB12CDE 0.95
+    g 2 08:00 entry ????CDE 0.3
+    """
+  with_tool(() => {
+    expect verdicts(lines)
+      == ["1 firm stay, 0 doubtful stays, 5 unmatched readings\n", "firm AB12CDE"]
+  })
+}
+
 test "a file that's wrong or missing is named, and nothing is written" with scenarios {
   with_tool(() => {
     expect run_command("{inputs} --outages x --out week")
