@@ -4,6 +4,7 @@ part proofs/pairing
 import ./candidates { Candidate }
 import ./ledger { Doubt, Rules, Stay }
 import ./matching { Link }
+import ./plates
 import ./proposals
 import ./readings { Reading }
 import ./timeline { Timeline }
@@ -61,6 +62,12 @@ spec fn is_well_outside(reading: Reading, stay: Stay, lot: Timeline) -> Bool {
   }
 }
 
+spec fn fits_an_end(reading: Reading, stay: Stay, lot: Timeline) -> Bool {
+  part = reading.plate.chars.remaining()
+  plates.fits(part, lot.readings[stay.pair.entry].plate.chars.remaining())
+    or plates.fits(part, lot.readings[stay.pair.exit].plate.chars.remaining())
+}
+
 pub fn pair_up(lot: Timeline, rules: Rules) -> Outcome {
   // Each reading is in exactly one stay, or else is listed once as unmatched.
   claim every reading in 0..lot.readings.size {
@@ -111,6 +118,16 @@ pub fn pair_up(lot: Timeline, rules: Rules) -> Outcome {
     every at, reading in lot.readings {
       if stay.is_firm() and reading.plate == stay.plate {
         ledger.has_reading(stay.pair, at) or is_well_outside(reading, stay, lot)
+      }
+    }
+  }
+
+  // Nor does a bill cover a time when a car that's in no stay passed a gate, if what was read of
+  // its plate fits the plate at either end.
+  claim every stay in result.stays {
+    every at, reading in lot.readings {
+      if stay.is_firm() and result.unmatched.has(at) and fits_an_end(reading, stay, lot) {
+        is_well_outside(reading, stay, lot)
       }
     }
   }

@@ -33,6 +33,13 @@ fn is_separator(character: Char) -> Bool {
     or character is '.' | '．' | '·' | '•' | '∙' | '⋅' | '‧' | '・' | '･'
 }
 
+// Whether `part` is what a gate could make out of `plate`: at least three characters, each right.
+pub spec fn fits(part: [Char], plate: [Char]) -> Bool {
+  part.size == plate.size
+    and part.count(character => character != '?') >= 3
+    and every at, character in part { character == '?' or character == plate[at] }
+}
+
 // The operator's table of easily confused characters. Each pair works in both directions.
 pub type Confusions { lookalikes: Map<Char, List<Char>> = Map() }
 
