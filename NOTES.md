@@ -5,9 +5,7 @@
   the morning entry, two visits leave exactly the readings of one overnight stay. So every stay over
   16 hours goes to review, however well its plates match. `--long-stay` moves that limit.
 - **Should a stay within that limit be held if it may be two visits?** Today it's billed unless its
-  plate or a similar one was read during it. An entry at 18:00 and an exit at 09:30 are billed as
-  one night, even with an unmatched exit `AB1????` and entry `????CDE` between them, and even if
-  nobody else stays that long. Holding every night's stay, or every rare length, would catch this,
+  plate, a similar one or one that fits it was read during it. Holding every night's stay, or every rare length, would catch this,
   but send real night shifts to review. A lower `--long-stay` catches the longer ones today.
 - **Are two similar plates that pass both gates together one car?** If each gate reads a car twice
   and both make the same mistake, `AB12CDE` and `A812CDE` are each billed, though they came and left
@@ -36,6 +34,7 @@
 7. No plate is billed twice for the same time.
 8. A stay is never billed automatically if its plate left up to five minutes before its entry, or
    entered up to five minutes after its exit.
+9. A stay is never billed automatically if an unmatched reading during it fits either of its plates.
 
 ## Other rules
 - Plates are compared and reported in capitals, without spaces, dashes, dots or invisible
@@ -53,6 +52,8 @@
 - A similar plate doesn't count as `seen_between` if it's in a stay that's neither weak nor long, or
   if it has a clear stay of its own and differs by 24 points or more. A clear stay is an entry whose
   plate is next read leaving.
+- A reading that's only in a rival is unmatched, so it holds a stay whose plate it fits. A `?` in
+  the stay's own plate isn't the same as any character that was read.
 - A car that was already parked when the period began, or still is at its end, has an unmatched
   reading.
 - A minute that has begun counts in full. Fees go by elapsed time, and not by the calendar or the

@@ -37,7 +37,7 @@ Each file is UTF-8 CSV with a header, and other columns are ignored. Times need 
 | `outage` | A gate was out of order during the stay. |
 | `close_rival` | Another pairing of one of its readings is about as good. |
 | `long_stay` | It's over the limit, and may be two visits with the readings between them missed. |
-| `seen_between` | Its plate, or a similar one that nothing explains, passed a gate during it. |
+| `seen_between` | Its plate, a similar one that nothing explains, or an unmatched one that fits it passed a gate during it. |
 | `weak_match` | It scores under 30. |
 | `unsure_plate` | It isn't clear which plate to bill. |
 | `parked_twice` | Another stay has the same plate and overlaps it, so the two may be one visit. |
@@ -46,6 +46,12 @@ For `seen_between`, an exit up to five minutes before a stay's entry counts as d
 so does an entry up to five minutes after its exit. That's how a drop-off looks when the exit's
 clock is behind. A car that really does come back within five minutes has both stays reviewed.
 **Limit:** if the exit's clock is over five minutes behind, two drop-offs can be billed as a stay.
+
+An unmatched reading fits a stay if it's as long as the plate at either end, has at least three
+characters that aren't `?`, and each of those is that plate's character in that place. So `AB1????`
+fits `AB12CDE`, in either direction and at any confidence, even if it was really another car.
+**Limit:** `AB?????`, `AB1???` and `A81????` don't fit it. Two visits with only such readings between
+them are billed as one, if that's within `--long-stay`.
 
 ## How it pairs
 A possible stay starts with 60 points, and loses:
@@ -72,6 +78,7 @@ what each scores are only tested, so the proofs take those as they were found.
 - No firm stay overlaps a listed outage, is longer than the limit, or has the plate that it bills
   read again during it, which includes the five minutes above. Two visits that together fit within
   the limit, with both middle readings missed, blank or badly misread, still look like one.
+- No unmatched reading during a firm stay fits the plate at either of its ends.
 - A firm stay bills a plate that was read at its entry or its exit, with a confidence of 0.5 or
   more. That plate isn't blank, has no `?`, and is the one that the rule in NOTES.md picks.
 - No firm stay overlaps another stay with the same plate, whether that one is firm or doubtful.

@@ -63,9 +63,8 @@ spec fn is_well_outside(reading: Reading, stay: Stay, lot: Timeline) -> Bool {
 }
 
 spec fn fits_an_end(reading: Reading, stay: Stay, lot: Timeline) -> Bool {
-  part = reading.plate.chars.remaining()
-  plates.fits(part, lot.readings[stay.pair.entry].plate.chars.remaining())
-    or plates.fits(part, lot.readings[stay.pair.exit].plate.chars.remaining())
+  plates.fits(reading.plate, lot.readings[stay.pair.entry].plate)
+    or plates.fits(reading.plate, lot.readings[stay.pair.exit].plate)
 }
 
 pub fn pair_up(lot: Timeline, rules: Rules) -> Outcome {
@@ -165,6 +164,10 @@ pub fn pair_up(lot: Timeline, rules: Rules) -> Outcome {
   prove outcome.chosen() == chosen
   prove every stay in outcome.stays {
     stay.is_firm() or applies(stay.doubts[0], stay, outcome, lot, rules)
+  }
+
+  prove every at in 0..lot.readings.size {
+    if outcome.unmatched.has(at) { not proposals.is_in_a_stay(chosen, at) }
   }
 
   outcome

@@ -135,6 +135,30 @@ test "a stay is held if a similar plate that nothing explains left during it" {
   expect outcome_of(lines + ["w 1 09:00 entry AB12CD 0.8"]) == "a-b 4.50, w-x 4.50"
 }
 
+test "an unmatched reading that fits the plate at either end holds the stay" {
+  part = each("AB1????", "A81????", "????CDE", "?B?2?D?")
+  way = each("07:25 exit", "12:00 exit", "12:00 entry", "17:35 entry")
+  lines: List<Text> = [monday_in, "b 1 17:30 exit A812CDE 0.6"]
+  expect outcome_of(lines + ["x 1 {way} {part} {each(0, 1)}"]) == "a-b seen_between, unmatched x"
+}
+
+test "a reading that fits doesn't hold a stay that it's outside of" {
+  way = each("07:24:59 exit", "07:29:59 entry", "17:30:01 exit", "17:35:01 entry")
+  expect outcome_of([monday_in, monday_out, "x 1 {way} AB1???? 0.3"]) == "a-b 4.50, unmatched x"
+}
+
+test "a reading that fits holds the stay only if it's unmatched, even if its plate is known" {
+  lines: List<Text> = [
+    monday_in,
+    monday_out,
+    "x 1 12:00 exit ??12CDE 0.3",
+    "y 2 08:00 entry ??12CDE 0.3",
+    "z 2 17:00 exit ??12CDE 0.3",
+  ]
+  expect outcome_of(lines).starts_with("a-b seen_between, ")
+  expect outcome_of(lines + ["w 1 06:00 entry XY12CDE 0.9"]).contains("a-b 4.50, ")
+}
+
 test "a raised limit on long stays still doesn't bill across a sighting" {
   lines: List<Text> = [monday_in, "c 2 07:30 entry AB12CXE 0.9", tuesday_out]
   expect outcome_of(lines, rules(long_stay: 48h)) == "a-d seen_between, unmatched c"

@@ -110,14 +110,29 @@ fn Model.is_during(self, index: Size, pair: Pair) -> Bool {
     or (direction == :entry and departure < time <= departure + 5m)
 }
 
+fn fits(part: Str, plate: Str) -> Bool {
+  wanted = plate.char_list()
+  if part.char_count() != wanted.size { return false }
+  var agreed = 0
+  for at, character in part.char_list() {
+    if character == '?' { continue }
+    if character != wanted[at] { return false }
+    agreed += 1
+  }
+
+  agreed >= 3
+}
+
 fn Model.is_seen_between(self, pair: Pair, chosen: [Candidate]) -> Bool {
   sound = chosen.filter(one => one.score >= 30 and @length(one.pair) <= @rules.long_stay)
   for index, other in @all {
     if not @is_during(index, pair) { continue }
     is_explained = sound.any(one => one.pair.entry == index or one.pair.exit == index)
+    is_unmatched = chosen.all(one => one.pair.entry != index and one.pair.exit != index)
     is_known = @clear_stays().any(stay => @all[stay.entry].plate == other.plate)
     for end in [pair.entry, pair.exit] {
       if other.plate == @all[end].plate { return true }
+      if is_unmatched and fits(other.plate, @all[end].plate) { return true }
       difference = @difference(@all[end].plate, other.plate) else continue
       if not is_explained and not (is_known and difference >= 24) { return true }
     }
@@ -189,10 +204,11 @@ fn expect_as_modeled(lines: [Text], rules: Rules) {
   }
 }
 
-// These are 0, 8, 12, 20, 24, 24 and 32 points from the first, and then come a stranger and a
-// blank.
+// These are 0, 8, 12, 20, 24, 24 and 32 points from the first, and then come a stranger, a
+// blank, and plates that were only partly read.
 const sample_plates: List<Text> = [
   "AB12CDE", "A812CDE", "A?12CDE", "A81?CDE", "AB13CDE", "AB12CD", "A813CDE", "XY99XYX", "-",
+  "??12CDE", "AB1????", "A81????", "?????DE",
 ]
 
 // A few of those plates, on a clock that's coarse enough for ties. In half of the lots, readings

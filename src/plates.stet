@@ -34,7 +34,11 @@ fn is_separator(character: Char) -> Bool {
 }
 
 // Whether `part` is what a gate could make out of `plate`: at least three characters, each right.
-pub spec fn fits(part: [Char], plate: [Char]) -> Bool {
+pub spec fn fits(part: Str, plate: Str) -> Bool {
+  spelling_fits(part.chars.remaining(), plate.chars.remaining())
+}
+
+pub spec fn spelling_fits(part: [Char], plate: [Char]) -> Bool {
   part.size == plate.size
     and part.count(character => character != '?') >= 3
     and every at, character in part { character == '?' or character == plate[at] }

@@ -56,6 +56,10 @@ pub spec fn is_in_sound_stay(
   }
 }
 
+pub spec fn is_in_a_stay(chosen: [Candidate], reading: Size) -> Bool {
+  any one in chosen { ledger.has_reading(one.pair, reading) }
+}
+
 pub spec fn has_clear_stay(lot: Timeline, plate: Size) -> Bool {
   any stay: Pair {
     lot.is_clear_stay(stay) and lot.plate_of[stay.entry] == plate
@@ -82,6 +86,8 @@ pub spec fn may_be_same_car(
   reading: Size,
 ) -> Bool {
   lot.readings[reading].plate == lot.readings[end].plate
+    or (plates.fits(lot.readings[reading].plate, lot.readings[end].plate)
+      and not is_in_a_stay(chosen, reading))
     or any near in lot.plates_near(lot.plate_of[end]) {
       near.plate == lot.plate_of[reading]
         and not is_in_sound_stay(lot, chosen, long_stay, reading)
@@ -142,15 +148,18 @@ pub fn of(lot: Timeline, chosen: [Candidate], long_stay: Duration) -> List<Propo
   }
 
   is_explained = explained_readings(lot, chosen, long_stay)
+  is_matched = matched_readings(lot, chosen)
   known_cars = plates_with_clear_stays(lot)
   is_overlapped = overlapped_stays(lot, chosen)
   List.filled_by(chosen.size, at => {
     Candidate { pair, score } = chosen[at]
     var doubts = List<Doubt>()
-    if lot.plates(pair).any(plate => is_seen_between(lot, plate, pair, is_explained, known_cars)) {
-      doubts.push(:seen_between)
-    }
+    is_seen = lot.plates(pair).any(plate => {
+      is_seen_between(lot, plate, pair, is_explained, known_cars)
+        or is_partly_seen_between(lot, plate, pair, is_matched)
+    })
 
+    if is_seen { doubts.push(:seen_between) }
     if score < firm_score { doubts.push(:weak_match) }
     (plate, is_sure) = likeliest_plate(lot, pair)
     if not is_sure { doubts.push(:unsure_plate) }
@@ -175,6 +184,20 @@ fn explained_readings(lot: Timeline, chosen: [Candidate], long_stay: Duration) -
   }
 
   is_explained
+}
+
+fn matched_readings(lot: Timeline, chosen: [Candidate]) -> List<Bool> {
+  proved require every one in chosen { ledger.exit_follows_entry(lot.readings, one.pair) }
+  claim result.size == lot.readings.size
+  claim every reading, is_matched in result { is_matched == is_in_a_stay(chosen, reading) }
+
+  var is_matched = List.filled(lot.readings.size, false)
+  for Candidate { pair, .. } in chosen {
+    is_matched[pair.entry] = true
+    is_matched[pair.exit] = true
+  }
+
+  is_matched
 }
 
 fn overlapped_stays(lot: Timeline, chosen: [Candidate]) -> List<Bool> {
@@ -224,6 +247,20 @@ fn is_seen_between(
   }
 
   false
+}
+
+// Whether an unmatched reading during the stay fits this plate.
+fn is_partly_seen_between(lot: Timeline, plate: Size, pair: Pair, is_matched: [Bool]) -> Bool {
+  proved require ledger.exit_follows_entry(lot.readings, pair)
+  proved require lot.plate_of.has(plate), is_matched.size == lot.readings.size
+  claim result == any reading in 0..lot.readings.size {
+    is_during(lot, reading, pair)
+      and lot.plates_fitting(plate).has(lot.plate_of[reading])
+      and not is_matched[reading]
+  }
+
+  lot.plates_fitting(plate)
+    .any(part => is_read_during(lot, part, pair, other => not is_matched[other]))
 }
 
 // Whether this plate has a reading during the stay that `counts`.

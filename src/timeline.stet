@@ -1,5 +1,6 @@
 // The period's readings, indexed by plate. A reading is known by its place in `readings`.
 import ./near_plates { Near }
+import ./partial_plates
 import ./plates { Confusions }
 import ./readings { Reading }
 
@@ -13,6 +14,7 @@ pub type Timeline {
   readings_of: List<List<Size>>,      // By plate.
   exits_of: List<List<Size>>,         // By plate.
   near: List<List<Near>>,             // By plate.
+  fitting: List<List<Size>>,          // By plate.
 }
   claim readings.is_in_time_order(@readings)
   claim @plate_of.size == @readings.size
@@ -38,6 +40,15 @@ pub type Timeline {
   claim every a, first in @readings {
     every b, second in @readings {
       (@plate_of[a] == @plate_of[b]) == (first.plate == second.plate)
+    }
+  }
+  claim @fitting.size == @readings_of.size
+  claim every parts in @fitting {
+    every part in parts { part < @fitting.size }
+  }
+  claim every a, whole in @readings {
+    every b, part in @readings {
+      @fitting[@plate_of[a]].has(@plate_of[b]) == plates.fits(part.plate, whole.plate)
     }
   }
 
@@ -76,7 +87,8 @@ pub fn Timeline.new(take in_order: List<Reading>, confusions: Confusions) -> Tim
 
   exits_of = readings_of.map(seen => seen.filter(reading => in_order[reading].direction == :exit))
   near = near_plates.find(numbers.keys(), confusions)
-  Timeline { readings: in_order, plate_of, readings_of, exits_of, near }
+  fitting = partial_plates.find(numbers.keys())
+  Timeline { readings: in_order, plate_of, readings_of, exits_of, near, fitting }
 }
 
 pub fn Timeline.length(self, pair: Pair) -> Duration {
@@ -85,6 +97,9 @@ pub fn Timeline.length(self, pair: Pair) -> Duration {
 
 // The plates that could be the same car as this one. There are none if it's unreadable.
 pub fn Timeline.plates_near(self, plate: Size) -> [Near] { @near[plate] }
+
+// The plates that could be what a gate made out of this one.
+pub fn Timeline.plates_fitting(self, plate: Size) -> [Size] { @fitting[plate] }
 
 // The plates that were read at the two ends, without repeats.
 pub fn Timeline.plates(self, pair: Pair) -> List<Size> {
