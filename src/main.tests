@@ -155,6 +155,44 @@ test "a night is billed if no partly read plate during it fits" with scenarios {
   })
 }
 
+test "a car that both gates read twice, with one mistake, isn't billed as two" with scenarios {
+  lines = """
+    a 1 07:00:00 entry AB12CDE 0.95
+    b 1 07:00:02 entry A812CDE 0.7
+    c 1 17:00:00 exit  AB12CDE 0.95
+    d 1 17:00:02 exit  A812CDE 0.7
+    """
+  with_tool(() => {
+    expect verdicts(lines) == [
+      "0 firm stays, 2 doubtful stays, 0 unmatched readings\n",
+      "proposed parked_twice AB12CDE",
+      "proposed parked_twice A812CDE",
+    ]
+  })
+}
+
+test "similar plates are held if they pass both gates within 60 seconds" with scenarios {
+  lines = """
+    a 1 07:00:00 entry AB12CDE 0.95
+    b 1 07:01:00 entry AB13CDE 0.95
+    c 1 17:00:00 exit  AB12CDE 0.95
+    d 1 17:01:00 exit  AB13CDE 0.95
+    e 1 07:00:00 entry KL34MNP 0.95
+    f 1 07:00:02 entry KL37MNP 0.95
+    g 1 17:00:00 exit  KL34MNP 0.95
+    h 1 17:01:01 exit  KL37MNP 0.95
+    """
+  with_tool(() => {
+    expect verdicts(lines) == [
+      "2 firm stays, 2 doubtful stays, 0 unmatched readings\n",
+      "firm KL34MNP",
+      "firm KL37MNP",
+      "proposed parked_twice AB12CDE",
+      "proposed parked_twice AB13CDE",
+    ]
+  })
+}
+
 test "a file that's wrong or missing is named, and nothing is written" with scenarios {
   with_tool(() => {
     expect run_command("{inputs} --outages x --out week")
