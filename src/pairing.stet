@@ -67,6 +67,21 @@ spec fn fits_an_end(reading: Reading, stay: Stay, lot: Timeline) -> Bool {
     or plates.fits(reading.plate, lot.readings[stay.pair.exit].plate)
 }
 
+// Whether the two plates are the same, or near enough to be paired.
+spec fn are_alike(plate: Str, other: Str, lot: Timeline) -> Bool {
+  plate == other or any a, first in lot.readings {
+    first.plate == plate and any b, second in lot.readings {
+      second.plate == other
+        and any near in lot.plates_near(lot.plate_of[a]) { near.plate == lot.plate_of[b] }
+    }
+  }
+}
+
+spec fn are_over_a_minute_apart(a: Size, b: Size, lot: Timeline) -> Bool {
+  gap = lot.readings[a].time - lot.readings[b].time
+  gap > 60s or gap < -60s
+}
+
 pub fn pair_up(lot: Timeline, rules: Rules) -> Outcome {
   // Each reading is in exactly one stay, or else is listed once as unmatched.
   claim every reading in 0..lot.readings.size {
@@ -138,6 +153,16 @@ pub fn pair_up(lot: Timeline, rules: Rules) -> Outcome {
       if stay.is_firm() and other_at != at and other.plate == stay.plate {
         lot.readings[other.pair.exit].time <= lot.readings[stay.pair.entry].time
           or lot.readings[other.pair.entry].time >= lot.readings[stay.pair.exit].time
+      }
+    }
+  }
+
+  // Nor is a visit billed if it may be another stay's, read a second time under a similar plate.
+  claim every at, stay in result.stays {
+    every other_at, other in result.stays {
+      if stay.is_firm() and other_at != at and are_alike(stay.plate, other.plate, lot) {
+        are_over_a_minute_apart(stay.pair.entry, other.pair.entry, lot)
+          or are_over_a_minute_apart(stay.pair.exit, other.pair.exit, lot)
       }
     }
   }

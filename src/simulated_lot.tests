@@ -142,3 +142,20 @@ test "no two drop-offs are billed as a stay, with the exit's clock up to 5 minut
     expect not stay.is_firm() or seen[stay.pair.entry].id == seen[stay.pair.exit].id
   }
 }
+
+test "a visit that both gates read twice, with one mistake, is never billed twice" (seed: u32) {
+  var rng = random.new(seed), seen = List<Reading>()
+  plate = List.filled_by(7, _ => "{any_character(edit rng)}").join("")
+  mistake = misread(plate, edit rng)
+  for (direction, hour) in [(Direction.entry, 7), (Direction.exit, 8 + rng.below(10))] {
+    for spelling in [plate, mistake] {
+      time = Moment.epoch() + 1h * hour + 10s * rng.below(7)
+      confidence = 50 + rng.below(51)
+      seen.push(Reading { id: "0", time, time_text: "", direction, plate: spelling, confidence })
+    }
+  }
+
+  seen.sort_by(reading => reading.time)
+  outcome = pairing.pair_up(Timeline.new(seen, samples.confusions()), samples.rules())
+  expect outcome.stays.count(stay => stay.is_firm()) <= 1
+}
