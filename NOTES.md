@@ -7,9 +7,6 @@
 - **Should a stay within that limit be held if it may be two visits?** Today it's billed unless its
   plate, a similar one or one that fits it was read during it. Holding every night's stay, or every rare length, would catch this,
   but send real night shifts to review. A lower `--long-stay` catches the longer ones today.
-- **Are two similar plates that pass both gates together one car?** If each gate reads a car twice
-  and both make the same mistake, `AB12CDE` and `A812CDE` are each billed, though they came and left
-  within seconds. They could be held instead, if the lot's lanes can't pass two cars that quickly.
 - **Do the gates write a word when they can't read a plate?** Only a blank or `?` means unread, so
   `NOREAD` or `AB1*CDE` is billed like any plate if its confidence is 0.5 or more.
 - **Can a separator tell two plates apart?** Here it can't, so the German B-AB 123 and BA-B 123 are
@@ -35,6 +32,8 @@
 8. A stay is never billed automatically if its plate left up to five minutes before its entry, or
    entered up to five minutes after its exit.
 9. A stay is never billed automatically if an unmatched reading during it fits either of its plates.
+10. Two stays are never billed automatically if they show the same or similar plates, and passed
+    each gate within 60 seconds of each other.
 
 ## Other rules
 - Plates are compared and reported in capitals, without spaces, dashes, dots or invisible

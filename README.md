@@ -40,7 +40,7 @@ Each file is UTF-8 CSV with a header, and other columns are ignored. Times need 
 | `seen_between` | Its plate, a similar one that nothing explains, or an unmatched one that fits it passed a gate during it. |
 | `weak_match` | It scores under 30. |
 | `unsure_plate` | It isn't clear which plate to bill. |
-| `parked_twice` | Another stay has the same plate and overlaps it, so the two may be one visit. |
+| `parked_twice` | Another stay has the same plate and overlaps it, or is its double, so the two may be one visit. |
 
 For `seen_between`, an exit up to five minutes before a stay's entry counts as during the stay, and
 so does an entry up to five minutes after its exit. That's how a drop-off looks when the exit's
@@ -52,6 +52,12 @@ characters that aren't `?`, and each of those is that plate's character in that 
 fits `AB12CDE`, in either direction and at any confidence, even if it was really another car.
 **Limit:** `AB?????`, `AB1???` and `A81????` don't fit it. Two visits with only such readings between
 them are billed as one, if that's within `--long-stay`.
+
+Two stays, firm or doubtful, are doubles if their entries are at most 60 seconds apart, their exits
+are too, and the plates that they show are the same or near enough to be paired. That also holds
+two real cars with such plates that come and go together.
+**Limit:** a visit that's read twice can still be billed to two plates if either gate's readings
+are over 60 seconds apart, or the plates are too different to be paired.
 
 ## How it pairs
 A possible stay starts with 60 points, and loses:
@@ -81,7 +87,8 @@ what each scores are only tested, so the proofs take those as they were found.
 - No unmatched reading during a firm stay fits the plate at either of its ends.
 - A firm stay bills a plate that was read at its entry or its exit, with a confidence of 0.5 or
   more. That plate isn't blank, has no `?`, and is the one that the rule in NOTES.md picks.
-- No firm stay overlaps another stay with the same plate, whether that one is firm or doubtful.
+- No firm stay overlaps another stay with the same plate, or has a double, whether that one is firm
+  or doubtful.
 - Each stay has just the doubts that apply to it, and is firm if none does. `close_rival` goes by
   the rivals that are listed.
 - A stay is an entry and a later exit. Its fee is what the tariff gives for the minutes that it

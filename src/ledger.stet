@@ -13,7 +13,7 @@ pub type Doubt =
   | seen_between  // The car may have passed a gate during it.
   | weak_match    // Its score is low.
   | unsure_plate  // It isn't clear whom to bill.
-  | parked_twice  // Another stay of its plate overlaps it.
+  | parked_twice  // It and another stay may be one visit.
 
 pub data Rules { tariff: Tariff, outages: List<Outage>, long_stay: Duration }
 

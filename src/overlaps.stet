@@ -1,6 +1,10 @@
 // Finds the stays that would have one car parked twice at once, without comparing every two.
+import ./timeline { Timeline }
 
-pub data Parked { plate: Text, start: Moment, end: Moment }
+// Two readings at one gate within this time may be of one car.
+const double_window = 60s
+
+pub data Parked { plate: Size, start: Moment, end: Moment }
 
 spec fn overlap(a: Parked, b: Parked) -> Bool {
   a.plate == b.plate and a.start < b.end and b.start < a.end
@@ -18,7 +22,7 @@ pub fn find(stays: [Parked]) -> List<Bool> {
   }
 
   // For each plate, this is the stay so far that ends last.
-  var last_to_end = Map<Text, Size>(), overlaps = List.filled(stays.size, false)
+  var last_to_end = Map<Size, Size>(), overlaps = List.filled(stays.size, false)
   for at, stay in stays {
     invariant every plate, last in last_to_end { last < at and stays[last].plate == plate }
     invariant every done in 0..at {
@@ -44,4 +48,82 @@ pub fn find(stays: [Parked]) -> List<Bool> {
   }
 
   overlaps
+}
+
+pub spec fn are_within_a_minute(a: Moment, b: Moment) -> Bool { -60s <= a - b <= 60s }
+
+pub spec fn is_alike(lot: Timeline, plate: Size, other: Size) -> Bool {
+  plate == other or any near in lot.plates_near(plate) { near.plate == other }
+}
+
+spec fn pass_together(a: Parked, b: Parked) -> Bool {
+  are_within_a_minute(a.start, b.start) and are_within_a_minute(a.end, b.end)
+}
+
+// Returns whether each stay has a double: another with the same plate or a similar one, that
+// passed both gates along with it.
+pub fn find_doubles(stays: [Parked], lot: Timeline) -> List<Bool> {
+  proved require every at, stay in stays {
+    lot.plate_of.has(stay.plate) and every earlier in 0..at { stays[earlier].start <= stay.start }
+  }
+
+  claim result.size == stays.size
+  claim every at, stay in stays {
+    result[at] == any other in 0..stays.size {
+      other != at
+        and is_alike(lot, stay.plate, stays[other].plate)
+        and pass_together(stay, stays[other])
+    }
+  }
+
+  stays_of = by_plate(stays)
+  List.filled_by(stays.size, at => {
+    plate = stays[at].plate
+    passes_with(stays, at, plate, stays_of)
+      or lot.plates_near(plate).any(near => passes_with(stays, at, near.plate, stays_of))
+  })
+}
+
+// Each plate's list has just that plate's stays, in order.
+spec fn is_by_plate(stays_of: Map<Size, List<Size>>, stays: [Parked]) -> Bool {
+  stays.size <= Size.largest()
+    and (every at, stay in stays { stays_of.get(stay.plate) is some(listed) and listed.has(at) })
+    and every plate, listed in stays_of {
+      every at, one in listed {
+        one < stays.size
+          and stays[one].plate == plate
+          and every earlier in 0..at { listed[earlier] < one }
+      }
+    }
+}
+
+fn by_plate(stays: [Parked]) -> Map<Size, List<Size>> {
+  claim is_by_plate(result, stays)
+
+  var stays_of = Map<Size, List<Size>>()
+  for at, stay in stays {
+    invariant is_by_plate(stays_of, stays[..at])
+
+    stays_of.get_or_insert(stay.plate, []).push(at)
+  }
+
+  stays_of
+}
+
+// Whether another stay, of this plate, passed both gates along with the one at `at`.
+fn passes_with(stays: [Parked], at: Size, plate: Size, stays_of: Map<Size, List<Size>>) -> Bool {
+  proved require at < stays.size, is_by_plate(stays_of, stays)
+  proved require every later, stay in stays {
+    every earlier in 0..later { stays[earlier].start <= stay.start }
+  }
+
+  claim result == any other in 0..stays.size {
+    other != at and stays[other].plate == plate and pass_together(stays[at], stays[other])
+  }
+
+  Parked { start, end, .. } = stays[at]
+  all = stays_of.get(plate) else return false
+  first = all.partition_point(other => start - stays[other].start > double_window)
+  last = all.partition_point(other => stays[other].start - start <= double_window)
+  all[first..last].any(other => other != at and (stays[other].end - end).abs() <= double_window)
 }

@@ -179,6 +179,41 @@ test "a car that each gate read twice, once badly, isn't billed twice" {
   expect outcome_of(lines) == "a-c parked_twice, b-d parked_twice"
 }
 
+// Another car's stay, beside Monday's.
+fn beside_monday(plate: Str, arrival: Str, departure: Str, confidence: Str = "0.9") -> Text {
+  entry = "x 1 {arrival} entry {plate} {confidence}"
+  outcome_of([monday_in, monday_out, entry, "y 1 {departure} exit {plate} {confidence}"])
+}
+
+test "two stays are held if similar plates pass both gates within a minute, in any order" {
+  outcome = beside_monday("AB13CDE", each("07:29", "07:30", "07:31"), each("17:29", "17:31"))
+  expect outcome.contains("a-b parked_twice") and outcome.contains("x-y parked_twice")
+}
+
+test "two stays are billed if either gate saw them further apart, or their plates differ more" {
+  outcome = each(
+    beside_monday("AB13CDE", each("07:28:59", "07:31:01"), "17:30"),
+    beside_monday("AB13CDE", "07:30", each("17:28:59", "17:31:01")),
+    beside_monday("AB34CDE", "07:30", "17:30"),
+  )
+  expect outcome.contains("a-b 4.50") and outcome.contains("x-y 4.50")
+}
+
+test "a stay's double holds it even if that one is doubtful" {
+  expect beside_monday("AB13CDE", "07:31", "17:31", "0.4")
+    == "a-b parked_twice, x-y unsure_plate parked_twice"
+}
+
+// These plates are 40 and 48 points from Monday's.
+test "only the plates that two stays show decide whether they're doubles" {
+  (near_end, far_end) =
+    each(("x 1 07:31 entry", "y 1 17:31 exit"), ("y 1 17:31 exit", "x 1 07:31 entry"))
+  expect outcome_of([monday_in, monday_out, "{near_end} A813C0E 0.9", "{far_end} A8I3C0E 0.6"])
+    == "a-b parked_twice, x-y parked_twice"
+  expect outcome_of([monday_in, monday_out, "{near_end} A813C0E 0.6", "{far_end} A8I3C0E 0.9"])
+    == "a-b 4.50, x-y 4.50"
+}
+
 test "a known car with the next plate in a fleet doesn't hold the stay" {
   lines: List<Text> = [monday_in, "x 1 08:00 entry AB13CDE 0.9", monday_out]
   next_day: List<Text> = ["y 2 08:00 entry AB13CDE 0.9", "z 2 17:00 exit AB13CDE 0.9"]

@@ -160,6 +160,17 @@ fn Model.ends_by_support(self, pair: Pair) -> (Size, Size) {
   if is_entry_first { (pair.entry, pair.exit) } else { (pair.exit, pair.entry) }
 }
 
+fn Model.may_be_one_visit(self, a: Pair, b: Pair) -> Bool {
+  plate = @all[@ends_by_support(a).0].plate
+  other = @all[@ends_by_support(b).0].plate
+  (first_in, last_in) = (min(a.entry, b.entry), max(a.entry, b.entry))
+  (first_out, last_out) = (min(a.exit, b.exit), max(a.exit, b.exit))
+  if plate == other and @all[last_in].time < @all[first_out].time { return true }
+  @all[last_in].time - @all[first_in].time <= 1m
+    and @all[last_out].time - @all[first_out].time <= 1m
+    and (plate == other or @difference(plate, other) is not none)
+}
+
 fn Model.doubts(self, one: Candidate, chosen: [Candidate], rivals: [Candidate]) -> List<Doubt> {
   arrival = @all[one.pair.entry].time
   departure = @all[one.pair.exit].time
@@ -174,11 +185,8 @@ fn Model.doubts(self, one: Candidate, chosen: [Candidate], rivals: [Candidate]) 
     :weak_match => one.score < 30
     :unsure_plate => @support(billed) < 50
       or (@all[billed].plate != @all[other].plate and @support(billed) - @support(other) < 15)
-    :parked_twice => chosen.any(second => {
-      second != one
-        and @all[@ends_by_support(second.pair).0].plate == @all[billed].plate
-        and max(arrival, @all[second.pair.entry].time) < min(departure, @all[second.pair.exit].time)
-    })
+    :parked_twice =>
+      chosen.any(second => second != one and @may_be_one_visit(one.pair, second.pair))
   })
 }
 
@@ -212,13 +220,14 @@ const sample_plates: List<Text> = [
 ]
 
 // A few of those plates, on a clock that's coarse enough for ties. In half of the lots, readings
-// are also a little off that clock.
+// are also a little off that clock, and in some they crowd into three of its ticks.
 fn random_lines(edit rng: Rng) -> List<Text> {
   in_use = List.filled_by(2 + rng.below(3), _ => sample_plates[rng.below(sample_plates.size)])
   step = [20, 60, 180][rng.below(3)]
-  offsets: List<Int> = if rng.chance(0.5) { [0] } else { [0, 1, 300, 301] }
+  ticks = if rng.chance(0.25) { 3 } else { 16 }
+  offsets: List<Int> = if rng.chance(0.5) { [0] } else { [0, 1, 60, 61, 300, 301] }
   List.filled_by(rng.below(14), id => {
-    seconds = 60 * step * rng.below(16) + offsets[rng.below(offsets.size)]
+    seconds = 60 * step * rng.below(ticks) + offsets[rng.below(offsets.size)]
     clock = [seconds / 3600 % 24, seconds / 60 % 60, seconds % 60].map(n => n.zero_pad(2)).join(":")
     direction = ["entry", "exit"][rng.below(2)]
     plate = in_use[rng.below(in_use.size)]

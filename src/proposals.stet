@@ -32,9 +32,12 @@ pub spec fn trust_in(lot: Timeline, reading: Size) -> Int {
   lot.readings[reading].confidence - if is_overshadowed { 40 } else { 0 }
 }
 
+pub spec fn most_trusted_end(lot: Timeline, pair: Pair) -> Size {
+  if trust_in(lot, pair.entry) >= trust_in(lot, pair.exit) { pair.entry } else { pair.exit }
+}
+
 pub spec fn most_trusted_plate(lot: Timeline, pair: Pair) -> Str {
-  is_entry = trust_in(lot, pair.entry) >= trust_in(lot, pair.exit)
-  lot.readings[if is_entry { pair.entry } else { pair.exit }].plate
+  lot.readings[most_trusted_end(lot, pair)].plate
 }
 
 pub spec fn is_plate_unsure(lot: Timeline, pair: Pair) -> Bool {
@@ -95,12 +98,24 @@ pub spec fn may_be_same_car(
     }
 }
 
+pub spec fn is_overlapping(lot: Timeline, pair: Pair, other: Pair) -> Bool {
+  most_trusted_plate(lot, other) == most_trusted_plate(lot, pair)
+    and lot.readings[other.entry].time < lot.readings[pair.exit].time
+    and lot.readings[pair.entry].time < lot.readings[other.exit].time
+}
+
+// Whether the two stays may be one visit that each gate read twice.
+pub spec fn is_double(lot: Timeline, pair: Pair, other: Pair) -> Bool {
+  plate = lot.plate_of[most_trusted_end(lot, pair)]
+  overlaps.is_alike(lot, plate, lot.plate_of[most_trusted_end(lot, other)])
+    and overlaps.are_within_a_minute(lot.readings[pair.entry].time, lot.readings[other.entry].time)
+    and overlaps.are_within_a_minute(lot.readings[pair.exit].time, lot.readings[other.exit].time)
+}
+
 pub spec fn is_parked_twice(lot: Timeline, chosen: [Candidate], pair: Pair) -> Bool {
   any other in chosen {
     other.pair != pair
-      and most_trusted_plate(lot, other.pair) == most_trusted_plate(lot, pair)
-      and lot.readings[other.pair.entry].time < lot.readings[pair.exit].time
-      and lot.readings[pair.entry].time < lot.readings[other.pair.exit].time
+      and (is_overlapping(lot, pair, other.pair) or is_double(lot, pair, other.pair))
   }
 }
 
@@ -150,7 +165,7 @@ pub fn of(lot: Timeline, chosen: [Candidate], long_stay: Duration) -> List<Propo
   is_explained = explained_readings(lot, chosen, long_stay)
   is_matched = matched_readings(lot, chosen)
   known_cars = plates_with_clear_stays(lot)
-  is_overlapped = overlapped_stays(lot, chosen)
+  is_repeated = stays_parked_twice(lot, chosen)
   List.filled_by(chosen.size, at => {
     Candidate { pair, score } = chosen[at]
     var doubts = List<Doubt>()
@@ -161,10 +176,10 @@ pub fn of(lot: Timeline, chosen: [Candidate], long_stay: Duration) -> List<Propo
 
     if is_seen { doubts.push(:seen_between) }
     if score < firm_score { doubts.push(:weak_match) }
-    (plate, is_sure) = likeliest_plate(lot, pair)
+    (end, is_sure) = likeliest_end(lot, pair)
     if not is_sure { doubts.push(:unsure_plate) }
-    if is_overlapped[at] { doubts.push(:parked_twice) }
-    Proposal { pair, score, plate, doubts }
+    if is_repeated[at] { doubts.push(:parked_twice) }
+    Proposal { pair, score, plate: lot.readings[end].plate, doubts }
   })
 }
 
@@ -200,17 +215,27 @@ fn matched_readings(lot: Timeline, chosen: [Candidate]) -> List<Bool> {
   is_matched
 }
 
-fn overlapped_stays(lot: Timeline, chosen: [Candidate]) -> List<Bool> {
+fn stays_parked_twice(lot: Timeline, chosen: [Candidate]) -> List<Bool> {
   proved require every one in chosen { ledger.exit_follows_entry(lot.readings, one.pair) }
   proved require has_rising_entries(chosen)
   claim result.size == chosen.size
   claim every at, one in chosen { result[at] == is_parked_twice(lot, chosen, one.pair) }
 
-  overlaps.find(chosen.map(one => Parked {
-    plate: likeliest_plate(lot, one.pair).0,
+  stays = chosen.map(one => Parked {
+    plate: lot.plate_of[likeliest_end(lot, one.pair).0],
     start: lot.readings[one.pair.entry].time,
     end: lot.readings[one.pair.exit].time,
-  }))
+  })
+
+  prove every at, one in chosen {
+    stays[at].plate == lot.plate_of[most_trusted_end(lot, one.pair)]
+      and stays[at].start == lot.readings[one.pair.entry].time
+      and stays[at].end == lot.readings[one.pair.exit].time
+  }
+
+  is_overlapped = overlaps.find(stays)
+  has_double = overlaps.find_doubles(stays, lot)
+  List.filled_by(stays.size, at => is_overlapped[at] or has_double[at])
 }
 
 fn plates_with_clear_stays(lot: Timeline) -> Set<Size> {
@@ -283,15 +308,17 @@ fn is_read_during(lot: Timeline, plate: Size, pair: Pair, counts: fn(Size) -> Bo
   })
 }
 
-// Returns the plate to bill, and whether that's clear enough to bill it automatically.
-fn likeliest_plate(lot: Timeline, pair: Pair) -> (Text, Bool) {
+// Returns the reading whose plate is billed, and whether that's clear enough to do automatically.
+fn likeliest_end(lot: Timeline, pair: Pair) -> (Size, Bool) {
+  claim result.0 == most_trusted_end(lot, pair)
+
   entry = lot.readings[pair.entry]
   exit = lot.readings[pair.exit]
   for_entry = support(lot, pair.entry)
   for_exit = support(lot, pair.exit)
   is_sure = max(for_entry, for_exit) >= least_confidence
     and (entry.plate == exit.plate or (for_entry - for_exit).abs() >= least_lead)
-  (if for_entry >= for_exit { entry.plate } else { exit.plate }, is_sure)
+  (if for_entry >= for_exit { pair.entry } else { pair.exit }, is_sure)
 }
 
 // Both gates can make the same mistake with a regular's plate, so agreeing isn't enough.
