@@ -193,6 +193,29 @@ test "similar plates are held if they pass both gates within 60 seconds" with sc
   })
 }
 
+test "an outage that's still going on holds a stay, as does one that has ended" with scenarios {
+  lines = """
+    a 1 07:00 entry AB12CDE 0.95
+    b 1 17:00 exit  AB12CDE 0.95
+    c 2 07:00 entry AB12CDE 0.95
+    d 2 17:00 exit  AB12CDE 0.95
+    e 3 07:00 entry AB12CDE 0.95
+    f 3 17:00 exit  AB12CDE 0.95
+    """
+  with_tool(() => {
+    write_file(
+      "outages.csv",
+      "start,end\n2027-02-01T12:00:00Z,2027-02-01T12:30:00Z\n2027-02-03T12:00:00Z,\n",
+    )
+    expect verdicts(lines, "--outages outages.csv") == [
+      "1 firm stay, 2 doubtful stays, 0 unmatched readings\n",
+      "firm AB12CDE",
+      "proposed outage AB12CDE",
+      "proposed outage AB12CDE",
+    ]
+  })
+}
+
 test "a file that's wrong or missing is named, and nothing is written" with scenarios {
   with_tool(() => {
     expect run_command("{inputs} --outages x --out week")
