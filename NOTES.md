@@ -24,7 +24,7 @@
 1. Each reading belongs to at most one stay, and none is lost: it's in a firm stay, in a doubtful
    stay or unmatched.
 2. A stay begins with an entry, and ends with an exit that comes later.
-3. A stay that spans a known gate outage is never billed automatically.
+3. A stay that spans any outage in the operator's file is never billed automatically.
 4. When two pairings are about equally good, both go to review, and neither is billed.
 5. Two daily visits are never billed as one long overnight stay, which is one over `--long-stay`.
 6. A firm stay costs what the tariff says, and a shorter stay never costs more than a longer one.

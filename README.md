@@ -81,6 +81,8 @@ the three files. They cover runs that finish. Which plates are similar, which st
 what each scores are only tested, so the proofs take those as they were found.
 
 **Proved:**
+- The pairing gets just the outages, readings and tariff that were parsed from the files named on
+  the command line, and the `--long-stay` that was given.
 - No firm stay overlaps a listed outage, is longer than the limit, or has the plate that it bills
   read again during it, which includes the five minutes above. Two visits that together fit within
   the limit, with both middle readings missed, blank or badly misread, still look like one.
@@ -110,8 +112,8 @@ it's proved that these follow whenever the checks pass:
 - The possible stays and their scores, and that no more rivals are listed than have to be. These,
   the doubts and the plates are compared with a plain model that tries everything, on small random
   lots. The search for near plates and the matching have models of their own.
-- Reading the files and the options, and handing all of them to the pairing. Also that the order of
-  the rows doesn't matter.
+- Parsing the files and the options, and handing the confusions to the pairing. Random files of
+  outages are read back exactly. Also that the order of the rows doesn't matter.
 - Quoting, the headers, and that each file gets the right name. Also the cells that aren't named
   above, such as the list of doubts and a rival's fee, and that unrelated rows are in separate
   cases.

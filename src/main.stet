@@ -18,6 +18,35 @@ claim before save(_, saved) {
   any pairing.pair_up(lot, _) returned outcome { saved.is_true_to(lot, outcome) }
 }
 
+// The pairing goes by just what the command line and its files say. So no outage, reading or band
+// is lost or altered between its parser and the claims of `pair_up`.
+claim before pairing.pair_up(lot, rules) {
+  any cli.read<Options>(_, _, _, _, _) returned options {
+    (options.outages is not some(file) or has_outages(file, rules.outages))
+      and has_readings(options.readings, lot.readings)
+      and has_tariff(options.tariff, rules.tariff)
+      and rules.long_stay == options.long_stay
+  }
+}
+
+spec fn has_outages(file: cli.File, listed: [outages.Outage]) -> Bool {
+  any io.read_text(path, _) returned text {
+    path == file.path() and outages.parse(text) returns parsed and parsed == listed
+  }
+}
+
+spec fn has_readings(file: cli.File, listed: [readings.Reading]) -> Bool {
+  any io.read_text(path, _) returned text {
+    path == file.path() and readings.parse(text) returns parsed and parsed == listed
+  }
+}
+
+spec fn has_tariff(file: cli.File, prices: tariff.Tariff) -> Bool {
+  any io.read_text(path, _) returned text {
+    path == file.path() and tariff.parse(text) returns parsed and parsed == prices
+  }
+}
+
 claim never uses files except [files.read, save]
 
 // Pairs a parking lot's entry and exit readings into stays.
