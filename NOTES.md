@@ -1,24 +1,7 @@
 # Notes
 
 ## Open questions about the spec
-- **May a real overnight stay be billed automatically?** If the gates miss both the evening exit and
-  the morning entry, two visits leave exactly the readings of one overnight stay. So every stay over
-  16 hours goes to review, however well its plates match. `--long-stay` moves that limit.
-- **Should a stay within that limit be held if it may be two visits?** Today it's billed unless its
-  plate, a similar one or one that fits it was read during it. Holding every night's stay, or every rare length, would catch this,
-  but send real night shifts to review. A lower `--long-stay` catches the longer ones today.
-- **Do the gates write a word when they can't read a plate?** Only a blank or `?` means unread, so
-  `NOREAD` or `AB1*CDE` is billed like any plate if its confidence is 0.5 or more.
-- **Can a separator tell two plates apart?** Here it can't, so the German B-AB 123 and BA-B 123 are
-  one car, and are billed as `BAB123`. Keeping it would split a car whose gates group it
-  differently.
-- **How can both pairings go to review, if a reading belongs to at most one stay?** One of them is
-  the proposed stay, and the other is listed beside it as a rival, which isn't a stay. A reading
-  that's only in a rival is listed as unmatched, with the number of its review case.
-- **What does it mean to span an outage?** Here it's any overlap with an outage of any gate, even
-  for an instant at either end, since the car could have used that gate unseen.
-- **Who says what an ordinary length of stay is?** The spec doesn't list it among the inputs, so
-  it's learned from the period's own clear stays.
+None.
 
 ## Rules that must always hold
 1. Each reading belongs to at most one stay, and none is lost: it's in a firm stay, in a doubtful
@@ -36,6 +19,13 @@
     each gate within 60 seconds of each other.
 
 ## Other rules
+- Every stay over `--long-stay` goes to review, however well its plates match. A night shift within
+  the limit is billed, though two visits with both middle readings missed look the same.
+- When two pairings are about equally good, one is the proposed stay and the other is its rival,
+  which isn't a stay. A reading that's only in a rival is unmatched, so it holds a stay that it fits.
+- A stay spans an outage if it overlaps one of any gate, even for an instant at either end.
+- Ordinary lengths of stay are learned from the period's own clear stays.
+- Separators never tell plates apart, so B-AB 123 and BA-B 123 are one car, billed as `BAB123`.
 - Plates are compared and reported in capitals, without spaces, dashes, dots or invisible
   characters. A letter is the same whether or not its accent is written as a separate character.
 - Confidence is rounded to two decimals.
@@ -51,8 +41,7 @@
 - A similar plate doesn't count as `seen_between` if it's in a stay that's neither weak nor long, or
   if it has a clear stay of its own and differs by 24 points or more. A clear stay is an entry whose
   plate is next read leaving.
-- A reading that's only in a rival is unmatched, so it holds a stay whose plate it fits. A `?` in
-  the stay's own plate isn't the same as any character that was read.
+- For whether a reading fits, a `?` in the stay's own plate isn't the same as any character.
 - A car that was already parked when the period began, or still is at its end, has an unmatched
   reading.
 - A minute that has begun counts in full. Fees go by elapsed time, and not by the calendar or the

@@ -26,6 +26,10 @@ Each file is UTF-8 CSV with a header, and other columns are ignored. Times need 
 | tariff | `up_to_minutes`, `fee`: bands from shortest to longest. A stay pays for the first band that covers it. If it outlasts the last band, it pays for that and starts again, so a last band of 1440 is a daily rate. |
 | outages | `start`, `end`: when any gate was out of order. A blank `end` means that it still is. |
 
+Only a blank or a `?` means unread. If your gates write a word such as `NOREAD`, or another mark as
+in `AB1*CDE`, **convert it first**, to a blank or a `?`. Otherwise it's paired and billed like any
+plate.
+
 ### What it writes
 - **firm.csv** has the stays to bill, each with its plate, its fee and both readings.
 - **review.csv** has the doubtful stays, whose role is `proposed`. A `rival` row is another pairing
