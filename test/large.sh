@@ -60,6 +60,24 @@ for stuck in exit entry_exit entry; do
   check_accounts $stuck
 done
 
+# Half of the exits are read as one partial plate, which fits a regular's.
+awk -F, -v OFS=, 'NR == 2 { part = substr($4, 1, 3) "????" } $3 == "exit" && NR % 4 < 2 { $4 = part } 1' \
+  year.csv > partial.csv
+pair partial
+check_accounts partial
+
+# The clocks are stuck, so that every car comes and goes along with every other.
+awk 'BEGIN {
+  print "id,time,direction,plate,confidence"
+  for (car = 0; car < 100000; car++) {
+    plate = sprintf("%05d%05d", car, car)
+    printf "in%d,2027-01-04T07:00:00Z,entry,%s,0.9\n", car, plate
+    printf "out%d,2027-01-04T17:00:00Z,exit,%s,0.9\n", car, plate
+  }
+}' > crowd.csv
+pair crowd
+check_accounts crowd
+
 # Both cameras give every car the same plate for a day, while cars keep coming and going.
 awk 'BEGIN {
   print "id,time,direction,plate,confidence"
