@@ -3,7 +3,7 @@ import ./plates
 
 const least_characters_read = 3
 
-// Plates are numbered by their place in `distinct_plates`.
+// Returns the plates that fit each one. Plates are numbered by their place in `distinct_plates`.
 pub fn find(distinct_plates: [Text]) -> List<List<Size>> {
   claim result.size == distinct_plates.size
   claim every plate, parts in result {
@@ -29,7 +29,7 @@ fn is_fit(part: [Char], plate: [Char]) -> Bool {
   part.count(character => character != plates.unread) >= least_characters_read
 }
 
-// The root is node 0.
+// The root is node 0. A plate's path is the nodes that its characters lead through.
 type Trie {
   branches: Map<(Size, Char), Size>,
   plates_at: Map<Size, List<Size>>,
@@ -68,6 +68,7 @@ fn Trie.of(spellings: [List<Char>]) -> Trie {
   var branches = Map<(Size, Char), Size>(), plates_at = Map<Size, List<Size>>()
   spec var paths: [List<Size>] = []
   for plate, spelling in spellings {
+    // A branch never changes once it's made, so the earlier plates' paths still lead to them.
     invariant has_every_plate(branches, plates_at, spellings[..plate], paths)
 
     var node: Size = 0
@@ -87,7 +88,7 @@ fn Trie.of(spellings: [List<Char>]) -> Trie {
   Trie { branches, plates_at, spellings: proof_only(spellings), paths: proof_only(paths) }
 }
 
-// Returns each plate that's `spelling` with some of its characters unread.
+// Returns each plate that may fit `spelling`, however few of its characters were read.
 fn Trie.search(self, spelling: [Char]) -> List<Size> {
   claim every plate in result { plate < @spellings.size }
   claim every plate, part in @spellings {
