@@ -149,6 +149,13 @@ pub fn Timeline.readings_between(self, plate: Size, start: Moment, end: Moment) 
 
 // The readings of a plate from the pair's entry to its exit, inclusive.
 pub fn Timeline.readings_during(self, plate: Size, pair: Pair) -> [Size] {
+  require pair.entry < @readings.size, pair.exit < @readings.size
+  claim every reading: Size {
+    result.has(reading)
+      == (@is_of_plate(reading, plate)
+        and @readings[pair.entry].time <= @readings[reading].time <= @readings[pair.exit].time)
+  }
+
   @readings_between(plate, @readings[pair.entry].time, @readings[pair.exit].time)
 }
 
