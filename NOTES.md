@@ -22,7 +22,7 @@ None.
 - Every stay over `--long-stay` goes to review, however well its plates match. A night shift within
   the limit is billed, though two visits with both middle readings missed look the same.
 - When two pairings are about equally good, one is the proposed stay and the other is its rival,
-  which isn't a stay. A reading that's only in a rival is unmatched, so it holds a stay that it fits.
+  which isn't a stay. A reading that's only in a rival is unmatched, so it can hold a stay.
 - A stay spans an outage if it overlaps one of any gate, even for an instant at either end.
 - Ordinary lengths of stay are learned from the period's own clear stays.
 - Separators never tell plates apart, so B-AB 123 and BA-B 123 are one car, billed as `BAB123`.

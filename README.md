@@ -54,8 +54,8 @@ clock is behind. A car that really does come back within five minutes has both s
 An unmatched reading fits a stay if it's as long as the plate at either end, has at least three
 characters that aren't `?`, and each of those is that plate's character in that place. So `AB1????`
 fits `AB12CDE`, in either direction and at any confidence, even if it was really another car.
-**Limit:** `AB?????`, `AB1???` and `A81????` don't fit it. Two visits with only such readings between
-them are billed as one, if that's within `--long-stay`.
+**Limit:** `AB?????`, `AB1???` and `A81????` don't fit it. Two visits with only such readings
+between them are billed as one, if that's within `--long-stay`.
 
 Two stays, firm or doubtful, are doubles if their entries are at most 60 seconds apart, their exits
 are too, and the plates that they show are the same or near enough to be paired. That also holds

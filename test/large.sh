@@ -61,8 +61,10 @@ for stuck in exit entry_exit entry; do
 done
 
 # Half of the exits are read as one partial plate, which fits a regular's.
-awk -F, -v OFS=, 'NR == 2 { part = substr($4, 1, 3) "????" } $3 == "exit" && NR % 4 < 2 { $4 = part } 1' \
-  year.csv > partial.csv
+awk -F, -v OFS=, '
+  NR == 2 { part = substr($4, 1, 3) "????" }
+  $3 == "exit" && NR % 4 < 2 { $4 = part }
+  1' year.csv > partial.csv
 pair partial
 check_accounts partial
 
