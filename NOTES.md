@@ -4,19 +4,21 @@
 None.
 
 ## Rules that must always hold
-1. Each reading belongs to at most one stay, and none is lost: it's in a firm stay, in a doubtful
-   stay or unmatched.
+1. Each reading is in exactly one firm, doubtful or decided stay, or is unmatched or discarded.
 2. A stay begins with an entry, and ends with an exit that comes later.
 3. A stay that spans any outage in the operator's file is never billed automatically.
-4. When two pairings are about equally good, both go to review, and neither is billed.
-5. Two daily visits are never billed as one long overnight stay, which is one over `--long-stay`.
-6. A firm stay costs what the tariff says, and a shorter stay never costs more than a longer one.
-7. No plate is billed twice for the same time.
+4. When two pairings are about equally good, both go to review, and neither is billed
+   automatically.
+5. Two daily visits are never billed automatically as one long overnight stay, which is one over
+   `--long-stay`.
+6. A billed stay costs what the tariff says, and a shorter one never costs more than a longer one.
+7. No plate is billed twice for the same time, automatically or by decision.
 8. A stay is never billed automatically if its plate left up to five minutes before its entry, or
    entered up to five minutes after its exit.
 9. A stay is never billed automatically if an unmatched reading during it fits either of its plates.
 10. Two stays are never billed automatically if they show the same or similar plates, and passed
     each gate within 60 seconds of each other.
+11. Every decision is carried out exactly, or the run is refused and writes nothing.
 
 ## Other rules
 - Every stay over `--long-stay` goes to review, however well its plates match. A night shift within
@@ -38,9 +40,9 @@ None.
 - The plate that's billed is the one read with more confidence, less 0.4 if a similar plate was read
   three times as often in the period. It needs 0.5, a lead of 0.15 over a different plate at the
   other end, and no `?`. On a tie, the entry's plate is the one that's shown.
-- A similar plate doesn't count as `seen_between` if it's in a stay that's neither weak nor long, or
-  if it has a clear stay of its own and differs by 24 points or more. A clear stay is an entry whose
-  plate is next read leaving.
+- A similar plate doesn't count as `seen_between` if it's in a decided stay or one that's neither
+  weak nor long, or if it has a clear stay of its own and differs by 24 points or more. A clear stay
+  is an entry whose plate is next read leaving, even if a reviewer rejected that pair.
 - For whether a reading fits, a `?` in the stay's own plate isn't the same as any character.
 - A car that was already parked when the period began, or still is at its end, has an unmatched
   reading.
@@ -50,8 +52,18 @@ None.
   overflow. A longer band can't cost less.
 - No two columns of a file may have the same name, even if they're ignored.
 - `--out` can't be `.` or a link, and the folder that it's in has to exist.
-- An option that's given twice refuses the run, so all the gates' outages go in one file.
+- Any option but `--decisions` that's given twice refuses the run, so all the gates' outages go in
+  one file.
 - One bad row refuses the whole run, since a skipped reading could make two visits look like one.
 - The order of the readings' rows doesn't affect the pairing. Of two readings that differ only in
   direction, the exit counts as the earlier.
-- An output cell that a spreadsheet would run as a formula gets a `'` in front.
+- An output cell that a spreadsheet would run as a formula gets a `'` in front. A decision's ids and
+  plate are read as the output spells them, so that mark is taken off again.
+- A waived stay's plate may have a `?`. If it has no plate, it holds no stay as `parked_twice`. It
+  may overlap any other decided stay.
+- A decided stay holds another as `parked_twice` by overlapping it or by being its double, even if no
+  gate read its plate.
+- A corrected reading may also be billed, waived or discarded. Every file shows it as corrected.
+- A `reject` may name a reading that another row bills, waives or discards, and is still counted.
+- Of two rows that clash, the later is the one in the later `--decisions` file, or else further down.
+  Two identical rows clash too. If there are several mistakes, just one is named.
