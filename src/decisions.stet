@@ -1,0 +1,72 @@
+// What the reviewers decided, as their files say it.
+import csv
+import ./input
+import ./plates
+
+pub type Verdict = bill | waive
+pub data Ids { entry: Text, exit: Text }
+
+// Plates are normalized. A waived stay's may be empty.
+pub type Action =
+  | settle(verdict: Verdict, ids: Ids, plate: Text)
+  | reject(ids: Ids)
+  | correct(id: Text, plate: Text)
+  | discard(id: Text)
+
+pub data Decision { file: Text, line: Size, action: Action }
+
+// A decision that can't be carried out. The message begins with its file and line.
+pub data Refusal { message: Text }
+
+pub fn Decision.refusal(self, problem: Str) -> Refusal {
+  Refusal { message: "{@file}: {input.invalid(@line, problem).message}" }
+}
+
+pub fn Decision.location(self) -> Text { "line {@line} of {@file}" }
+
+// `file` is the name that a refusal gives for this text.
+pub fn parse(file: Str, text: Str) -> List<Decision> {
+  var decisions = List<Decision>()
+  input.each_row(text, ["decision"], row => {
+    if not row.cell("decision").is_empty() {
+      decisions.push(Decision { file, line: row.line(), action: parse_action(row) })
+    }
+  })
+
+  decisions
+}
+
+fn parse_action(row: input.Row) -> Action {
+  match row.cell("decision").lower_ascii() {
+    "bill" => :settle(:bill, parse_ids(row), parse_whole_plate(row))
+    "waive" => :settle(:waive, parse_ids(row), plates.normalize(cell_or_blank(row, "plate")))
+    "reject" => :reject(parse_ids(row))
+    "correct" => :correct(needed_cell(row, "id"), parse_whole_plate(row))
+    "discard" => :discard(needed_cell(row, "id"))
+    else => fail row.invalid("decision must be bill, waive, reject, correct or discard")
+  }
+}
+
+fn parse_ids(row: input.Row) -> Ids {
+  Ids { entry: needed_cell(row, "entry_id"), exit: needed_cell(row, "exit_id") }
+}
+
+fn parse_whole_plate(row: input.Row) -> Text {
+  plate = plates.normalize(needed_cell(row, "plate"))
+  if plate.is_empty() or plate.has(plates.unread) {
+    fail row.invalid("plate must be a whole plate, with no ?")
+  }
+
+  plate
+}
+
+fn needed_cell(row: input.Row, column: Str) -> Text {
+  cell = cell_or_blank(row, column)
+  if cell.is_empty() { fail row.invalid("{column} is blank or missing") }
+  cell
+}
+
+// The file may be one of our own reports, which put a ' before anything that reads as a formula.
+fn cell_or_blank(row: input.Row, column: Str) -> Text {
+  csv.unescape_formula(row.optional_cell(column) else "")
+}
