@@ -13,6 +13,14 @@ pub type Action =
   | correct(id: Text, plate: Text)
   | discard(id: Text)
 
+// The readings that it names.
+pub fn Action.ids(self) -> List<Text> {
+  match self {
+    :settle(_, ids, _) | :reject(ids) => [ids.entry, ids.exit]
+    :correct(id, _) | :discard(id) => [id]
+  }
+}
+
 pub data Decision { file: Text, line: Size, action: Action }
 
 // A decision that can't be carried out. The message begins with its file and line.

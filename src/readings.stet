@@ -63,3 +63,19 @@ fn parse_confidence(text: Str) -> Percent? {
   share = try text.to_float()
   if 0.0 <= share <= 1.0 { Percent.of(try (share * 100.0).round().to_int()) } else { none }
 }
+
+// Returns where each of these ids is in `all`, and leaves out those that aren't there.
+pub fn places_of(ids: [Text], all: [Reading]) -> Map<Text, Size> {
+  claim every id, at in result { at < all.size and all[at].id == id }
+  claim every reading in all {
+    if ids.has(reading.id) { result.has(reading.id) }
+  }
+
+  wanted = Set.of(ids)
+  var places = Map<Text, Size>()
+  for at, reading in all {
+    if wanted.has(reading.id) { places[reading.id] = at }
+  }
+
+  places
+}

@@ -1,4 +1,5 @@
 // Short ways to write a lot's inputs in tests.
+import ./decisions { Decision }
 import ./ledger { Rules }
 import ./outages
 import ./plates { Confusions }
@@ -41,4 +42,22 @@ pub fn rules(outage_times: [Str] = [], long_stay: Duration = 16h) -> Rules {
   }
 
   Rules { tariff: tariff.parse(tariff_csv), outages: outages.parse(text), long_stay }
+}
+
+// Each line is "bill|waive|reject ENTRY EXIT" or "correct|discard ID", and then any plate.
+pub fn decisions_csv(lines: Str) -> Text {
+  var text = "decision,entry_id,exit_id,id,plate\n"
+  for line in lines.lines() {
+    words = line.words().list()
+    text.add(match words[0] {
+      "correct" | "discard" => "{words[0]},,,{words[1]},{words.get(2) else ""}\n"
+      else => "{words[0]},{words[1]},{words[2]},,{words.get(3) else ""}\n"
+    })
+  }
+
+  text
+}
+
+pub fn decisions_of(lines: Str) -> List<Decision> {
+  decisions.parse("decisions.csv", decisions_csv(lines))
 }

@@ -1,0 +1,99 @@
+// Refuses decisions that don't suit the readings, or that clash with each other.
+import ./decisions { Action, Decision, Ids }
+import ./readings { Reading }
+
+spec fn has_unique_ids(all: [Reading]) -> Bool {
+  every at, reading in all {
+    every earlier in 0..at { all[earlier].id != reading.id }
+  }
+}
+
+spec fn is_possible(action: Action, all: [Reading]) -> Bool {
+  match action {
+    :settle(_, ids, _) | :reject(ids) => any entry in all {
+      entry.id == ids.entry and entry.direction == :entry and any exit in all {
+        exit.id == ids.exit and exit.direction == :exit and entry.time < exit.time
+      }
+    }
+    :correct(id, _) | :discard(id) => any reading in all { reading.id == id }
+  }
+}
+
+// What only one row may decide: where a reading goes, what its plate was, or whether two are a
+// stay.
+type Question = place(Text) | plate(Text) | pair(Ids)
+
+fn questions_answered(action: Action) -> List<Question> {
+  match action {
+    :settle(_, ids, _) => [:pair(ids), :place(ids.entry), :place(ids.exit)]
+    :reject(ids) => [:pair(ids)]
+    :correct(id, _) => [:plate(id)]
+    :discard(id) => [:place(id)]
+  }
+}
+
+spec fn takes(action: Action, id: Str) -> Bool {
+  (action is :settle(_, ids, _) and (ids.entry == id or ids.exit == id))
+    or (action is :discard(discarded) and discarded == id)
+}
+
+spec fn clash(a: Action, b: Action) -> Bool {
+  match a {
+    :settle(_, ids, _) => takes(b, ids.entry) or takes(b, ids.exit) or b == :reject(ids)
+    :reject(ids) => b == a or (b is :settle(_, other, _) and other == ids)
+    :correct(id, _) => b is :correct(other, _) and other == id
+    :discard(id) => takes(b, id)
+  }
+}
+
+spec fn are_sound(decided: [Decision], all: [Reading]) -> Bool {
+  every at, decision in decided {
+    is_possible(decision.action, all)
+      and every earlier in 0..at { not clash(decision.action, decided[earlier].action) }
+  }
+}
+
+// Fails at the first row that can't be carried out along with those before it.
+pub fn check(decided: [Decision], all: [Reading]) {
+  claim if succeeds { are_sound(decided, all) }
+  claim if has_unique_ids(all) and are_sound(decided, all) { succeeds }
+
+  places = readings.places_of(decided.flat_map(decision => decision.action.ids()), all)
+  var answered_at = Map<Question, Size>()
+  for at, decision in decided {
+    check_ids(decision, all, places)
+    for question in questions_answered(decision.action) {
+      if answered_at.get(question) is some(earlier) {
+        fail decision.refusal("{as_repeat(question)} on {decided[earlier].location()}")
+      }
+
+      answered_at[question] = at
+    }
+  }
+}
+
+fn check_ids(decision: Decision, all: [Reading], places: Map<Text, Size>) {
+  match decision.action {
+    :settle(_, ids, _) | :reject(ids) => {
+      entry = all[place_of(ids.entry, decision, places)]
+      exit = all[place_of(ids.exit, decision, places)]
+      if entry.direction != :entry { fail decision.refusal("{ids.entry} isn't an entry") }
+      if exit.direction != :exit or exit.time <= entry.time {
+        fail decision.refusal("{ids.exit} isn't an exit that's later than {ids.entry}")
+      }
+    }
+    :correct(id, _) | :discard(id) => _ = place_of(id, decision, places)
+  }
+}
+
+fn place_of(id: Str, decision: Decision, places: Map<Text, Size>) -> Size {
+  places.get(id) else fail decision.refusal("no reading has the id {id}")
+}
+
+fn as_repeat(question: Question) -> Text {
+  match question {
+    :place(id) => "{id} was already billed, waived or discarded"
+    :plate(id) => "{id} was already corrected"
+    :pair(_) => "this pair was already decided"
+  }
+}
