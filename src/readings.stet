@@ -20,8 +20,6 @@ pub spec fn is_in_time_order(all: [Reading]) -> Bool {
   }
 }
 
-// Ties in time are broken by the readings' contents, so that the order of the file's rows doesn't
-// affect the result.
 pub fn parse(text: Str) -> List<Reading> {
   claim if succeeds { is_in_time_order(result) }
 
@@ -36,12 +34,19 @@ pub fn parse(text: Str) -> List<Reading> {
     readings.push(reading)
   })
 
+  sort(edit readings)
+  readings
+}
+
+// Ties in time are broken by the readings' contents, so that the order of the file's rows doesn't
+// affect the result.
+pub fn sort(edit readings: List<Reading>) {
+  claim is_in_time_order(readings) and is_permutation(readings, old readings)
+
   readings.sort_by(reading => {
     is_entry = reading.direction == :entry  // A car may come back just as it left.
     (reading.time, reading.plate[..], reading.confidence, is_entry, reading.id[..])
   })
-
-  readings
 }
 
 fn parse_row(row: input.Row) -> Reading {
