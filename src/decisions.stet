@@ -32,6 +32,11 @@ pub fn Decision.refusal(self, problem: Str) -> Refusal {
 
 pub fn Decision.location(self) -> Text { "line {@line} of {@file}" }
 
+// The plates that decided stays show.
+pub fn stay_plates(decisions: [Decision]) -> List<Text> {
+  decisions.filter_map(one => if one.action is :settle(_, _, plate) { plate } else { none })
+}
+
 // `file` is the name that a refusal gives for this text.
 pub fn parse(file: Str, text: Str) -> List<Decision> {
   var decisions = List<Decision>()

@@ -6,6 +6,10 @@ const double_window = 60s
 
 pub data Parked { plate: Size, start: Moment, end: Moment }
 
+pub fn Parked.overlaps(self, other: Parked) -> Bool {
+  @plate == other.plate and max(@start, other.start) < min(@end, other.end)
+}
+
 spec fn overlap(a: Parked, b: Parked) -> Bool {
   a.plate == b.plate and a.start < b.end and b.start < a.end
 }

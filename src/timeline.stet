@@ -10,11 +10,12 @@ pub fn Pair.has(self, reading: Size) -> Bool { reading == @entry or reading == @
 
 pub type Timeline {
   pub readonly readings: List<Reading>,
-  pub readonly plate_of: List<Size>,  // By reading.
-  readings_of: List<List<Size>>,      // By plate.
-  exits_of: List<List<Size>>,         // By plate.
-  near: List<List<Near>>,             // By plate.
-  fitting: List<List<Size>>,          // By plate.
+  pub readonly plate_of: List<Size>,      // By reading.
+  pub readonly numbers: Map<Text, Size>,  // Each plate's number, by its spelling.
+  readings_of: List<List<Size>>,          // By plate.
+  exits_of: List<List<Size>>,             // By plate.
+  near: List<List<Near>>,                 // By plate.
+  fitting: List<List<Size>>,              // By plate.
 }
   claim readings.is_in_time_order(@readings)
   claim @plate_of.size == @readings.size
@@ -42,6 +43,10 @@ pub type Timeline {
       (@plate_of[a] == @plate_of[b]) == (first.plate == second.plate)
     }
   }
+  claim every at, reading in @readings { @numbers.get(reading.plate) == @plate_of[at] }
+  claim every text, number in @numbers {
+    number < @readings_of.size and @numbers.keys().get(number) == text
+  }
   claim @fitting.size == @readings_of.size
   claim every parts in @fitting {
     every part in parts { part < @fitting.size }
@@ -65,9 +70,15 @@ spec fn lists_no_others(readings_of: [List<Size>], plate_of: [Size]) -> Bool {
   }
 }
 
-pub fn Timeline.new(take in_order: List<Reading>, confusions: Confusions) -> Timeline {
+// `other_plates` get numbers and near plates too, though they may have no readings.
+pub fn Timeline.new(
+  take in_order: List<Reading>,
+  confusions: Confusions,
+  other_plates: [Text] = [],
+) -> Timeline {
   proved require readings.is_in_time_order(in_order)
   claim result.readings == old in_order
+  claim every plate in other_plates { result.numbers.has(plate) }
 
   var numbers = Map<Text, Size>(), plate_of = List<Size>(), readings_of = List<List<Size>>()
   for index, reading in in_order {
@@ -85,10 +96,18 @@ pub fn Timeline.new(take in_order: List<Reading>, confusions: Confusions) -> Tim
     readings_of[plate].push(index)
   }
 
+  for other in other_plates {
+    if numbers.get_or_insert(other, readings_of.size) == readings_of.size { readings_of.push([]) }
+  }
+
   exits_of = readings_of.map(seen => seen.filter(reading => in_order[reading].direction == :exit))
   near = near_plates.find(numbers.keys(), confusions)
   fitting = partial_plates.find(numbers.keys())
-  Timeline { readings: in_order, plate_of, readings_of, exits_of, near, fitting }
+  Timeline { readings: in_order, plate_of, numbers, readings_of, exits_of, near, fitting }
+}
+
+pub fn Timeline.number_of(self, plate: Str) -> Size {
+  @numbers.get(plate) else panic("the timeline was given every plate")
 }
 
 pub fn Timeline.length(self, pair: Pair) -> Duration {

@@ -1,0 +1,134 @@
+// The stays that reviewers billed or waived, and the pairs that they rejected.
+import ./decisions { Decision, Ids, Verdict }
+import ./ledger
+import ./overlaps { Parked }
+import ./readings
+import ./tariff { Money, Tariff }
+import ./timeline { Pair, Timeline }
+
+pub data DecidedStay {
+  decision: Size,  // Its place among the decisions.
+  verdict: Verdict,
+  pair: Pair,
+  plate: Text,
+  minutes: Int,
+  fee: Money,
+}
+
+pub fn DecidedStay.parked(self, lot: Timeline) -> Parked {
+  Parked {
+    plate: lot.number_of(@plate),
+    start: lot.readings[@pair.entry].time,
+    end: lot.readings[@pair.exit].time,
+  }
+}
+
+pub data Rulings {
+  stays: List<DecidedStay> = [],           // In order of their entries.
+  rejected: Map<Text, Set<Text>> = Map(),  // The exits' ids, by the entry's.
+}
+
+pub fn Rulings.rejects(self, entry_id: Str, exit_id: Str) -> Bool {
+  @rejected.get(entry_id) is some(exits) and exits.has(exit_id)
+}
+
+pub spec fn are_named(pair: Pair, ids: Ids, lot: Timeline) -> Bool {
+  lot.readings.get(pair.entry)?.id == ids.entry and lot.readings.get(pair.exit)?.id == ids.exit
+}
+
+// The stay is just what its row says. It costs what the tariff does, unless it's waived.
+spec fn is_as_decided(
+  stay: DecidedStay,
+  decided: [Decision],
+  lot: Timeline,
+  prices: Tariff,
+) -> Bool {
+  decided.get(stay.decision) is some(decision)
+    and decision.action is :settle(verdict, ids, plate)
+    and stay.verdict == verdict
+    and stay.plate == plate
+    and are_named(stay.pair, ids, lot)
+    and ledger.exit_follows_entry(lot.readings, stay.pair)
+    and (stay.minutes - 1) * 60_000_000
+      < lot.length(stay.pair).micros()
+      <= stay.minutes * 60_000_000
+    and if verdict == :bill { stay.fee == prices.fee(stay.minutes) } else { stay.fee == 0 }
+}
+
+// There's a stay for each row that bills or waives, and no other stay or rejection than the rows'.
+pub spec fn Rulings.carry_out(self, decided: [Decision], lot: Timeline, prices: Tariff) -> Bool {
+  (every stay in @stays { is_as_decided(stay, decided, lot, prices) })
+    and (every at, decision in decided {
+      decision.action is not :settle(_, _, _) or any stay in @stays { stay.decision == at }
+    })
+    and every ids: Ids {
+      @rejects(ids.entry, ids.exit) == any decision in decided { decision.action == :reject(ids) }
+    }
+}
+
+// The decisions have to have passed `conflicts.check`, and the timeline has to have their plates.
+pub fn of(decided: [Decision], lot: Timeline, prices: Tariff) -> Rulings {
+  claim if succeeds { result.carry_out(decided, lot, prices) }
+
+  // No plate is billed twice for the same time.
+  claim if succeeds {
+    every one in result.stays {
+      every other in result.stays { not is_double_bill(one, other, lot) }
+    }
+  }
+
+  places = readings.places_of(decided.flat_map(decision => decision.action.ids()), lot.readings)
+  var stays = List<DecidedStay>(), rejected = Map<Text, Set<Text>>()
+  for at, decision in decided {
+    match decision.action {
+      :settle(verdict, ids, plate) => {
+        pair = find_pair(ids, places, lot)
+        minutes = tariff.started_minutes(lot.length(pair))
+        fee: Money = if verdict == :bill { prices.fee(minutes) } else { 0 }
+        stays.push(DecidedStay { decision: at, verdict, pair, plate, minutes, fee })
+      }
+      :reject(ids) => rejected.get_or_insert(ids.entry, Set()).add(ids.exit)
+      :correct(_, _) | :discard(_) => {}
+    }
+  }
+
+  stays.sort_by_int(stay => stay.pair.entry)
+  refuse_double_bills(stays.filter(stay => stay.verdict == :bill), decided, lot)
+  Rulings { stays, rejected }
+}
+
+fn find_pair(ids: Ids, places: Map<Text, Size>, lot: Timeline) -> Pair {
+  pair = Pair {
+    entry: places.get(ids.entry) else panic("a decided entry is on the timeline"),
+    exit: places.get(ids.exit) else panic("a decided exit is on the timeline"),
+  }
+
+  if not timeline.is_in_order(lot.readings, pair) { panic("a decided exit follows its entry") }
+  pair
+}
+
+pub spec fn is_double_bill(a: DecidedStay, b: DecidedStay, lot: Timeline) -> Bool {
+  a != b
+    and a.verdict == :bill
+    and b.verdict == :bill
+    and a.plate == b.plate
+    and lot.readings[a.pair.entry].time < lot.readings[b.pair.exit].time
+    and lot.readings[b.pair.entry].time < lot.readings[a.pair.exit].time
+}
+
+fn refuse_double_bills(bills: [DecidedStay], decided: [Decision], lot: Timeline) {
+  parked = bills.map(bill => bill.parked(lot))
+  var clashing = List<Size>()
+  for at, is_overlapped in overlaps.find(parked) {
+    if is_overlapped { clashing.push(at) }
+  }
+
+  clashing.sort_by_int(at => bills[at].decision)
+  earlier = clashing.first() else return
+  later = clashing[1..].first_where(at => parked[at].overlaps(parked[earlier]))
+    else panic("an overlap is of two stays")
+  fail decided[bills[later].decision].refusal(
+    "{bills[later].plate} was already billed for some of this time on "
+      + decided[bills[earlier].decision].location()
+  )
+}
