@@ -3,6 +3,7 @@
 import ./ledger
 import ./lengths { Lengths }
 import ./readings { Reading }
+import ./rulings { Rulings }
 import ./timeline { Pair, Timeline }
 
 // A pairing with nothing against it beats leaving both readings unmatched by this much.
@@ -48,6 +49,19 @@ pub fn find(lot: Timeline, long_stay: Duration) -> List<Candidate> {
   }
 
   found
+}
+
+// Returns those that the reviewers left open. They're scored first, so no ruling changes a score.
+pub fn find_open(lot: Timeline, long_stay: Duration, ruled: Rulings) -> List<Candidate> {
+  claim result == find(lot, long_stay).filter(one => ruled.leave_open(one.pair, lot))
+
+  decided = ledger.readings_in(ruled.pairs())
+  find(lot, long_stay).into_filtered(one => {
+    Pair { entry, exit } = one.pair
+    not decided.has(entry)
+      and not decided.has(exit)
+      and not ruled.rejects(lot.readings[entry].id, lot.readings[exit].id)
+  })
 }
 
 // A difference counts for half if a gate had no confidence, and for one and a half if both were

@@ -96,10 +96,18 @@ spec fn is_judged_right(
       == (proposal.doubts.is_empty() and is_safe_to_bill(all, stay.pair, rivals, rules))
 }
 
-pub fn settle(all: [Reading], proposals: [Proposal], rivals: [Pair], rules: Rules) -> Ledger {
+// `decided` are the stays that reviewers have already settled.
+pub fn settle(
+  all: [Reading],
+  proposals: [Proposal],
+  rivals: [Pair],
+  rules: Rules,
+  decided: [Pair] = [],
+) -> Ledger {
   // Each reading is in exactly one stay, or else is listed once as unmatched.
   claim every reading in 0..all.size {
     result.stays.count(stay => has_reading(stay.pair, reading))
+        + decided.count(pair => has_reading(pair, reading))
         + result.unmatched.count(listed => listed == reading)
       == 1
   }
@@ -111,17 +119,24 @@ pub fn settle(all: [Reading], proposals: [Proposal], rivals: [Pair], rules: Rule
 
   contested = readings_in(rivals)
   var stays = List<Stay>(), is_used = List.filled(all.size, false)
+  for done, pair in decided {
+    invariant every reading in 0..all.size {
+      decided[..done].count(one => has_reading(one, reading))
+        == if is_used[reading] { 1 } else { 0 }
+    }
+
+    use_up(all, pair, edit is_used)
+  }
+
   for done, proposal in proposals {
     invariant stays.size == done
     invariant every reading in 0..all.size {
-      stays.count(stay => has_reading(stay.pair, reading)) == if is_used[reading] { 1 } else { 0 }
+      stays.count(stay => has_reading(stay.pair, reading))
+          + decided.count(pair => has_reading(pair, reading))
+        == if is_used[reading] { 1 } else { 0 }
     }
 
-    pair = proposal.pair
-    if not timeline.is_in_order(all, pair) { panic("a proposed exit doesn't follow its entry") }
-    if is_used[pair.entry] or is_used[pair.exit] { panic("a reading was proposed twice") }
-    is_used[pair.entry] = true
-    is_used[pair.exit] = true
+    use_up(all, proposal.pair, edit is_used)
     stays.push(judge(all, proposal, contested, rules))
   }
 
@@ -138,7 +153,14 @@ pub fn settle(all: [Reading], proposals: [Proposal], rivals: [Pair], rules: Rule
   Ledger { stays, unmatched }
 }
 
-fn readings_in(pairs: [Pair]) -> Set<Size> {
+fn use_up(all: [Reading], pair: Pair, edit is_used: [Bool]) {
+  if not timeline.is_in_order(all, pair) { panic("a stay's exit doesn't follow its entry") }
+  if is_used[pair.entry] or is_used[pair.exit] { panic("a reading is in two stays") }
+  is_used[pair.entry] = true
+  is_used[pair.exit] = true
+}
+
+pub fn readings_in(pairs: [Pair]) -> Set<Size> {
   claim every reading: Size {
     result.has(reading) == any pair in pairs { has_reading(pair, reading) }
   }

@@ -7,6 +7,7 @@ import ./matching { Link }
 import ./plates
 import ./proposals
 import ./readings { Reading }
+import ./rulings { Rulings }
 import ./timeline { Timeline }
 
 // Two ways to pair the period are about equally good if their totals are at most this far apart.
@@ -40,9 +41,16 @@ spec fn as_candidate(stay: Stay) -> Candidate { Candidate { pair: stay.pair, sco
 
 spec fn Outcome.chosen(self) -> [Candidate] { @stays.map(stay => as_candidate(stay)) }
 
-spec fn applies(doubt: Doubt, stay: Stay, outcome: Outcome, lot: Timeline, rules: Rules) -> Bool {
+spec fn applies(
+  doubt: Doubt,
+  stay: Stay,
+  outcome: Outcome,
+  lot: Timeline,
+  rules: Rules,
+  ruled: Rulings,
+) -> Bool {
   ledger.applies(doubt, lot.readings, stay.pair, outcome.rivals.map(rival => rival.pair), rules)
-    or proposals.applies(doubt, lot, outcome.chosen(), rules.long_stay, as_candidate(stay))
+    or proposals.applies(doubt, lot, outcome.chosen(), ruled, rules.long_stay, as_candidate(stay))
 }
 
 spec fn is_well_read(plate: Str, reading: Reading) -> Bool {
@@ -82,10 +90,12 @@ spec fn are_over_a_minute_apart(a: Size, b: Size, lot: Timeline) -> Bool {
   gap > 60s or gap < -60s
 }
 
-pub fn pair_up(lot: Timeline, rules: Rules) -> Outcome {
-  // Each reading is in exactly one stay, or else is listed once as unmatched.
+// Pairs the readings that aren't in a decided stay.
+pub fn pair_up(lot: Timeline, rules: Rules, ruled: Rulings = Rulings {}) -> Outcome {
+  // Each reading is in exactly one stay, decided or not, or else is listed once as unmatched.
   claim every reading in 0..lot.readings.size {
     result.stays.count(stay => ledger.has_reading(stay.pair, reading))
+        + ruled.stays.count(stay => ledger.has_reading(stay.pair, reading))
         + result.unmatched.count(listed => listed == reading)
       == 1
   }
@@ -99,8 +109,13 @@ pub fn pair_up(lot: Timeline, rules: Rules) -> Outcome {
     }
   }
 
-  // No way to pair the possible stays has a higher total.
-  spec all_possible = candidates.find(lot, rules.long_stay)
+  // No stay or rival was rejected, or has a decided stay's reading.
+  claim every stay in result.stays { ruled.leave_open(stay.pair, lot) }
+  claim every rival in result.rivals { ruled.leave_open(rival.pair, lot) }
+
+  // No way to pair the possible stays has a higher total. They score as they would with no rulings.
+  spec all_possible =
+    candidates.find(lot, rules.long_stay).filter(one => ruled.leave_open(one.pair, lot))
   claim is_pairing(result.chosen(), all_possible)
   claim every other: List<Candidate> {
     if is_pairing(other, all_possible) { total(other) <= total(result.chosen()) }
@@ -118,12 +133,12 @@ pub fn pair_up(lot: Timeline, rules: Rules) -> Outcome {
   // A stay lists just the doubts that apply to it, and is firm if none does.
   claim every stay in result.stays {
     every doubt: Doubt {
-      stay.doubts.has(doubt) == applies(doubt, stay, result, lot, rules)
+      stay.doubts.has(doubt) == applies(doubt, stay, result, lot, rules, ruled)
     }
   }
 
   claim every stay in result.stays {
-    stay.is_firm() == every doubt: Doubt { not applies(doubt, stay, result, lot, rules) }
+    stay.is_firm() == every doubt: Doubt { not applies(doubt, stay, result, lot, rules, ruled) }
   }
 
   // However high the limit on long stays is, no bill covers a time when its plate passed a gate,
@@ -177,22 +192,23 @@ pub fn pair_up(lot: Timeline, rules: Rules) -> Outcome {
     }
   }
 
-  possible = candidates.find(lot, rules.long_stay)
+  possible = candidates.find_open(lot, rules.long_stay, ruled)
   (chosen, rivals) = choose(lot.readings.size, possible)
   settled = ledger.settle(
     lot.readings,
-    proposals.of(lot, chosen, rules.long_stay),
+    proposals.of(lot, chosen, ruled, rules.long_stay),
     rivals.map(rival => rival.pair),
     rules,
+    ruled.pairs(),
   )
   outcome = Outcome { stays: settled.stays, rivals, unmatched: settled.unmatched }
   prove outcome.chosen() == chosen
   prove every stay in outcome.stays {
-    stay.is_firm() or applies(stay.doubts[0], stay, outcome, lot, rules)
+    stay.is_firm() or applies(stay.doubts[0], stay, outcome, lot, rules, ruled)
   }
 
   prove every at in 0..lot.readings.size {
-    if outcome.unmatched.has(at) { not proposals.is_in_a_stay(chosen, at) }
+    if outcome.unmatched.has(at) { not proposals.is_in_a_stay(chosen, ruled, at) }
   }
 
   outcome

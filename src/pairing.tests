@@ -1,11 +1,14 @@
+import ./decisions
 import ./readings
 import ./samples { rules, timeline_of }
 import ./timeline { Pair }
 
 // The whole outcome in a line, such as "a-b 4.50, c-d weak_match, rival c-e, unmatched e".
-fn outcome_of(lines: [Text], with_rules: Rules = rules()) -> Text {
-  lot = timeline_of(lines.join("\n"))
-  outcome = pair_up(lot, with_rules)
+// `after` has any decisions to bill, waive or reject.
+fn outcome_of(lines: [Text], with_rules: Rules = rules(), after: Str = "") -> Text {
+  decided = samples.decisions_of(after)
+  lot = timeline_of(lines.join("\n"), decisions.stay_plates(decided))
+  outcome = pair_up(lot, with_rules, rulings.of(decided, lot, with_rules.tariff))
   stays = outcome.stays.map(stay => {
     doubts = stay.doubts.map(doubt => "{doubt.name}").join(" ")
     "{ids(lot, stay.pair)} {if stay.is_firm() { "{stay.fee}" } else { doubts }}"
@@ -264,4 +267,29 @@ test "an exit and an entry at one instant are paired the same way, whichever row
   lot = Timeline.new(readings.parse(text), samples.confusions())
   expect pair_up(lot, rules()).stays.map(stay => stay.doubts)
     == [[], [:seen_between], [:seen_between]]
+}
+
+test "a rejected pair is neither a stay nor a rival, and its readings may pair with others" {
+  lines: List<Text> = [monday_in, "x 1 07:31 entry AB12CDE 0.97", monday_out]
+  expect outcome_of(lines, after: "reject a b") == "x-b 4.50, unmatched a"
+  expect outcome_of(lines, after: "reject x b") == "a-b seen_between, unmatched x"
+  expect outcome_of(lines, after: "reject a b\nreject x b")
+    == "unmatched a, unmatched x, unmatched b"
+}
+
+test "a decided stay's readings pair with nothing else, and aren't unmatched" {
+  lines: List<Text> = [
+    monday_in,
+    "x 1 07:31 entry AB12CDE 0.97",
+    monday_out,
+    "y 1 07:31 exit AB12CDE 0.97",
+  ]
+  expect outcome_of(lines, after: "{each("bill", "waive")} a b AB12CDE")
+    == "unmatched y, unmatched x"
+}
+
+test "a decided stay's reading is seen between only if it has the very same plate" {
+  (plate, verdict) = each(("AB12CDE", "seen_between"), ("AB12CD", "4.50"), ("AB1????", "4.50"))
+  lines: List<Text> = [monday_in, monday_out, "x 1 09:00 entry - 0", "y 1 12:00 exit {plate} 0.3"]
+  expect outcome_of(lines, after: each("bill x y XY99XYX", "waive x y")) == "a-b {verdict}"
 }

@@ -3,6 +3,7 @@ import ./candidates { Candidate }
 import ./ledger { Doubt, Proposal }
 import ./overlaps { Parked }
 import ./plates
+import ./rulings { Rulings }
 import ./timeline { Pair, Timeline }
 
 // A stay that scores less than this isn't billed automatically.
@@ -47,20 +48,21 @@ pub spec fn is_plate_unsure(lot: Timeline, pair: Pair) -> Bool {
   (at_entry < 50 and at_exit < 50) or (do_differ and -15 < at_entry - at_exit < 15)
 }
 
-// Whether the reading is in a stay that's neither weak nor long.
+// Whether the reading is in a decided stay, or one that's neither weak nor long.
 pub spec fn is_in_sound_stay(
   lot: Timeline,
   chosen: [Candidate],
+  ruled: Rulings,
   long_stay: Duration,
   reading: Size,
 ) -> Bool {
-  any one in chosen {
+  ruled.has_reading(reading) or any one in chosen {
     ledger.has_reading(one.pair, reading) and one.score >= 30 and lot.length(one.pair) <= long_stay
   }
 }
 
-pub spec fn is_in_a_stay(chosen: [Candidate], reading: Size) -> Bool {
-  any one in chosen { ledger.has_reading(one.pair, reading) }
+pub spec fn is_in_a_stay(chosen: [Candidate], ruled: Rulings, reading: Size) -> Bool {
+  ruled.has_reading(reading) or any one in chosen { ledger.has_reading(one.pair, reading) }
 }
 
 pub spec fn has_clear_stay(lot: Timeline, plate: Size) -> Bool {
@@ -84,16 +86,17 @@ pub spec fn is_during(lot: Timeline, reading: Size, pair: Pair) -> Bool {
 pub spec fn may_be_same_car(
   lot: Timeline,
   chosen: [Candidate],
+  ruled: Rulings,
   long_stay: Duration,
   end: Size,
   reading: Size,
 ) -> Bool {
   lot.readings[reading].plate == lot.readings[end].plate
     or (plates.fits(lot.readings[reading].plate, lot.readings[end].plate)
-      and not is_in_a_stay(chosen, reading))
+      and not is_in_a_stay(chosen, ruled, reading))
     or any near in lot.plates_near(lot.plate_of[end]) {
       near.plate == lot.plate_of[reading]
-        and not is_in_sound_stay(lot, chosen, long_stay, reading)
+        and not is_in_sound_stay(lot, chosen, ruled, long_stay, reading)
         and (near.difference < 24 or not has_clear_stay(lot, near.plate))
     }
 }
@@ -130,14 +133,15 @@ pub spec fn applies(
   doubt: Doubt,
   lot: Timeline,
   chosen: [Candidate],
+  ruled: Rulings,
   long_stay: Duration,
   one: Candidate,
 ) -> Bool {
   match doubt {
     :seen_between => any reading in 0..lot.readings.size {
       is_during(lot, reading, one.pair)
-        and (may_be_same_car(lot, chosen, long_stay, one.pair.entry, reading)
-          or may_be_same_car(lot, chosen, long_stay, one.pair.exit, reading))
+        and (may_be_same_car(lot, chosen, ruled, long_stay, one.pair.entry, reading)
+          or may_be_same_car(lot, chosen, ruled, long_stay, one.pair.exit, reading))
     }
     :weak_match => one.score < 30
     :unsure_plate => is_plate_unsure(lot, one.pair)
@@ -146,7 +150,12 @@ pub spec fn applies(
   }
 }
 
-pub fn of(lot: Timeline, chosen: [Candidate], long_stay: Duration) -> List<Proposal> {
+pub fn of(
+  lot: Timeline,
+  chosen: [Candidate],
+  ruled: Rulings,
+  long_stay: Duration,
+) -> List<Proposal> {
   proved require every one in chosen { ledger.exit_follows_entry(lot.readings, one.pair) }
   proved require has_rising_entries(chosen)
   claim result.size == chosen.size
@@ -158,12 +167,12 @@ pub fn of(lot: Timeline, chosen: [Candidate], long_stay: Duration) -> List<Propo
 
   claim every at, proposal in result {
     every doubt: Doubt {
-      proposal.doubts.has(doubt) == applies(doubt, lot, chosen, long_stay, chosen[at])
+      proposal.doubts.has(doubt) == applies(doubt, lot, chosen, ruled, long_stay, chosen[at])
     }
   }
 
-  is_explained = explained_readings(lot, chosen, long_stay)
-  is_matched = matched_readings(lot, chosen)
+  is_explained = explained_readings(lot, chosen, ruled, long_stay)
+  is_matched = matched_readings(lot, chosen, ruled)
   known_cars = plates_with_clear_stays(lot)
   is_repeated = stays_parked_twice(lot, chosen)
   List.filled_by(chosen.size, at => {
@@ -183,14 +192,19 @@ pub fn of(lot: Timeline, chosen: [Candidate], long_stay: Duration) -> List<Propo
   })
 }
 
-fn explained_readings(lot: Timeline, chosen: [Candidate], long_stay: Duration) -> List<Bool> {
+fn explained_readings(
+  lot: Timeline,
+  chosen: [Candidate],
+  ruled: Rulings,
+  long_stay: Duration,
+) -> List<Bool> {
   proved require every one in chosen { ledger.exit_follows_entry(lot.readings, one.pair) }
   claim result.size == lot.readings.size
   claim every reading, is_explained in result {
-    is_explained == is_in_sound_stay(lot, chosen, long_stay, reading)
+    is_explained == is_in_sound_stay(lot, chosen, ruled, long_stay, reading)
   }
 
-  var is_explained = List.filled(lot.readings.size, false)
+  var is_explained = decided_readings(lot, ruled)
   for Candidate { pair, score } in chosen {
     if score >= firm_score and lot.length(pair) <= long_stay {
       is_explained[pair.entry] = true
@@ -201,18 +215,31 @@ fn explained_readings(lot: Timeline, chosen: [Candidate], long_stay: Duration) -
   is_explained
 }
 
-fn matched_readings(lot: Timeline, chosen: [Candidate]) -> List<Bool> {
+fn matched_readings(lot: Timeline, chosen: [Candidate], ruled: Rulings) -> List<Bool> {
   proved require every one in chosen { ledger.exit_follows_entry(lot.readings, one.pair) }
   claim result.size == lot.readings.size
-  claim every reading, is_matched in result { is_matched == is_in_a_stay(chosen, reading) }
+  claim every reading, is_matched in result { is_matched == is_in_a_stay(chosen, ruled, reading) }
 
-  var is_matched = List.filled(lot.readings.size, false)
+  var is_matched = decided_readings(lot, ruled)
   for Candidate { pair, .. } in chosen {
     is_matched[pair.entry] = true
     is_matched[pair.exit] = true
   }
 
   is_matched
+}
+
+fn decided_readings(lot: Timeline, ruled: Rulings) -> List<Bool> {
+  claim result.size == lot.readings.size
+  claim every reading, is_decided in result { is_decided == ruled.has_reading(reading) }
+
+  var is_decided = List.filled(lot.readings.size, false)
+  for stay in ruled.stays {
+    is_decided[stay.pair.entry] = true
+    is_decided[stay.pair.exit] = true
+  }
+
+  is_decided
 }
 
 fn stays_parked_twice(lot: Timeline, chosen: [Candidate]) -> List<Bool> {

@@ -8,7 +8,7 @@ fn billed(at_entry: Str, at_exit: Str) -> Text {
   }
 
   stay = Candidate { pair: Pair { entry: 0, exit: 1 }, score: 60 }
-  proposal = of(timeline_of(lines), [stay], 16h)[0]
+  proposal = of(timeline_of(lines), [stay], Rulings {}, 16h)[0]
   if proposal.doubts.has(:unsure_plate) { "perhaps {proposal.plate}" } else { proposal.plate }
 }
 

@@ -32,7 +32,22 @@ pub fn Rulings.rejects(self, entry_id: Str, exit_id: Str) -> Bool {
   @rejected.get(entry_id) is some(exits) and exits.has(exit_id)
 }
 
-pub spec fn are_named(pair: Pair, ids: Ids, lot: Timeline) -> Bool {
+pub fn Rulings.pairs(self) -> List<Pair> { @stays.map(stay => stay.pair) }
+
+pub spec fn Rulings.has_reading(self, reading: Size) -> Bool {
+  any stay in @stays { ledger.has_reading(stay.pair, reading) }
+}
+
+// Whether the pair may still be a stay or a rival.
+pub spec fn Rulings.leave_open(self, pair: Pair, lot: Timeline) -> Bool {
+  not @has_reading(pair.entry)
+    and not @has_reading(pair.exit)
+    and lot.readings.get(pair.entry) is some(entry)
+    and lot.readings.get(pair.exit) is some(exit)
+    and not @rejects(entry.id, exit.id)
+}
+
+spec fn are_named(pair: Pair, ids: Ids, lot: Timeline) -> Bool {
   lot.readings.get(pair.entry)?.id == ids.entry and lot.readings.get(pair.exit)?.id == ids.exit
 }
 

@@ -11,8 +11,7 @@ const days = """
 
 fn rulings_of(lines: [Text]) -> Rulings {
   decided = samples.decisions_of(lines.join("\n"))
-  all = readings.parse(samples.readings_csv(days))
-  lot = Timeline.new(all, samples.confusions(), decisions.stay_plates(decided))
+  lot = samples.timeline_of(days, decisions.stay_plates(decided))
   of(decided, lot, samples.rules().tariff)
 }
 

@@ -27,8 +27,8 @@ pub fn readings_csv(lines: Str) -> Text {
   text
 }
 
-pub fn timeline_of(lines: Str) -> Timeline {
-  Timeline.new(readings.parse(readings_csv(lines)), confusions())
+pub fn timeline_of(lines: Str, other_plates: [Text] = []) -> Timeline {
+  Timeline.new(readings.parse(readings_csv(lines)), confusions(), other_plates)
 }
 
 pub const tariff_csv = "up_to_minutes,fee\n15,0\n120,2\n720,4.50\n1440,8\n"

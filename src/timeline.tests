@@ -33,8 +33,7 @@ test "a car may come back just as it left" {
 }
 
 test "a plate that no gate read has near plates, but no readings" {
-  all = readings.parse(samples.readings_csv(two_visits))
-  lot = Timeline.new(all, samples.confusions(), ["A812CDE", "AB12CDE", "A812CDE"])
+  lot = timeline_of(two_visits, ["A812CDE", "AB12CDE", "A812CDE"])
   other = lot.number_of("A812CDE")
   expect lot.number_of("AB12CDE") == 0 and lot.times_read(0) == 4 and lot.times_read(other) == 0
   expect lot.plates_near(0).has(Near { plate: other, difference: 8 })
