@@ -1,10 +1,14 @@
 // Finds the stays that would have one car parked twice at once, without comparing every two.
-import ./timeline { Timeline }
+import ./timeline { Pair, Timeline }
 
 // Two readings at one gate within this time may be of one car.
 const double_window = 60s
 
 pub data Parked { plate: Size, start: Moment, end: Moment }
+
+pub fn Parked.of(lot: Timeline, pair: Pair, plate: Size) -> Parked {
+  Parked { plate, start: lot.readings[pair.entry].time, end: lot.readings[pair.exit].time }
+}
 
 pub fn Parked.overlaps(self, other: Parked) -> Bool {
   @plate == other.plate and max(@start, other.start) < min(@end, other.end)
@@ -64,11 +68,44 @@ spec fn pass_together(a: Parked, b: Parked) -> Bool {
   are_within_a_minute(a.start, b.start) and are_within_a_minute(a.end, b.end)
 }
 
+pub spec fn may_be_one_visit(a: Parked, b: Parked, lot: Timeline) -> Bool {
+  overlap(a, b) or (is_alike(lot, a.plate, b.plate) and pass_together(a, b))
+}
+
+// Returns whether each stay overlaps another, or has a double. They may be in any order.
+pub fn find_repeats(stays: [Parked], lot: Timeline) -> List<Bool> {
+  proved require every stay in stays { stay.start < stay.end and stay.plate < lot.numbers.size }
+  claim result.size == stays.size
+  claim every at, stay in stays {
+    result[at]
+      == any other in 0..stays.size { other != at and may_be_one_visit(stay, stays[other], lot) }
+  }
+
+  order = in_order_of_start(stays)
+  sorted = order.map(at => stays[at])
+  is_overlapped = find(sorted)
+  has_double = find_doubles(sorted, lot)
+  var is_repeated = List.filled(stays.size, false)
+  for place, at in order { is_repeated[at] = is_overlapped[place] or has_double[place] }
+  is_repeated
+}
+
+fn in_order_of_start(stays: [Parked]) -> List<Size> {
+  claim every at: Size { result.has(at) == (at < stays.size) }
+  claim every place, at in result {
+    every earlier in 0..place {
+      result[earlier] != at and stays[result[earlier]].start <= stays[at].start
+    }
+  }
+
+  List.filled_by(stays.size, at => Size(at)).sorted_by(at => stays[at].start)
+}
+
 // Returns whether each stay has a double: another with the same plate or a similar one, that
 // passed both gates along with it.
-pub fn find_doubles(stays: [Parked], lot: Timeline) -> List<Bool> {
+fn find_doubles(stays: [Parked], lot: Timeline) -> List<Bool> {
   proved require every at, stay in stays {
-    lot.plate_of.has(stay.plate) and every earlier in 0..at { stays[earlier].start <= stay.start }
+    stay.plate < lot.numbers.size and every earlier in 0..at { stays[earlier].start <= stay.start }
   }
 
   claim result.size == stays.size

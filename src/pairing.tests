@@ -293,3 +293,29 @@ test "a decided stay's reading is seen between only if it has the very same plat
   lines: List<Text> = [monday_in, monday_out, "x 1 09:00 entry - 0", "y 1 12:00 exit {plate} 0.3"]
   expect outcome_of(lines, after: each("bill x y XY99XYX", "waive x y")) == "a-b {verdict}"
 }
+
+// Monday's stay, beside a decided one whose plate no gate could read.
+fn beside_decided(decision: Str, arrival: Str, departure: Str) -> Text {
+  unread: List<Text> = ["x 1 {arrival} entry - 0", "y 1 {departure} exit - 0"]
+  outcome_of(unread + [monday_in, monday_out], after: decision)
+}
+
+test "a decided stay holds one that it overlaps, if its row has that plate" {
+  decision = "{each("bill", "waive")} x y AB12CDE"
+  expect beside_decided(decision, each("06:00", "09:00"), "10:00") == "a-b parked_twice"
+  expect beside_decided(decision, "06:00", "07:30") == "a-b 4.50"
+  expect beside_decided(decision, "17:30", "18:00") == "a-b 4.50"
+  expect beside_decided(each("bill x y A812CDE", "waive x y"), "09:00", "10:00") == "a-b 4.50"
+}
+
+test "a decided stay holds its double, even if no gate read the plate in its row" {
+  decision = each("bill x y AB13CDE", "waive x y AB1?CDE")
+  expect beside_decided(decision, "07:29", "17:31") == "a-b parked_twice"
+  expect beside_decided(decision, "07:29", "17:31:01") == "a-b 4.50"
+  expect beside_decided(each("bill x y AB34CDE", "waive x y"), "07:29", "17:31") == "a-b 4.50"
+}
+
+test "a double is released once the other stay is billed to a different car" {
+  lines: List<Text> = ["x 1 07:31 entry AB13CDE 0.9", "y 1 17:31 exit AB13CDE 0.9"]
+  expect outcome_of(lines + [monday_in, monday_out], after: "bill x y XY99XYX") == "a-b 4.50"
+}

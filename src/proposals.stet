@@ -3,7 +3,7 @@ import ./candidates { Candidate }
 import ./ledger { Doubt, Proposal }
 import ./overlaps { Parked }
 import ./plates
-import ./rulings { Rulings }
+import ./rulings { DecidedStay, Rulings }
 import ./timeline { Pair, Timeline }
 
 // A stay that scores less than this isn't billed automatically.
@@ -115,8 +115,23 @@ pub spec fn is_double(lot: Timeline, pair: Pair, other: Pair) -> Bool {
     and overlaps.are_within_a_minute(lot.readings[pair.exit].time, lot.readings[other.exit].time)
 }
 
-pub spec fn is_parked_twice(lot: Timeline, chosen: [Candidate], pair: Pair) -> Bool {
-  any other in chosen {
+// Whether the decided stay overlaps this one or is its double, going by the plate in its row.
+pub spec fn is_repeated_by(lot: Timeline, pair: Pair, decided: DecidedStay) -> Bool {
+  lot.numbers.get(decided.plate) is some(plate)
+    and overlaps.may_be_one_visit(
+      Parked.of(lot, pair, lot.plate_of[most_trusted_end(lot, pair)]),
+      Parked.of(lot, decided.pair, plate),
+      lot,
+    )
+}
+
+pub spec fn is_parked_twice(
+  lot: Timeline,
+  chosen: [Candidate],
+  ruled: Rulings,
+  pair: Pair,
+) -> Bool {
+  (any decided in ruled.stays { is_repeated_by(lot, pair, decided) }) or any other in chosen {
     other.pair != pair
       and (is_overlapping(lot, pair, other.pair) or is_double(lot, pair, other.pair))
   }
@@ -145,7 +160,7 @@ pub spec fn applies(
     }
     :weak_match => one.score < 30
     :unsure_plate => is_plate_unsure(lot, one.pair)
-    :parked_twice => is_parked_twice(lot, chosen, one.pair)
+    :parked_twice => is_parked_twice(lot, chosen, ruled, one.pair)
     :outage | :close_rival | :long_stay => false
   }
 }
@@ -174,7 +189,7 @@ pub fn of(
   is_explained = explained_readings(lot, chosen, ruled, long_stay)
   is_matched = matched_readings(lot, chosen, ruled)
   known_cars = plates_with_clear_stays(lot)
-  is_repeated = stays_parked_twice(lot, chosen)
+  is_repeated = stays_parked_twice(lot, chosen, ruled)
   List.filled_by(chosen.size, at => {
     Candidate { pair, score } = chosen[at]
     var doubts = List<Doubt>()
@@ -242,27 +257,21 @@ fn decided_readings(lot: Timeline, ruled: Rulings) -> List<Bool> {
   is_decided
 }
 
-fn stays_parked_twice(lot: Timeline, chosen: [Candidate]) -> List<Bool> {
+fn stays_parked_twice(lot: Timeline, chosen: [Candidate], ruled: Rulings) -> List<Bool> {
   proved require every one in chosen { ledger.exit_follows_entry(lot.readings, one.pair) }
   proved require has_rising_entries(chosen)
   claim result.size == chosen.size
-  claim every at, one in chosen { result[at] == is_parked_twice(lot, chosen, one.pair) }
+  claim every at, one in chosen { result[at] == is_parked_twice(lot, chosen, ruled, one.pair) }
 
-  stays = chosen.map(one => Parked {
-    plate: lot.plate_of[likeliest_end(lot, one.pair).0],
-    start: lot.readings[one.pair.entry].time,
-    end: lot.readings[one.pair.exit].time,
-  })
-
+  stays = chosen.map(one => Parked.of(lot, one.pair, lot.plate_of[likeliest_end(lot, one.pair).0]))
+    + ruled.stays.map(stay => stay.parked(lot))
   prove every at, one in chosen {
     stays[at].plate == lot.plate_of[most_trusted_end(lot, one.pair)]
       and stays[at].start == lot.readings[one.pair.entry].time
       and stays[at].end == lot.readings[one.pair.exit].time
   }
 
-  is_overlapped = overlaps.find(stays)
-  has_double = overlaps.find_doubles(stays, lot)
-  List.filled_by(stays.size, at => is_overlapped[at] or has_double[at])
+  overlaps.find_repeats(stays, lot)[..chosen.size]
 }
 
 fn plates_with_clear_stays(lot: Timeline) -> Set<Size> {

@@ -16,11 +16,7 @@ pub data DecidedStay {
 }
 
 pub fn DecidedStay.parked(self, lot: Timeline) -> Parked {
-  Parked {
-    plate: lot.number_of(@plate),
-    start: lot.readings[@pair.entry].time,
-    end: lot.readings[@pair.exit].time,
-  }
+  Parked.of(lot, @pair, lot.number_of(@plate))
 }
 
 pub data Rulings {

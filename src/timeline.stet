@@ -43,6 +43,7 @@ pub type Timeline {
       (@plate_of[a] == @plate_of[b]) == (first.plate == second.plate)
     }
   }
+  claim @numbers.size == @readings_of.size
   claim every at, reading in @readings { @numbers.get(reading.plate) == @plate_of[at] }
   claim every text, number in @numbers {
     number < @readings_of.size and @numbers.keys().get(number) == text
