@@ -46,7 +46,7 @@ spec fn clash(a: Action, b: Action) -> Bool {
   }
 }
 
-spec fn are_sound(decided: [Decision], all: [Reading]) -> Bool {
+pub spec fn are_sound(decided: [Decision], all: [Reading]) -> Bool {
   every at, decision in decided {
     is_possible(decision.action, all)
       and every earlier in 0..at { not clash(decision.action, decided[earlier].action) }

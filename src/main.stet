@@ -3,29 +3,48 @@ import cli
 import file_trees
 import io
 import system
+import ./amendments { Amended }
+import ./conflicts
+import ./decisions { Decision }
 import ./input
 import ./ledger { Rules }
 import ./outages
 import ./pairing
 import ./plates
 import ./readings
-import ./report { Report }
+import ./report { DecisionReport, Report }
+import ./rulings
 import ./tariff
 import ./timeline { Timeline }
 
-// All that's ever written is a report that's true to what `pair_up` decided.
-claim before save(_, saved) {
-  any pairing.pair_up(lot, _) returned outcome { saved.is_true_to(lot, outcome) }
+// All that's ever written is a report that's true to what `pair_up` and the reviewers decided.
+claim before save(_, saved, reviewed) {
+  any pairing.pair_up(lot, _, ruled) returned outcome {
+    saved.is_true_to(lot, outcome) and any amendments.apply(_, decided) returned amended {
+      lot.readings == amended.kept
+        and if reviewed is some(files) {
+          files.is_true_to(lot, ruled.stays, amended.discarded)
+        } else {
+          decided.is_empty()
+        }
+    }
+  }
 }
 
-// The pairing goes by just what the command line and its files say. So no outage, reading or band
-// is lost or altered between its parser and the claims of `pair_up`.
-claim before pairing.pair_up(lot, rules) {
+// The pairing goes by just what the command line and its files say. So no outage, reading, band or
+// decision is lost or altered between its parser and the claims of `pair_up`.
+claim before pairing.pair_up(lot, rules, ruled) {
   any cli.read<Options>(_, _, _, _, _) returned options {
     (options.outages is not some(file) or has_outages(file, rules.outages))
-      and has_readings(options.readings, lot.readings)
       and has_tariff(options.tariff, rules.tariff)
       and rules.long_stay == options.long_stay
+      and any amendments.apply(all, decided) returned amended {
+        has_readings(options, all)
+          and has_decisions(options.decisions, decided)
+          and conflicts.are_sound(decided, all)
+          and lot.readings == amended.kept
+          and ruled.carry_out(decided, lot, rules.tariff)
+      }
   }
 }
 
@@ -35,9 +54,33 @@ spec fn has_outages(file: cli.File, listed: [outages.Outage]) -> Bool {
   }
 }
 
-spec fn has_readings(file: cli.File, listed: [readings.Reading]) -> Bool {
+spec fn has_readings(options: Options, listed: [readings.Reading]) -> Bool {
   any io.read_text(path, _) returned text {
-    path == file.path() and readings.parse(text) returns parsed and parsed == listed
+    path == options.readings.path()
+      and readings.parse(text, not options.decisions.is_empty()) returns parsed
+      and parsed == listed
+  }
+}
+
+spec fn has_decisions(files: [cli.File], listed: [Decision]) -> Bool {
+  (every file in files { has_all_of(file, listed) }) and every decision in listed {
+    any file in files { is_from(file, decision) }
+  }
+}
+
+spec fn has_all_of(file: cli.File, listed: [Decision]) -> Bool {
+  any io.read_text(path, _) returned text {
+    path == file.path()
+      and decisions.parse(file.text(), text) returns parsed
+      and every decision in parsed { listed.has(decision) }
+  }
+}
+
+spec fn is_from(file: cli.File, decision: Decision) -> Bool {
+  any io.read_text(path, _) returned text {
+    path == file.path()
+      and decisions.parse(file.text(), text) returns parsed
+      and parsed.has(decision)
   }
 }
 
@@ -55,6 +98,7 @@ data Options {
   confusions: cli.File,       // CSV of first, second: characters that are easily confused
   tariff: cli.File,           // CSV of up_to_minutes, fee
   outages: cli.File?,         // CSV of start, end: when a gate was out of order
+  decisions: List<cli.File>,  // CSV of what reviewers decided
   long_stay: Duration = 16h,  // a longer stay goes to review
   out: cli.File,              // a new folder for firm.csv, review.csv and unmatched.csv
 } where long_stay > 0s, "--long-stay must be more than 0"
@@ -64,10 +108,11 @@ Options is cli.Cli {
   confusions as "--confusions FILE"
   tariff as "--tariff FILE"
   outages as "--outages FILE"
+  decisions as "--decisions FILE"
   out as "--out FOLDER"
 }
 
-// The ways that a run can fail. Each one holds the message for the user.
+// The ways that a file can fail a run. Each one holds the message for the user.
 type Failure = invalid_input(Text) | read_failed(Text) | write_failed(Text)
 
 fn load<T: Owned>(file: cli.File, parse: fn(Str) -> T fails input.Invalid) -> T {
@@ -75,9 +120,20 @@ fn load<T: Owned>(file: cli.File, parse: fn(Str) -> T fails input.Invalid) -> T 
   parse(text) catch e { fail Failure.invalid_input("{file.text()}: {e.message}") }
 }
 
+fn load_decisions(files: [cli.File]) -> List<Decision> {
+  claim if succeeds { has_decisions(files, result) }
+
+  var decided = List<Decision>()
+  for file in files {
+    decided.append(load(file, text => decisions.parse(file.text(), text)))
+  }
+
+  decided
+}
+
 // The folder appears whole or not at all, so one run's bills are never beside another's review
 // list. It replaces nothing, so an input or a reviewer's notes can't be lost.
-fn save(folder: cli.File, files: Report) {
+fn save(folder: cli.File, files: Report, reviewed: DecisionReport?) {
   options = system.TreeOptions {
     max_total_bytes: Size.largest(),
     mode: 0o666,
@@ -88,6 +144,10 @@ fn save(folder: cli.File, files: Report) {
     tree.add_file("firm.csv", fill: add => add(files.firm.text))
     tree.add_file("review.csv", fill: add => add(files.review.text))
     tree.add_file("unmatched.csv", fill: add => add(files.unmatched.text))
+    if reviewed is some(more) {
+      tree.add_file("decided.csv", fill: add => add(more.decided.text))
+      tree.add_file("discarded.csv", fill: add => add(more.discarded.text))
+    }
   }) catch e {
     fail Failure.write_failed("can't create {folder.text()}: {e}")
   }
@@ -101,11 +161,26 @@ fn run(options: Options) {
     long_stay: options.long_stay,
   }
 
-  lot = Timeline.new(load(options.readings, readings.parse), confusions)
+  // Line numbers shift, so a decision can't name a reading by one.
+  is_reviewed = not options.decisions.is_empty()
+  all = load(options.readings, text => readings.parse(text, needs_ids: is_reviewed))
+  decided = load_decisions(options.decisions)
+  conflicts.check(decided, all)
 
-  files = report.of(lot, pairing.pair_up(lot, rules), rules.tariff)
-  save(options.out, files)
+  Amended { kept, discarded } = amendments.apply(all, decided)
+  lot = Timeline.new(kept, confusions, decisions.stay_plates(decided))
+  ruled = rulings.of(decided, lot, rules.tariff)
+
+  files = report.of(lot, pairing.pair_up(lot, rules, ruled), rules.tariff)
+  reviewed = if is_reviewed {
+    report.of_decisions(decided, lot, ruled.stays, discarded)
+  } else {
+    none
+  }
+
+  save(options.out, files, reviewed)
   Console.print(files.summary)
+  if reviewed is some(more) { Console.print(more.summary) }
 }
 
 fn report_error(exit_code: u8, message: Str) -> u8 {
@@ -117,9 +192,10 @@ fn main() -> u8 {
   options = cli.read<Options>("pair-stays", reject_repeats: true) catch e { return cli.report(e) }
   run(options) catch failure {
     return match failure {
-      :invalid_input(message) => report_error(1, message)
-      :read_failed(message) => report_error(2, message)
-      :write_failed(message) => report_error(3, message)
+      decisions.Refusal(refusal) => report_error(1, refusal.message)
+      Failure(:invalid_input(message)) => report_error(1, message)
+      Failure(:read_failed(message)) => report_error(2, message)
+      Failure(:write_failed(message)) => report_error(3, message)
     }
   }
 

@@ -21,9 +21,10 @@ fn with_tool(scene: fn()) {
     autostart: false,
     files: [
       ("readings.csv", readings_csv),
-      ("confusions.csv", "first,second\n8,B\n2,Z\n"),
+      ("confusions.csv", "first,second\n8,B\n2,Z\n5,S\n"),
       ("tariff.csv", samples.tariff_csv),
       ("outages.csv", "start,end\n2027-02-02T12:00:00Z,2027-02-02T12:30:00Z\n"),
+      ("decisions.csv", "decision,entry_id,exit_id,id,plate\nbill,a,b,,AB12CDE\ndiscard,,,e,\n"),
     ],
     scene,
   )
@@ -46,6 +47,7 @@ test "a run writes the three files" with scenarios {
         + "c,2027-02-02T07:30:00Z,AB1ZCDE,0.55,d,2027-02-02T17:30:00Z,AB12CDE,0.96",
     ]
     expect rows_of("week/unmatched.csv") == ["e,2027-02-02T18:00:00Z,XY99XYX,0.90,exit,"]
+    expect read_file("week/decided.csv") is none and read_file("week/discarded.csv") is none
   })
 }
 
@@ -216,6 +218,36 @@ test "an outage that's still going on holds a stay, as does one that has ended" 
   })
 }
 
+const decided_header = "decision,plate,fee,minutes,"
+  + "entry_id,entry_time,entry_plate,entry_confidence,exit_id,exit_time,exit_plate,exit_confidence"
+
+test "decided stays and discarded readings are in two more files, and no other" with scenarios {
+  with_tool(() => {
+    expect run_command("{inputs} --decisions decisions.csv --out week") == CommandResult {
+      stdout: "1 firm stay, 0 doubtful stays, 0 unmatched readings\n"
+        + "Decisions: 1 billed, 0 waived, 0 rejected, 0 corrected, 1 discarded\n",
+    }
+
+    expect rows_of("week/decided.csv") == [
+      "bill,AB12CDE,4.50,600,"
+        + "a,2027-02-01T07:30:00Z,AB12CDE,0.97,b,2027-02-01T17:30:00Z,A812CDE,0.60",
+    ]
+    expect rows_of("week/discarded.csv") == ["e,2027-02-02T18:00:00Z,XY99XYX,0.90,exit"]
+    expect rows_of("week/firm.csv").size == 1 and rows_of("week/unmatched.csv").is_empty()
+  })
+}
+
+test "the two files and the second line are there even if nothing was decided" with scenarios {
+  with_tool(() => {
+    write_file("decisions.csv", "decision\n")
+    expect run_command("{inputs} --decisions decisions.csv --out week").stdout
+      == "2 firm stays, 0 doubtful stays, 1 unmatched reading\n"
+        + "Decisions: 0 billed, 0 waived, 0 rejected, 0 corrected, 0 discarded\n"
+    expect read_file("week/decided.csv") == "{decided_header}\n"
+    expect read_file("week/discarded.csv") == "id,time,plate,confidence,direction\n"
+  })
+}
+
 test "a file that's wrong or missing is named, and nothing is written" with scenarios {
   with_tool(() => {
     expect run_command("{inputs} --outages x --out week")
@@ -264,6 +296,10 @@ test "whatever fails, there are three files or none" with scenarios {
   with_tool(() => check_all_or_nothing("{inputs} --out week"))
 }
 
+test "whatever fails with decisions, there are five files or none" with scenarios {
+  with_tool(() => check_all_or_nothing("{inputs} --decisions decisions.csv --out week"))
+}
+
 test "two runs into one folder don't mix their files" with scenarios {
   with_tool(() => {
     check_concurrent("{inputs} --out week", "{inputs} --out week --long-stay 1h", busy: ["busy"])
@@ -275,6 +311,7 @@ table InputFile | path: Str {
   confusions    | "confusions.csv"
   tariff        | "tariff.csv"
   outages       | "outages.csv"
+  decisions     | "decisions.csv"
 }
 
 // Changes one byte of a valid file, or truncates the file there.
@@ -289,7 +326,8 @@ test "a damaged file is read or refused, and never crashes the program" (
     if new_byte is some(byte) { bytes[at] = byte } else { bytes.truncate(at) }
     write_file(file.path, bytes)
 
-    result = run_command("{inputs} --outages outages.csv --out week")
+    options = if file == :decisions { "--decisions decisions.csv" } else { "" }
+    result = run_command("{inputs} --outages outages.csv --out week {options}")
     expect result.exit_code == 0 or result.stderr.starts_with("pair-stays: {file.path}: ")
   })
 }

@@ -20,11 +20,14 @@ pub spec fn is_in_time_order(all: [Reading]) -> Bool {
   }
 }
 
-pub fn parse(text: Str) -> List<Reading> {
+pub fn parse(text: Str, needs_ids: Bool = false) -> List<Reading> {
   claim if succeeds { is_in_time_order(result) }
 
+  var columns: List<Str> = ["time", "direction", "plate", "confidence"]
+  if needs_ids { columns.push("id") }
+
   var readings = List<Reading>(), line_of_id = Map<Text, Size>()
-  input.each_row(text, ["time", "direction", "plate", "confidence"], row => {
+  input.each_row(text, columns, row => {
     reading = parse_row(row)
     if line_of_id.get(reading.id) is some(line) {
       fail row.invalid("this id was already used on line {line}")

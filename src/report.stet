@@ -1,9 +1,11 @@
-// Writes the outcome as the three files that the operator gets.
+// Writes the outcome as the three files that the operator gets, and any decisions as two more.
 import graph
 import ./candidates { Candidate }
+import ./decisions { Decision }
 import ./ledger { Stay }
 import ./pairing { Outcome }
 import ./readings { Reading }
+import ./rulings { DecidedStay }
 import ./sheets { Draft, Sheet }
 import ./tariff { Money, Tariff }
 import ./timeline { Pair, Timeline }
@@ -16,9 +18,13 @@ pub data Report {
   cases: ProofOnly<Map<Size, Int>>,  // By reading.
 }
 
-const stay_columns: List<Text> = ["plate", "fee", "minutes", "score"]
-  + ["entry_id", "entry_time", "entry_plate", "entry_confidence"]
+pub data DecisionReport { decided: Sheet, discarded: Sheet, summary: Text }
+
+const pair_columns: List<Text> = ["entry_id", "entry_time", "entry_plate", "entry_confidence"]
   + ["exit_id", "exit_time", "exit_plate", "exit_confidence"]
+
+const stay_columns: List<Text> = ["plate", "fee", "minutes", "score"] + pair_columns
+const reading_columns: List<Text> = ["id", "time", "plate", "confidence", "direction"]
 
 // The cells that begin at `at` name this reading. Its confidence, which comes next, is only tested.
 spec fn shows_reading(row: [Text], at: Size, reading: Reading) -> Bool {
@@ -223,11 +229,87 @@ fn case_of(cases: Map<Size, Int>, reading: Size) -> Int {
 fn unmatched_csv(lot: Timeline, outcome: Outcome, cases: Map<Size, Int>) -> Sheet {
   claim lists_just(result, lot, outcome.unmatched)
 
-  var out = Draft.new(["id", "time", "plate", "confidence", "direction", "case"])
+  var out = Draft.new(reading_columns + ["case"])
   for index in outcome.unmatched {
     reading = lot.readings[index]
     case = if cases.get(index) is some(number) { "{number}" } else { "" }
     out.add(reading_cells(reading) + ["{reading.direction.name}", case])
+  }
+
+  out.finish()
+}
+
+spec fn shows_decided(row: [Text], lot: Timeline, stay: DecidedStay) -> Bool {
+  row.get(0) == "{stay.verdict.name}"
+    and row.get(1) == stay.plate
+    and row.get(2) == "{stay.fee}"
+    and row.get(3) == "{stay.minutes}"
+    and shows_pair(row, 4, lot, stay.pair)
+}
+
+spec fn settles_just(sheet: Sheet, lot: Timeline, stays: [DecidedStay]) -> Bool {
+  sheet.rows.size == 1 + stays.size
+    and every at, stay in stays { shows_decided(sheet.rows[1 + at], lot, stay) }
+}
+
+spec fn discards_just(sheet: Sheet, discarded: [Reading]) -> Bool {
+  sheet.rows.size == 1 + discarded.size
+    and every at, reading in discarded { shows_reading(sheet.rows[1 + at], 0, reading) }
+}
+
+pub spec fn DecisionReport.is_true_to(
+  self,
+  lot: Timeline,
+  stays: [DecidedStay],
+  discarded: [Reading],
+) -> Bool {
+  settles_just(@decided, lot, stays) and discards_just(@discarded, discarded)
+}
+
+pub fn of_decisions(
+  decided: [Decision],
+  lot: Timeline,
+  stays: [DecidedStay],
+  discarded: [Reading],
+) -> DecisionReport {
+  claim result.is_true_to(lot, stays, discarded)
+
+  counts = [
+    "{stays.count(stay => stay.verdict == :bill)} billed",
+    "{stays.count(stay => stay.verdict == :waive)} waived",
+    "{decided.count(decision => decision.action is :reject(_))} rejected",
+    "{decided.count(decision => decision.action is :correct(_, _))} corrected",
+    "{discarded.size} discarded",
+  ]
+  DecisionReport {
+    decided: decided_csv(lot, stays),
+    discarded: discarded_csv(discarded),
+    summary: "Decisions: {counts.join(", ")}",
+  }
+}
+
+fn decided_csv(lot: Timeline, stays: [DecidedStay]) -> Sheet {
+  claim settles_just(result, lot, stays)
+
+  var out = Draft.new(["decision", "plate", "fee", "minutes"] + pair_columns)
+  for stay in stays { out.add(decided_cells(lot, stay)) }
+  out.finish()
+}
+
+fn decided_cells(lot: Timeline, stay: DecidedStay) -> List<Text> {
+  claim shows_decided(result, lot, stay)
+
+  ["{stay.verdict.name}", stay.plate, "{stay.fee}", "{stay.minutes}"]
+    + reading_cells(lot.readings[stay.pair.entry])
+    + reading_cells(lot.readings[stay.pair.exit])
+}
+
+fn discarded_csv(discarded: [Reading]) -> Sheet {
+  claim discards_just(result, discarded)
+
+  var out = Draft.new(reading_columns)
+  for reading in discarded {
+    out.add(reading_cells(reading) + ["{reading.direction.name}"])
   }
 
   out.finish()
