@@ -1,7 +1,10 @@
 // These tests run the real main on a simulated machine.
+import csv
+import random
 import server/scenarios {
   CommandResult, check_all_or_nothing, check_concurrent, read_file, run_command, write_file,
 }
+import ./plain_model
 import ./samples
 
 const period = """
@@ -419,6 +422,96 @@ test "with decisions, the readings need ids, even if either file has no rows" wi
     write_file("readings.csv", "time,direction,plate,confidence\n{each(rows, "")}")
     write_file("bills.csv", samples.decisions_csv(each("bill 2 3 AB12CDE", "")))
     expect_refusal("--decisions bills.csv", "readings.csv: line 1: there's no column called id")
+  })
+}
+
+// These columns of each row, joined by spaces.
+fn columns_of(path: Str, names: [Str]) -> List<Text> {
+  text = read_file(path) else panic("the file was written")
+  var reader = csv.named_reader(text, ','), rows = List<Text>()
+  while reader.next() {
+    rows.push(names.map(name => reader.get(name) else panic("it's a column")).join(" "))
+  }
+
+  rows
+}
+
+fn expect_each_reading_once(lines: [Text]) {
+  pair = ["entry_id", "exit_id"]
+  doubtful = columns_of("week/review.csv", ["role", "entry_id", "exit_id"])
+    .filter_map(row => "{try row.strip_prefix("proposed ")}")
+  listed = columns_of("week/firm.csv", pair)
+    + columns_of("week/decided.csv", pair)
+    + doubtful
+    + columns_of("week/unmatched.csv", ["id"])
+    + columns_of("week/discarded.csv", ["id"])
+  expect listed.join(" ").words().list().sorted() == lines.map(line => line.cut(' ').0).sorted()
+}
+
+fn expect_no_plate_billed_twice() {
+  bills = columns_of("week/firm.csv", ["plate", "entry_time", "exit_time"])
+    + columns_of("week/decided.csv", ["decision", "plate", "entry_time", "exit_time"])
+      .filter_map(row => "{try row.strip_prefix("bill ")}")
+  in_order = bills.map(bill => bill.words().list()).sorted()
+  for at in 1..in_order.size {
+    expect in_order[at - 1][0] != in_order[at][0] or in_order[at - 1][2] <= in_order[at][1]
+  }
+}
+
+fn expect_carried_out(rows: [Text]) {
+  expect columns_of("week/decided.csv", ["decision", "entry_id", "exit_id", "plate"]).sorted()
+    == rows.filter(row => not row.starts_with("reject")).sorted()
+  expect columns_of("week/decided.csv", ["entry_time"]).is_sorted()
+  for name in ["firm", "review"] {
+    for pair in columns_of("week/{name}.csv", ["entry_id", "exit_id"]) {
+      expect not rows.any(row => row.starts_with("reject {pair} "))
+    }
+  }
+}
+
+// Corrects and discards some of the readings by hand. Returns the decisions that say the same.
+fn amend_at_random(edit lines: List<Text>, edit rng: random.Rng) -> List<Text> {
+  var rows = List<Text>()
+  for line in lines.take() {
+    var words = line.words().list()
+    if rng.chance(0.2) {
+      words[4] = ["AB12CDE", "A812CDE", "ZZ12CDE"][rng.below(3)]
+      words[5] = "1"
+      rows.push("correct {words[0]} {words[4]}")
+    }
+
+    if rng.chance(0.1) { rows.push("discard {words[0]}") } else { lines.push(words.join(" ")) }
+  }
+
+  rows
+}
+
+test "random decisions are carried out and keep the rules, in any order and any files" (seed: u32)
+    with scenarios {
+  var rng = random.new(seed)
+  lines = plain_model.random_lines(edit rng)
+  var amended = copy lines
+  changes = amend_at_random(edit amended, edit rng)
+  ruled = plain_model.random_ruling_lines(amended, edit rng)
+  var rows = changes + ruled
+  rng.shuffle(edit rows)
+  split = rng.below(rows.size + 1)
+  with_tool(() => {
+    write_file("readings.csv", samples.readings_csv(lines.join("\n")))
+    write_file("a.csv", samples.decisions_csv(rows[..split].join("\n")))
+    write_file("b.csv", samples.decisions_csv(rows[split..].join("\n")))
+    expect run_command("{inputs} --decisions a.csv --decisions b.csv --out week").exit_code == 0
+    expect_each_reading_once(lines)
+    expect_no_plate_billed_twice()
+    expect_carried_out(ruled)
+
+    // To correct or discard a reading is the same as to edit the file of readings.
+    write_file("readings.csv", samples.readings_csv(amended.join("\n")))
+    write_file("a.csv", samples.decisions_csv(ruled.join("\n")))
+    expect run_command("{inputs} --decisions a.csv --out edited").exit_code == 0
+    for name in ["firm", "review", "unmatched", "decided"] {
+      expect read_file("week/{name}.csv") == read_file("edited/{name}.csv")
+    }
   })
 }
 

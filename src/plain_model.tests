@@ -2,14 +2,25 @@
 // and shares only the difference between two plates, which plates.tests has a model for.
 import random { Rng }
 import ./candidates { Candidate }
+import ./decisions
 import ./ledger { Doubt, Rules }
 import ./pairing
 import ./plates { Confusions }
 import ./readings { Reading }
+import ./rulings
 import ./samples
 import ./timeline { Pair, Timeline }
 
-data Model { all: List<Reading>, confusions: Confusions, rules: Rules }
+// A row that bills, waives or rejects.
+data Ruling { word: Text, pair: Pair, plate: Text }
+
+data Model { all: List<Reading>, confusions: Confusions, rules: Rules, ruled: List<Ruling> }
+
+fn Model.decided_stays(self) -> List<Ruling> { @ruled.filter(row => row.word != "reject") }
+
+fn Model.is_open(self, pair: Pair) -> Bool {
+  @ruled.all(row => if row.word == "reject" { row.pair != pair } else { not clash(row.pair, pair) })
+}
 
 fn Model.difference(self, a: Str, b: Str) -> Int? {
   @confusions.difference(a.char_list(), b.char_list())
@@ -127,8 +138,10 @@ fn Model.is_seen_between(self, pair: Pair, chosen: [Candidate]) -> Bool {
   sound = chosen.filter(one => one.score >= 30 and @length(one.pair) <= @rules.long_stay)
   for index, other in @all {
     if not @is_during(index, pair) { continue }
-    is_explained = sound.any(one => one.pair.entry == index or one.pair.exit == index)
-    is_unmatched = chosen.all(one => one.pair.entry != index and one.pair.exit != index)
+    is_decided = @decided_stays().any(row => row.pair.entry == index or row.pair.exit == index)
+    is_explained = is_decided or sound.any(one => one.pair.entry == index or one.pair.exit == index)
+    is_unmatched =
+      not is_decided and chosen.all(one => one.pair.entry != index and one.pair.exit != index)
     is_known = @clear_stays().any(stay => @all[stay.entry].plate == other.plate)
     for end in [pair.entry, pair.exit] {
       if other.plate == @all[end].plate { return true }
@@ -160,9 +173,11 @@ fn Model.ends_by_support(self, pair: Pair) -> (Size, Size) {
   if is_entry_first { (pair.entry, pair.exit) } else { (pair.exit, pair.entry) }
 }
 
-fn Model.may_be_one_visit(self, a: Pair, b: Pair) -> Bool {
-  plate = @all[@ends_by_support(a).0].plate
-  other = @all[@ends_by_support(b).0].plate
+fn Model.plate(self, pair: Pair) -> Str { @all[@ends_by_support(pair).0].plate }
+
+// `other` is the plate that `b` shows.
+fn Model.may_be_one_visit(self, a: Pair, b: Pair, other: Str) -> Bool {
+  plate = @plate(a)
   (first_in, last_in) = (min(a.entry, b.entry), max(a.entry, b.entry))
   (first_out, last_out) = (min(a.exit, b.exit), max(a.exit, b.exit))
   if plate == other and @all[last_in].time < @all[first_out].time { return true }
@@ -185,20 +200,32 @@ fn Model.doubts(self, one: Candidate, chosen: [Candidate], rivals: [Candidate]) 
     :weak_match => one.score < 30
     :unsure_plate => @support(billed) < 50
       or (@all[billed].plate != @all[other].plate and @support(billed) - @support(other) < 15)
-    :parked_twice =>
-      chosen.any(second => second != one and @may_be_one_visit(one.pair, second.pair))
+    :parked_twice => @decided_stays().any(row => @may_be_one_visit(one.pair, row.pair, row.plate))
+      or chosen.any(second => {
+        second != one and @may_be_one_visit(one.pair, second.pair, @plate(second.pair))
+      })
   })
 }
 
-// Several choices may tie, so the model takes the program's, once it's seen to be one of the best.
-fn expect_as_modeled(lines: [Text], rules: Rules) {
-  lot = samples.timeline_of(lines.join("\n"))
-  model = Model { all: lot.readings, confusions: samples.confusions(), rules }
-  possible = model.possible()
-  expect candidates.find(lot, rules.long_stay).sorted_by(one => (one.pair.entry, one.pair.exit))
-    == possible
+fn readings_of(lines: [Text]) -> List<Reading> {
+  readings.parse(samples.readings_csv(lines.join("\n")))
+}
 
-  outcome = pairing.pair_up(lot, rules)
+fn Ruling.line(self, all: [Reading]) -> Text {
+  "{@word} {all[@pair.entry].id} {all[@pair.exit].id} {@plate}"
+}
+
+// Several choices may tie, so the model takes the program's, once it's seen to be one of the best.
+fn expect_as_modeled(lines: [Text], rules: Rules, ruled: [Ruling] = []) {
+  all = readings_of(lines)
+  decided = samples.decisions_of(ruled.map(row => row.line(all)).join("\n"))
+  lot = samples.timeline_of(lines.join("\n"), decisions.stay_plates(decided))
+  model = Model { all, confusions: samples.confusions(), rules, ruled }
+  expect candidates.find(lot, rules.long_stay).sorted_by(one => (one.pair.entry, one.pair.exit))
+    == model.possible()
+
+  possible = model.possible().filter(one => model.is_open(one.pair))
+  outcome = pairing.pair_up(lot, rules, rulings.of(decided, lot, rules.tariff))
   chosen = outcome.stays.map(stay => Candidate { pair: stay.pair, score: stay.score })
   best = best_total(possible)
   expect chosen.all(one => possible.has(one)) and chosen.sum(one => one.score) == best
@@ -221,7 +248,7 @@ const sample_plates: List<Text> = [
 
 // A few of those plates, on a clock that's coarse enough for ties. In half of the lots, readings
 // are also a little off that clock, and in some they crowd into three of its ticks.
-fn random_lines(edit rng: Rng) -> List<Text> {
+pub fn random_lines(edit rng: Rng) -> List<Text> {
   in_use = List.filled_by(2 + rng.below(3), _ => sample_plates[rng.below(sample_plates.size)])
   step = [20, 60, 180][rng.below(3)]
   ticks = if rng.chance(0.25) { 3 } else { 16 }
@@ -242,6 +269,49 @@ test "the stays, scores, rivals, doubts and plates are the plain model's" (seed:
   for _ in 0..10 {
     rules = samples.rules(["1 12:00 13:00"], long_stay: 1h * [6, 16, 30][rng.below(3)])
     expect_as_modeled(random_lines(edit rng), rules)
+  }
+}
+
+fn may_both_be_given(a: Ruling, b: Ruling, all: [Reading]) -> Bool {
+  if a.word == "reject" or b.word == "reject" { return a.pair != b.pair }
+  if clash(a.pair, b.pair) { return false }
+  if a.word == "waive" or b.word == "waive" or a.plate != b.plate { return true }
+  all[max(a.pair.entry, b.pair.entry)].time >= all[min(a.pair.exit, b.pair.exit)].time
+}
+
+// Rows that have to be accepted. Their plates needn't be any that the gates read.
+fn random_rulings(all: [Reading], edit rng: Rng) -> List<Ruling> {
+  var ruled = List<Ruling>()
+  for _ in 0..all.size {
+    pair = Pair { entry: rng.below(all.size), exit: rng.below(all.size) }
+    word: Text = ["bill", "waive", "reject"][rng.below(3)]
+    plate = if rng.chance(0.5) {
+      all[rng.below(all.size)].plate
+    } else {
+      plates.normalize(sample_plates[rng.below(sample_plates.size)])
+    }
+
+    if not timeline.is_in_order(all, pair) { continue }
+    if word == "bill" and (plate.is_empty() or plate.contains("?")) { continue }
+    row = Ruling { word, pair, plate }
+    if ruled.all(earlier => may_both_be_given(earlier, row, all)) { ruled.push(row) }
+  }
+
+  ruled
+}
+
+// The same, as lines for `samples.decisions_csv`.
+pub fn random_ruling_lines(lines: [Text], edit rng: Rng) -> List<Text> {
+  all = readings_of(lines)
+  random_rulings(all, edit rng).map(row => row.line(all))
+}
+
+test "the pairing around bills, waivers and rejections is the plain model's" (seed: u32) {
+  var rng = random.new(seed)
+  for _ in 0..10 {
+    rules = samples.rules(["1 12:00 13:00"], long_stay: 1h * [6, 16, 30][rng.below(3)])
+    lines = random_lines(edit rng)
+    expect_as_modeled(lines, rules, random_rulings(readings_of(lines), edit rng))
   }
 }
 
