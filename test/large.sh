@@ -4,17 +4,23 @@ set -eu
 example="$(dirname "$0")/../example"
 
 pair() {
-  timeout 90 "$PROGRAM" "$1.csv" --confusions "$example/confusions.csv" \
-    --tariff "$example/tariff.csv" --out "$1"
+  name=$1
+  shift
+  timeout 90 "$PROGRAM" "$name.csv" --confusions "$example/confusions.csv" \
+    --tariff "$example/tariff.csv" --out "$name" "$@"
 }
 
-# Each reading has to be in exactly one firm stay, proposed stay or unmatched row.
+# Each reading has to be in exactly one firm, proposed or decided stay, or unmatched or discarded.
 # A row's cells may be in quotes, but none of them has a comma.
 check_accounts() {
   {
     awk -F, 'NR > 1 { print $5; print $9 }' "$1/firm.csv"
     awk -F, '$2 ~ /proposed/ { print $8; print $12 }' "$1/review.csv"
     awk -F, 'NR > 1 { print $1 }' "$1/unmatched.csv"
+    if [ -f "$1/decided.csv" ]; then
+      awk -F, 'NR > 1 { print $5; print $9 }' "$1/decided.csv"
+      awk -F, 'NR > 1 { print $1 }' "$1/discarded.csv"
+    fi
   } | tr -d '"' | sort > reported
   awk -F, 'NR > 1 { print $1 }' "$1.csv" | sort | cmp - reported
 }
@@ -52,6 +58,21 @@ awk '
 pair year
 check_accounts year
 test "$(wc -l < year/firm.csv)" -gt 450000  # Of 504,000 visits.
+
+# The year is handed back with 10,000 decisions of each kind, in two files.
+awk '
+  BEGIN { split("bill waive reject", word) }
+  NR == 1 { print $0 ",decision"; next }
+  NR % 15 == 0 && count < 30000 { print $0 "," word[1 + count++ % 3] }' year/firm.csv > stays.csv
+awk -F, '
+  NR == 1 { print "decision,id,plate" }
+  NR % 15 == 7 && count < 20000 { print (count++ % 2 ? "correct" : "discard") "," $5 "," $1 }
+  ' year/firm.csv > photos.csv
+cp year.csv reviewed.csv
+pair reviewed --decisions stays.csv --decisions photos.csv > summary
+test "$(tail -n 1 summary)" = \
+  'Decisions: 10000 billed, 10000 waived, 10000 rejected, 10000 corrected, 10000 discarded'
+check_accounts reviewed
 
 # However often one plate is read, in either direction or both, a year takes seconds.
 for stuck in exit entry_exit entry; do
