@@ -4,13 +4,16 @@ import ./readings { Reading }
 
 pub data Amended { kept: List<Reading>, discarded: List<Reading> }
 
-spec fn as_corrected(reading: Reading, decided: [Decision]) -> Reading {
-  last = decided.last() else return reading
-  if last.action is :correct(id, plate) and id == reading.id {
-    return Reading { ..reading, plate, confidence: 100 }
-  }
+// There's at most one, once the decisions have passed `conflicts.check`.
+spec fn correction_of(id: Str, decided: [Decision]) -> Text? {
+  last = try decided.last()
+  if last.action is :correct(corrected, plate) and corrected == id { return plate }
+  correction_of(id, decided[..decided.size - 1])
+}
 
-  as_corrected(reading, decided[..decided.size - 1])
+spec fn as_corrected(reading: Reading, decided: [Decision]) -> Reading {
+  plate = correction_of(reading.id, decided) else return reading
+  Reading { ..reading, plate, confidence: 100 }
 }
 
 spec fn is_discarded(id: Str, decided: [Decision]) -> Bool {
@@ -29,27 +32,55 @@ pub fn apply(take all: List<Reading>, decided: [Decision]) -> Amended {
 
   correct(edit all, decided)
   ids = discarded_ids(decided)
+  proof permutation_filter(all, corrected, one => is_discarded(one.id, decided))
+  proof permutation_filter(all, corrected, one => not is_discarded(one.id, decided))
+  prove all.filter(one => ids.has(one.id)) == all.filter(one => is_discarded(one.id, decided))
+  prove all.filter(one => not ids.has(one.id))
+    == all.filter(one => not is_discarded(one.id, decided))
   discarded = all.filter(reading => ids.has(reading.id))
   all.retain(reading => not ids.has(reading.id))
   Amended { kept: all, discarded }
 }
 
 fn correct(edit all: List<Reading>, decided: [Decision]) {
-  var plates = Map<Text, Text>()
-  for decision in decided {
-    if decision.action is :correct(id, plate) { plates[id] = plate }
+  proved require readings.is_in_time_order(all)
+  spec corrected = (old all).map(reading => as_corrected(reading, decided))
+  claim is_permutation(all, corrected) and readings.is_in_time_order(all)
+  claim if decided.is_empty() { all == old all }
+
+  plates = corrected_plates(decided)
+  if plates.is_empty() {
+    prove all == corrected
+    return
   }
 
-  if plates.is_empty() { return }
-  for edit reading in all {
+  for at, edit reading in all {
+    invariant all[..at] == corrected[..at] and all[at..] == (old all)[at..]
+
     reading.plate = plates.get(reading.id) else continue
     reading.confidence = 100
   }
 
+  prove all == corrected
   readings.sort(edit all)  // A correction can change how a tie is broken.
 }
 
+fn corrected_plates(decided: [Decision]) -> Map<Text, Text> {
+  claim every id: Text { result.get(id) == correction_of(id, decided) }
+
+  var plates = Map<Text, Text>()
+  for at, decision in decided {
+    invariant every id: Text { plates.get(id) == correction_of(id, decided[..at]) }
+
+    if decision.action is :correct(id, plate) { plates[id] = plate }
+  }
+
+  plates
+}
+
 fn discarded_ids(decided: [Decision]) -> Set<Text> {
+  claim every id: Text { result.has(id) == is_discarded(id, decided) }
+
   var ids = Set<Text>()
   for decision in decided {
     if decision.action is :discard(id) { ids.add(id) }

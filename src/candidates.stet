@@ -56,6 +56,7 @@ pub fn find_open(lot: Timeline, long_stay: Duration, ruled: Rulings) -> List<Can
   claim result == find(lot, long_stay).filter(one => ruled.leave_open(one.pair, lot))
 
   decided = ledger.readings_in(ruled.pairs())
+  prove every reading: Size { decided.has(reading) == ruled.has_reading(reading) }
   find(lot, long_stay).into_filtered(one => {
     Pair { entry, exit } = one.pair
     not decided.has(entry)

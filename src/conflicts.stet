@@ -24,6 +24,8 @@ spec fn is_possible(action: Action, all: [Reading]) -> Bool {
 type Question = place(Text) | plate(Text) | pair(Ids)
 
 fn questions_answered(action: Action) -> List<Question> {
+  claim every question: Question { result.has(question) == answers(action, question) }
+
   match action {
     :settle(_, ids, _) => [:pair(ids), :place(ids.entry), :place(ids.exit)]
     :reject(ids) => [:pair(ids)]
@@ -61,18 +63,74 @@ pub fn check(decided: [Decision], all: [Reading]) {
   places = readings.places_of(decided.flat_map(decision => decision.action.ids()), all)
   var answered_at = Map<Question, Size>()
   for at, decision in decided {
+    invariant are_sound(decided[..at], all)
+    invariant every question, earlier in answered_at {
+      earlier < at and answers(decided[earlier].action, question)
+    }
+
+    invariant every earlier in 0..at {
+      every question: Question {
+        if answers(decided[earlier].action, question) { answered_at.has(question) }
+      }
+    }
+
+    prove every earlier in 0..at {
+      clash(decision.action, decided[earlier].action)
+        == share_a_question(decision.action, decided[earlier].action)
+    } by {
+      clashes_are_shared_questions(decision.action, decided[earlier].action)
+    }
+
     check_ids(decision, all, places)
-    for question in questions_answered(decision.action) {
+    questions = questions_answered(decision.action)
+    for question in questions {
       if answered_at.get(question) is some(earlier) {
+        prove clash(decision.action, decided[earlier].action)
         fail decision.refusal("{as_repeat(question)} on {decided[earlier].location()}")
       }
-
-      answered_at[question] = at
     }
+
+    prove every earlier in 0..at { not clash(decision.action, decided[earlier].action) }
+    for question in questions { answered_at[question] = at }
+  }
+}
+
+spec fn answers(action: Action, question: Question) -> Bool {
+  match question {
+    :place(id) => takes(action, id)
+    :plate(id) => action is :correct(corrected, _) and corrected == id
+    :pair(ids) => action == :reject(ids) or (action is :settle(_, settled, _) and settled == ids)
+  }
+}
+
+spec fn share_a_question(a: Action, b: Action) -> Bool {
+  any question: Question { answers(a, question) and answers(b, question) }
+}
+
+proof fn clashes_are_shared_questions(a: Action, b: Action) {
+  claim clash(a, b) == share_a_question(a, b)
+
+  match a {
+    :settle(_, ids, _) => {
+      prove answers(a, :pair(ids))
+        and answers(a, :place(ids.entry))
+        and answers(a, :place(ids.exit))
+    }
+    :reject(ids) => { prove answers(a, :pair(ids)) }
+    :correct(id, _) => { prove answers(a, :plate(id)) }
+    :discard(id) => { prove answers(a, :place(id)) }
   }
 }
 
 fn check_ids(decision: Decision, all: [Reading], places: Map<Text, Size>) {
+  proved require every id, at in places { at < all.size and all[at].id == id }
+  proved require every reading in all {
+    if decision.action.ids().has(reading.id) { places.has(reading.id) }
+  }
+
+  claim if succeeds { is_possible(decision.action, all) }
+  claim if has_unique_ids(all) and is_possible(decision.action, all) { succeeds }
+
   match decision.action {
     :settle(_, ids, _) | :reject(ids) => {
       entry = all[place_of(ids.entry, decision, places)]

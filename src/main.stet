@@ -32,19 +32,30 @@ claim before save(_, saved, reviewed) {
 }
 
 // The pairing goes by just what the command line and its files say. So no outage, reading, band or
-// decision is lost or altered between its parser and the claims of `pair_up`.
-claim before pairing.pair_up(lot, rules, ruled) {
+// decision is lost or altered between its parser and the claims of `apply` and `pair_up`.
+claim before pairing.pair_up(_, rules, _) {
   any cli.read<Options>(_, _, _, _, _) returned options {
     (options.outages is not some(file) or has_outages(file, rules.outages))
       and has_tariff(options.tariff, rules.tariff)
       and rules.long_stay == options.long_stay
-      and any amendments.apply(all, decided) returned amended {
-        has_readings(options, all)
-          and has_decisions(options.decisions, decided)
-          and conflicts.are_sound(decided, all)
-          and lot.readings == amended.kept
-          and ruled.carry_out(decided, lot, rules.tariff)
-      }
+  }
+}
+
+claim before amendments.apply(all, decided) {
+  any cli.read<Options>(_, _, _, _, _) returned options {
+    has_readings(options, all) and any load_decisions(files) returned loaded {
+      identical(files, options.decisions) and loaded == decided
+    }
+  }
+}
+
+// Nothing is paired, and so nothing is written, unless every decision is carried out.
+claim before pairing.pair_up(lot, rules, ruled) {
+  any amendments.apply(all, decided) returned amended {
+    conflicts.are_sound(decided, all)
+      and lot.readings == amended.kept
+      and ruled.carry_out(decided, lot, rules.tariff)
+      and rulings.bill_nobody_twice(ruled.stays, lot)
   }
 }
 
@@ -57,7 +68,7 @@ spec fn has_outages(file: cli.File, listed: [outages.Outage]) -> Bool {
 spec fn has_readings(options: Options, listed: [readings.Reading]) -> Bool {
   any io.read_text(path, _) returned text {
     path == options.readings.path()
-      and readings.parse(text, not options.decisions.is_empty()) returns parsed
+      and readings.parse(text, options.is_reviewed()) returns parsed
       and parsed == listed
   }
 }
@@ -112,6 +123,8 @@ Options is cli.Cli {
   out as "--out FOLDER"
 }
 
+fn Options.is_reviewed(self) -> Bool { not @decisions.is_empty() }
+
 // The ways that a file can fail a run. Each one holds the message for the user.
 type Failure = invalid_input(Text) | read_failed(Text) | write_failed(Text)
 
@@ -120,8 +133,17 @@ fn load<T: Owned>(file: cli.File, parse: fn(Str) -> T fails input.Invalid) -> T 
   parse(text) catch e { fail Failure.invalid_input("{file.text()}: {e.message}") }
 }
 
+// Line numbers shift, so a decision can't name a reading by one.
+fn load_readings(options: Options) -> List<readings.Reading> {
+  claim if succeeds { has_readings(options, result) }
+  claim if succeeds { readings.is_in_time_order(result) }
+
+  load(options.readings, text => readings.parse(text, needs_ids: options.is_reviewed()))
+}
+
 fn load_decisions(files: [cli.File]) -> List<Decision> {
   claim if succeeds { has_decisions(files, result) }
+  claim if succeeds and files.is_empty() { result.is_empty() }
 
   var decided = List<Decision>()
   for file in files {
@@ -161,9 +183,7 @@ fn run(options: Options) {
     long_stay: options.long_stay,
   }
 
-  // Line numbers shift, so a decision can't name a reading by one.
-  is_reviewed = not options.decisions.is_empty()
-  all = load(options.readings, text => readings.parse(text, needs_ids: is_reviewed))
+  all = load_readings(options)
   decided = load_decisions(options.decisions)
   conflicts.check(decided, all)
 
@@ -172,7 +192,7 @@ fn run(options: Options) {
   ruled = rulings.of(decided, lot, rules.tariff)
 
   files = report.of(lot, pairing.pair_up(lot, rules, ruled), rules.tariff)
-  reviewed = if is_reviewed {
+  reviewed = if options.is_reviewed() {
     report.of_decisions(decided, lot, ruled.stays, discarded)
   } else {
     none

@@ -14,6 +14,10 @@ pub fn Parked.overlaps(self, other: Parked) -> Bool {
   @plate == other.plate and max(@start, other.start) < min(@end, other.end)
 }
 
+pub spec fn as_parked(lot: Timeline, pair: Pair, plate: Size) -> Parked {
+  Parked { plate, start: lot.readings[pair.entry].time, end: lot.readings[pair.exit].time }
+}
+
 spec fn overlap(a: Parked, b: Parked) -> Bool {
   a.plate == b.plate and a.start < b.end and b.start < a.end
 }

@@ -92,6 +92,8 @@ spec fn are_over_a_minute_apart(a: Size, b: Size, lot: Timeline) -> Bool {
 
 // Pairs the readings that aren't in a decided stay.
 pub fn pair_up(lot: Timeline, rules: Rules, ruled: Rulings = Rulings {}) -> Outcome {
+  proved require ruled.are_on(lot)
+
   // Each reading is in exactly one stay, decided or not, or else is listed once as unmatched.
   claim every reading in 0..lot.readings.size {
     result.stays.count(stay => ledger.has_reading(stay.pair, reading))
@@ -168,6 +170,16 @@ pub fn pair_up(lot: Timeline, rules: Rules, ruled: Rulings = Rulings {}) -> Outc
       if stay.is_firm() and other_at != at and other.plate == stay.plate {
         lot.readings[other.pair.exit].time <= lot.readings[stay.pair.entry].time
           or lot.readings[other.pair.entry].time >= lot.readings[stay.pair.exit].time
+      }
+    }
+  }
+
+  // Nobody is billed automatically for a time that a reviewer has billed them for, or waived.
+  claim every stay in result.stays {
+    every decided in ruled.stays {
+      if stay.is_firm() and decided.plate == stay.plate {
+        lot.readings[decided.pair.exit].time <= lot.readings[stay.pair.entry].time
+          or lot.readings[decided.pair.entry].time >= lot.readings[stay.pair.exit].time
       }
     }
   }

@@ -119,8 +119,8 @@ pub spec fn is_double(lot: Timeline, pair: Pair, other: Pair) -> Bool {
 pub spec fn is_repeated_by(lot: Timeline, pair: Pair, decided: DecidedStay) -> Bool {
   lot.numbers.get(decided.plate) is some(plate)
     and overlaps.may_be_one_visit(
-      Parked.of(lot, pair, lot.plate_of[most_trusted_end(lot, pair)]),
-      Parked.of(lot, decided.pair, plate),
+      overlaps.as_parked(lot, pair, lot.plate_of[most_trusted_end(lot, pair)]),
+      overlaps.as_parked(lot, decided.pair, plate),
       lot,
     )
 }
@@ -172,7 +172,7 @@ pub fn of(
   long_stay: Duration,
 ) -> List<Proposal> {
   proved require every one in chosen { ledger.exit_follows_entry(lot.readings, one.pair) }
-  proved require has_rising_entries(chosen)
+  proved require has_rising_entries(chosen), ruled.are_on(lot)
   claim result.size == chosen.size
   claim every at, proposal in result {
     proposal.pair == chosen[at].pair
@@ -259,7 +259,7 @@ fn decided_readings(lot: Timeline, ruled: Rulings) -> List<Bool> {
 
 fn stays_parked_twice(lot: Timeline, chosen: [Candidate], ruled: Rulings) -> List<Bool> {
   proved require every one in chosen { ledger.exit_follows_entry(lot.readings, one.pair) }
-  proved require has_rising_entries(chosen)
+  proved require has_rising_entries(chosen), ruled.are_on(lot)
   claim result.size == chosen.size
   claim every at, one in chosen { result[at] == is_parked_twice(lot, chosen, ruled, one.pair) }
 
@@ -269,6 +269,11 @@ fn stays_parked_twice(lot: Timeline, chosen: [Candidate], ruled: Rulings) -> Lis
     stays[at].plate == lot.plate_of[most_trusted_end(lot, one.pair)]
       and stays[at].start == lot.readings[one.pair.entry].time
       and stays[at].end == lot.readings[one.pair.exit].time
+  }
+
+  prove every at, decided in ruled.stays {
+    lot.numbers.get(decided.plate) is some(plate)
+      and stays[chosen.size + at] == overlaps.as_parked(lot, decided.pair, plate)
   }
 
   overlaps.find_repeats(stays, lot)[..chosen.size]

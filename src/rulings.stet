@@ -30,6 +30,14 @@ pub fn Rulings.rejects(self, entry_id: Str, exit_id: Str) -> Bool {
 
 pub fn Rulings.pairs(self) -> List<Pair> { @stays.map(stay => stay.pair) }
 
+spec fn is_on(stay: DecidedStay, lot: Timeline) -> Bool {
+  ledger.exit_follows_entry(lot.readings, stay.pair) and lot.numbers.has(stay.plate)
+}
+
+pub spec fn Rulings.are_on(self, lot: Timeline) -> Bool {
+  every stay in @stays { is_on(stay, lot) }
+}
+
 pub spec fn Rulings.has_reading(self, reading: Size) -> Bool {
   any stay in @stays { ledger.has_reading(stay.pair, reading) }
 }
@@ -59,7 +67,7 @@ spec fn is_as_decided(
     and stay.verdict == verdict
     and stay.plate == plate
     and are_named(stay.pair, ids, lot)
-    and ledger.exit_follows_entry(lot.readings, stay.pair)
+    and is_on(stay, lot)
     and (stay.minutes - 1) * 60_000_000
       < lot.length(stay.pair).micros()
       <= stay.minutes * 60_000_000
@@ -69,43 +77,74 @@ spec fn is_as_decided(
 // There's a stay for each row that bills or waives, and no other stay or rejection than the rows'.
 pub spec fn Rulings.carry_out(self, decided: [Decision], lot: Timeline, prices: Tariff) -> Bool {
   (every stay in @stays { is_as_decided(stay, decided, lot, prices) })
-    and (every at, decision in decided {
-      decision.action is not :settle(_, _, _) or any stay in @stays { stay.decision == at }
-    })
-    and every ids: Ids {
-      @rejects(ids.entry, ids.exit) == any decision in decided { decision.action == :reject(ids) }
-    }
+    and has_every_row(@stays, decided)
+    and every ids: Ids { @rejects(ids.entry, ids.exit) == is_rejected(ids, decided) }
 }
 
-// The decisions have to have passed `conflicts.check`, and the timeline has to have their plates.
-pub fn of(decided: [Decision], lot: Timeline, prices: Tariff) -> Rulings {
-  claim if succeeds { result.carry_out(decided, lot, prices) }
-
-  // No plate is billed twice for the same time.
-  claim if succeeds {
-    every one in result.stays {
-      every other in result.stays { not is_double_bill(one, other, lot) }
+spec fn has_every_row(stays: [DecidedStay], decided: [Decision]) -> Bool {
+  every at, decision in decided {
+    if decision.action is :settle(_, _, _) {
+      any stay in stays { stay.decision == at }
     }
   }
+}
+
+spec fn is_rejected(ids: Ids, decided: [Decision]) -> Bool {
+  any decision in decided { decision.action == :reject(ids) }
+}
+
+// The decisions have to have passed `conflicts.check`.
+pub fn of(decided: [Decision], lot: Timeline, prices: Tariff) -> Rulings {
+  proved require has_plates(lot, decided)
+  claim if succeeds {
+    result.carry_out(decided, lot, prices) and are_in_order(result.stays)
+  }
+
+  claim if succeeds { bill_nobody_twice(result.stays, lot) }
+
+  stays = decided_stays(decided, lot, prices)
+  refuse_double_bills(stays.filter(stay => stay.verdict == :bill), decided, lot)
+  Rulings { stays, rejected: rejected_pairs(decided) }
+}
+
+fn decided_stays(decided: [Decision], lot: Timeline, prices: Tariff) -> List<DecidedStay> {
+  proved require has_plates(lot, decided)
+  claim are_in_order(result) and has_every_row(result, decided)
+  claim every stay in result { is_as_decided(stay, decided, lot, prices) }
 
   places = readings.places_of(decided.flat_map(decision => decision.action.ids()), lot.readings)
-  var stays = List<DecidedStay>(), rejected = Map<Text, Set<Text>>()
+  var stays = List<DecidedStay>()
   for at, decision in decided {
-    match decision.action {
-      :settle(verdict, ids, plate) => {
-        pair = find_pair(ids, places, lot)
-        minutes = tariff.started_minutes(lot.length(pair))
-        fee: Money = if verdict == :bill { prices.fee(minutes) } else { 0 }
-        stays.push(DecidedStay { decision: at, verdict, pair, plate, minutes, fee })
-      }
-      :reject(ids) => rejected.get_or_insert(ids.entry, Set()).add(ids.exit)
-      :correct(_, _) | :discard(_) => {}
-    }
+    invariant has_every_row(stays, decided[..at])
+    invariant every stay in stays { is_as_decided(stay, decided, lot, prices) }
+
+    :settle(verdict, ids, plate) = decision.action else continue
+    pair = find_pair(ids, places, lot)
+    minutes = tariff.started_minutes(lot.length(pair))
+    fee: Money = if verdict == :bill { prices.fee(minutes) } else { 0 }
+    stays.push(DecidedStay { decision: at, verdict, pair, plate, minutes, fee })
   }
 
   stays.sort_by_int(stay => stay.pair.entry)
-  refuse_double_bills(stays.filter(stay => stay.verdict == :bill), decided, lot)
-  Rulings { stays, rejected }
+  stays
+}
+
+fn rejected_pairs(decided: [Decision]) -> Map<Text, Set<Text>> {
+  claim every ids: Ids {
+    (result.get(ids.entry) is some(exits) and exits.has(ids.exit)) == is_rejected(ids, decided)
+  }
+
+  var rejected = Map<Text, Set<Text>>()
+  for at, decision in decided {
+    invariant every ids: Ids {
+      (rejected.get(ids.entry) is some(exits) and exits.has(ids.exit))
+        == is_rejected(ids, decided[..at])
+    }
+
+    if decision.action is :reject(ids) { rejected.get_or_insert(ids.entry, Set()).add(ids.exit) }
+  }
+
+  rejected
 }
 
 fn find_pair(ids: Ids, places: Map<Text, Size>, lot: Timeline) -> Pair {
@@ -118,7 +157,26 @@ fn find_pair(ids: Ids, places: Map<Text, Size>, lot: Timeline) -> Pair {
   pair
 }
 
-pub spec fn is_double_bill(a: DecidedStay, b: DecidedStay, lot: Timeline) -> Bool {
+spec fn has_plates(lot: Timeline, decided: [Decision]) -> Bool {
+  every decision in decided {
+    if decision.action is :settle(_, _, plate) { lot.numbers.has(plate) }
+  }
+}
+
+spec fn are_in_order(stays: [DecidedStay]) -> Bool {
+  every at, stay in stays {
+    every earlier in 0..at { stays[earlier].pair.entry <= stay.pair.entry }
+  }
+}
+
+// No plate is billed twice for the same time.
+pub spec fn bill_nobody_twice(stays: [DecidedStay], lot: Timeline) -> Bool {
+  (every stay in stays { is_on(stay, lot) }) and every one in stays {
+    every other in stays { not is_double_bill(one, other, lot) }
+  }
+}
+
+spec fn is_double_bill(a: DecidedStay, b: DecidedStay, lot: Timeline) -> Bool {
   a != b
     and a.verdict == :bill
     and b.verdict == :bill
@@ -128,6 +186,9 @@ pub spec fn is_double_bill(a: DecidedStay, b: DecidedStay, lot: Timeline) -> Boo
 }
 
 fn refuse_double_bills(bills: [DecidedStay], decided: [Decision], lot: Timeline) {
+  proved require are_in_order(bills), every bill in bills { is_on(bill, lot) }
+  claim if succeeds { bill_nobody_twice(bills, lot) }
+
   parked = bills.map(bill => bill.parked(lot))
   var clashing = List<Size>()
   for at, is_overlapped in overlaps.find(parked) {

@@ -97,7 +97,16 @@ pub fn Timeline.new(
     readings_of[plate].push(index)
   }
 
-  for other in other_plates {
+  for at, other in other_plates {
+    invariant numbers.size == readings_of.size
+    invariant every done in other_plates[..at] { numbers.has(done) }
+    invariant lists_every_reading(readings_of, plate_of) and lists_no_others(readings_of, plate_of)
+    invariant every plate, seen in readings_of { seen.size == plate_of.count_of(plate) }
+    invariant every index, reading in in_order { numbers.get(reading.plate) == plate_of[index] }
+    invariant every text, number in numbers {
+      number < readings_of.size and numbers.keys()[number] == text
+    }
+
     if numbers.get_or_insert(other, readings_of.size) == readings_of.size { readings_of.push([]) }
   }
 
