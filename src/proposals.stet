@@ -198,6 +198,8 @@ pub fn of(
         or is_partly_seen_between(lot, plate, pair, is_matched)
     })
 
+    // Without this step, the search for the proof only just succeeds.
+    prove is_seen == applies(:seen_between, lot, chosen, ruled, long_stay, chosen[at])
     if is_seen { doubts.push(:seen_between) }
     if score < firm_score { doubts.push(:weak_match) }
     (end, is_sure) = likeliest_end(lot, pair)
