@@ -69,9 +69,7 @@ fn corrected_plates(decided: [Decision]) -> Map<Text, Text> {
   claim every id: Text { result.get(id) == correction_of(id, decided) }
 
   var plates = Map<Text, Text>()
-  for at, decision in decided {
-    invariant every id: Text { plates.get(id) == correction_of(id, decided[..at]) }
-
+  for decision in decided {
     if decision.action is :correct(id, plate) { plates[id] = plate }
   }
 

@@ -130,6 +130,8 @@ pub fn settle(
 
   for done, proposal in proposals {
     invariant stays.size == done
+
+    // A reading is marked just when it's in one stay, of either kind.
     invariant every reading in 0..all.size {
       stays.count(stay => has_reading(stay.pair, reading))
           + decided.count(pair => has_reading(pair, reading))

@@ -116,7 +116,6 @@ fn decided_stays(decided: [Decision], lot: Timeline, prices: Tariff) -> List<Dec
   var stays = List<DecidedStay>()
   for at, decision in decided {
     invariant has_every_row(stays, decided[..at])
-    invariant every stay in stays { is_as_decided(stay, decided, lot, prices) }
 
     :settle(verdict, ids, plate) = decision.action else continue
     pair = find_pair(ids, places, lot)

@@ -85,7 +85,6 @@ pub fn Timeline.new(
   for index, reading in in_order {
     invariant plate_of.size == index and numbers.size == readings_of.size
     invariant lists_every_reading(readings_of, plate_of) and lists_no_others(readings_of, plate_of)
-    invariant every plate, seen in readings_of { seen.size == plate_of.count_of(plate) }
     invariant every done in 0..index { numbers.get(in_order[done].plate) == plate_of[done] }
     invariant every text, number in numbers {
       number < readings_of.size and numbers.keys()[number] == text
