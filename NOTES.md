@@ -61,9 +61,9 @@ None.
   plate are read as the output spells them, so that mark is taken off again.
 - A waived stay's plate may have a `?`. If it has no plate, it holds no stay as `parked_twice`. It
   may overlap any other decided stay.
-- A decided stay holds another as `parked_twice` by overlapping it or by being its double, even if no
-  gate read its plate.
+- A decided stay holds another as `parked_twice` by overlapping it or by being its double, even if
+  no gate read its plate.
 - A corrected reading may also be billed, waived or discarded. Every file shows it as corrected.
 - A `reject` may name a reading that another row bills, waives or discards, and is still counted.
-- Of two rows that clash, the later is the one in the later `--decisions` file, or else further down.
-  Two identical rows clash too. If there are several mistakes, just one is named.
+- Of two rows that clash, the later is the one in the later `--decisions` file, or else further
+  down. Two identical rows clash too. If there are several mistakes, just one is named.

@@ -57,11 +57,61 @@ fits `AB12CDE`, in either direction and at any confidence, even if it was really
 **Limit:** `AB?????`, `AB1???` and `A81????` don't fit it. Two visits with only such readings
 between them are billed as one, if that's within `--long-stay`.
 
-Two stays, firm or doubtful, are doubles if their entries are at most 60 seconds apart, their exits
+Two stays, of whatever kind, are doubles if their entries are at most 60 seconds apart, their exits
 are too, and the plates that they show are the same or near enough to be paired. That also holds
 two real cars with such plates that come and go together.
 **Limit:** a visit that's read twice can still be billed to two plates if either gate's readings
 are over 60 seconds apart, or the plates are too different to be paired.
+
+## A round of review
+Reviewers settle review.csv and unmatched.csv from the gates' photos. They can add a `decision`
+column to either file and hand it straight back, or write a file like example/decisions.csv:
+
+    decision,entry_id,exit_id,id,plate
+    bill,r02,r06,,KL50 MNP
+    bill,r04,r10,,WX77 YHT
+    waive,r08,r12,,RT33 UVE
+    discard,,,r11,
+
+Then run the same period again, into a new folder:
+
+    tmp/main example/readings.csv --confusions example/confusions.csv \
+      --tariff example/tariff.csv --outages example/outages.csv \
+      --decisions example/decisions.csv --out tmp/reviewed
+
+    2 firm stays, 0 doubtful stays, 1 unmatched reading
+    Decisions: 2 billed, 1 waived, 0 rejected, 0 corrected, 1 discarded
+
+**Each run replaces the period's earlier bills.** Its firm.csv and decided.csv are all that's owed
+for the period, so don't add them to an earlier run's. The other readings are paired afresh, so a
+decision may make another stay firm, or hold one that was. Nothing is remembered between runs: for
+the next round, repeat `--decisions` for every file so far. They count as one, in any order.
+
+| Decision | Needs | Meaning |
+|-|-|-|
+| `bill` | `entry_id`, `exit_id`, `plate` | One stay, billed to that plate by the tariff. A `rival` row's plate has to be filled in. |
+| `waive` | `entry_id`, `exit_id` | One stay, at 0.00. It shows the row's `plate`, if any. |
+| `reject` | `entry_id`, `exit_id` | These two are never a stay or a rival together. Each may pair with another. |
+| `correct` | `id`, `plate` | All goes as if the gate had read that plate, with confidence 1. |
+| `discard` | `id` | Pairing goes as if the reading weren't there. |
+
+Other cells are ignored, as are rows with a blank decision. Any entry and later exit can be billed
+or waived, whatever their plates, even across an outage or over `--long-stay`. `bill`, `waive` and
+`reject` change no score. A decided stay can still hold another: as `seen_between` if one of its
+readings has that stay's very plate, or as `parked_twice` by the plate in its row.
+
+With `--decisions` there are two more files, whose readings are in no other:
+- **decided.csv** has the billed and waived stays, in order of entry.
+- **discarded.csv** has the discarded readings, in order of time.
+
+The run is refused, naming the file and line, for:
+- readings with no `id` column, since line numbers shift.
+- an unknown decision or id, or a needed cell that's blank or missing.
+- an `entry_id` that isn't an entry, or an `exit_id` that isn't a later exit.
+- a `bill` or `correct` whose plate is empty or has a `?`.
+- a reading in two rows that bill, waive or discard, a reading corrected twice, or a pair in two
+  rows. To change a decision, edit its row.
+- two `bill` rows for one plate that overlap in time. One may begin just as the other ends.
 
 ## How it pairs
 A possible stay starts with 60 points, and loses:
@@ -75,47 +125,62 @@ The program chooses the stays with the highest total. A pairing is a rival if th
 be paired around it for at most 10 points less. The weights are set by hand, and have been tried
 only on simulated lots.
 
-A million readings of 100,000 different plates take about 15 seconds on four cores, and 400 MB. It's
-much slower if most plates are similar and many readings are missed: a month of 1,000 consecutive
-plates with 30% missed takes half a minute.
+A million readings of 100,000 different plates take about 15 seconds on four cores, and 400 MB, with
+50,000 decisions or with none. It's much slower if most plates are similar and many readings are
+missed: a month of 1,000 consecutive plates with 30% missed takes half a minute.
 
 ## What's proved, and what isn't
-The proofs start from the readings, tariff and outages as they were parsed, and end at the text of
-the three files. They cover runs that finish. Which plates are similar, which stays are possible and
-what each scores are only tested, so the proofs take those as they were found.
+The proofs start from the readings, tariff, outages and decisions as they were parsed, and end at
+the text of the files. They cover runs that finish. Which plates are similar, which stays are
+possible and what each scores are only tested, so the proofs take those as they were found.
 
 **Proved:**
-- The pairing gets just the outages, readings and tariff that were parsed from the files named on
-  the command line, and the `--long-stay` that was given.
+- The run goes by just the outages, readings, tariff and decisions that were parsed from the files
+  named on the command line, and the `--long-stay` that was given.
+- Each reading gets its correction, if it has one. It's then discarded if a row says so, and
+  otherwise goes to the pairing. Below, the readings are those that the pairing got.
+- Each `bill` or `waive` row has a decided stay with its readings and plate, at the tariff's fee or
+  at 0.00, and each decided stay has such a row. No other stay or rival has one of their readings,
+  or is a rejected pair.
+- Nothing is written if a decision has an unknown id or a pair that isn't an entry and a later exit,
+  or if two rows clash over a reading or a pair.
+- No two `bill` stays of one plate overlap.
 - No firm stay overlaps a listed outage, is longer than the limit, or has the plate that it bills
   read again during it, which includes the five minutes above. Two visits that together fit within
   the limit, with both middle readings missed, blank or badly misread, still look like one.
 - No unmatched reading during a firm stay fits the plate at either of its ends.
 - A firm stay bills a plate that was read at its entry or its exit, with a confidence of 0.5 or
   more. That plate isn't blank, has no `?`, and is the one that the rule in NOTES.md picks.
-- No firm stay overlaps another stay with the same plate, or has a double, whether that one is firm
-  or doubtful.
+- No firm stay overlaps another stay with the same plate, or has a double, whether that one is firm,
+  doubtful or decided.
 - Each stay has just the doubts that apply to it, and is firm if none does. `close_rival` goes by
   the rivals that are listed.
-- A stay is an entry and a later exit. Its fee is what the tariff gives for the minutes that it
-  began, as described above. No fee is negative or overflows, and leaving sooner never costs more.
+- A stay is an entry and a later exit. Unless it's waived, its fee is what the tariff gives for the
+  minutes that it began, as described above. No fee is negative or overflows, and by the tariff,
+  leaving sooner never costs more.
 - firm.csv has a row for each firm stay and no others, with its plate, fee, minutes, score and
   readings. So does review.csv for the doubtful stays, and it has each rival's score and readings.
-  Rows that share a reading are in one case. unmatched.csv has just the unmatched readings. All this
-  leaves aside the quotes and apostrophes that CSV adds.
+  Rows that share a reading are in one case. unmatched.csv has just the unmatched readings,
+  decided.csv just the decided stays and discarded.csv just the discarded readings. All this leaves
+  aside the quotes and apostrophes that CSV adds.
 - The command changes no files except by saving such a report, of its own pairing.
 
 **Checked on every run,** which would stop before it wrote anything. The searches aren't proved, but
 it's proved that these follow whenever the checks pass:
-- Each reading is in exactly one stay, or else is listed once as unmatched.
-- No other way to pair the possible stays has a higher total.
+- Each reading is in exactly one firm, doubtful or decided stay, or else is listed once as
+  unmatched.
+- No other way to pair the possible stays that the decisions leave open has a higher total.
 - If another way is within 10 points, then each stay that's only in that way is listed as a rival,
   and each that's only in the chosen way goes to review.
 
 **Only tested:**
 - The possible stays and their scores, and that no more rivals are listed than have to be. These,
   the doubts and the plates are compared with a plain model that tries everything, on small random
-  lots. The search for near plates and the matching have models of their own.
+  lots, with and without decisions. The search for near plates and the matching have models of their
+  own.
+- That a plate which only a decision names changes no score, and that bills which don't overlap are
+  accepted. Also the refusal of a bad word, a blank cell, a partial plate or readings without ids,
+  the line that a refusal names, and the counts that are printed.
 - Parsing the files and the options, and handing the confusions to the pairing. Random files of
   outages are read back exactly. Also that the order of the rows doesn't matter.
 - Quoting, the headers, and that each file gets the right name. Also the cells that aren't named

@@ -5,7 +5,7 @@ example="$(dirname "$0")/../example"
 
 pair() {
   "$PROGRAM" "$example/readings.csv" --confusions "$example/confusions.csv" \
-    --tariff "$example/tariff.csv" --outages "$example/outages.csv" --out "$1"
+    --tariff "$example/tariff.csv" --outages "$example/outages.csv" --out "$@"
 }
 
 test "$(pair week)" = '2 firm stays, 3 doubtful stays, 2 unmatched readings'
@@ -33,3 +33,18 @@ test "$code" = 3
 mkdir empty
 pair empty > summary
 diff -r week empty
+
+# The README's round of review.
+pair reviewed --decisions "$example/decisions.csv" > summary
+diff - summary <<END
+2 firm stays, 0 doubtful stays, 1 unmatched reading
+Decisions: 2 billed, 1 waived, 0 rejected, 0 corrected, 1 discarded
+END
+
+cut -d, -f1-3,5,9 reviewed/decided.csv > decided
+diff - decided <<END
+decision,plate,fee,entry_id,exit_id
+bill,KL50MNP,4.50,r02,r06
+bill,WX77YHT,12.50,r04,r10
+waive,RT33UVE,0.00,r08,r12
+END
