@@ -1,10 +1,14 @@
 # Notes
 
 ## Open questions about the spec
-None.
+- What if a `bill` or `waive` names a reading that `--repeat-window` would set aside? The ticket
+  doesn't say, and rule 11 outranks it. So that reading is kept in place of its passage's most
+  confident one, and the decision is carried out. If rows settle several readings of one passage,
+  all of those are kept, and `kept_id` is the best of them. The run could be refused instead.
 
 ## Rules that must always hold
-1. Each reading is in exactly one firm, doubtful or decided stay, or is unmatched or discarded.
+1. Each reading is in exactly one firm, doubtful or decided stay, or is unmatched, discarded or
+   set aside as a repeat.
 2. A stay begins with an entry, and ends with an exit that comes later.
 3. A stay that spans any outage in the operator's file is never billed automatically.
 4. When two pairings are about equally good, both go to review, and neither is billed
@@ -19,6 +23,9 @@ None.
 10. Two stays are never billed automatically if they show the same or similar plates, and passed
     each gate within 60 seconds of each other.
 11. Every decision is carried out exactly, or the run is refused and writes nothing.
+12. A passage always keeps a reading, and every reading that's set aside is listed once in
+    repeats.csv.
+13. The order of the readings' rows doesn't affect the pairing, or what's billed.
 
 ## Other rules
 - Every stay over `--long-stay` goes to review, however well its plates match. A night shift within
@@ -35,8 +42,13 @@ None.
 - Two plates aren't paired if they differ by more than 40 points, or 6 for each character of the
   longer one. So there's at most one difference that's neither a listed confusion nor a `?`.
 - Confusions work in both directions, and don't chain: 0/O and O/Q don't make 0/Q.
-- A second reading in the same direction within an hour may be a repeat. If it scores about as well,
-  the stay goes to review. About 20 repeats at one instant are all left unmatched.
+- A second reading in the same direction within an hour, unless it's set aside, may still be of the
+  same passage. If it scores about as well, the stay goes to review. About 20 such readings at one
+  instant are all left unmatched.
+- A passage took place at the time of the reading that it keeps. Its repeats count for nothing, so
+  they hold no stay under rules 3 to 10.
+- A reading in the other direction doesn't end a passage.
+- A passage's confidences are compared as rounded, and its ids byte by byte, so `10` is before `9`.
 - The plate that's billed is the one read with more confidence, less 0.4 if a similar plate was read
   three times as often in the period. It needs 0.5, a lead of 0.15 over a different plate at the
   other end, and no `?`. On a tie, the entry's plate is the one that's shown.
@@ -55,8 +67,7 @@ None.
 - Any option but `--decisions` that's given twice refuses the run, so all the gates' outages go in
   one file.
 - One bad row refuses the whole run, since a skipped reading could make two visits look like one.
-- The order of the readings' rows doesn't affect the pairing. Of two readings that differ only in
-  direction, the exit counts as the earlier.
+- Of two readings that differ only in direction, the exit counts as the earlier.
 - An output cell that a spreadsheet would run as a formula gets a `'` in front. A decision's ids and
   plate are read as the output spells them, so that mark is taken off again.
 - A waived stay's plate may have a `?`. If it has no plate, it holds no stay as `parked_twice`. It
@@ -64,6 +75,7 @@ None.
 - A decided stay holds another as `parked_twice` by overlapping it or by being its double, even if
   no gate read its plate.
 - A corrected reading may also be billed, waived or discarded. Every file shows it as corrected.
-- A `reject` may name a reading that another row bills, waives or discards, and is still counted.
+- A `reject` may name a reading that another row bills, waives or discards, or that's set aside as a
+  repeat, and is still counted. It doesn't pass to the reading that's kept in a repeat's place.
 - Of two rows that clash, the later is the one in the later `--decisions` file, or else further
   down. Two identical rows clash too. If there are several mistakes, just one is named.
