@@ -3,8 +3,9 @@ import ./samples
 fn readings_of(lines: Str) -> List<Reading> { readings.parse(samples.readings_csv(lines)) }
 
 // Each repeat's id, and then the id that's kept for it.
-fn repeats_in(lines: Str, window: Duration? = 30s) -> List<Text> {
-  set_aside(readings_of(lines), window).repeats.map(one => "{one.reading.id} {one.kept_id}")
+fn repeats_in(lines: Str, decided: Str = "") -> List<Text> {
+  set_aside(readings_of(lines), 30s, samples.decisions_of(decided)).repeats
+    .map(one => "{one.reading.id} {one.kept_id}")
 }
 
 const waiting = """
@@ -58,4 +59,25 @@ test "each direction has its own passages" {
 test "a blank, partial or different plate is no repeat" {
   (first, second) = each(("-", "-"), ("AB1?CDE", "AB1?CDE"), ("AB12CDE", "A812CDE"))
   expect repeats_in("a 1 07:00 entry {first} 0.9\nb 1 07:00 entry {second} 0.8").is_empty()
+}
+
+const crowded = """
+  a 1 07:00:00 entry AB12CDE 0.7
+  b 1 07:00:05 entry AB12CDE 0.9
+  c 1 07:00:10 entry AB12CDE 0.8
+  d 1 17:00:00 exit  AB12CDE 0.7
+  e 1 17:00:05 exit  AB12CDE 0.9
+  f 1 18:00:00 exit  KL34MNP 0.9
+  """
+
+test "a reading that's billed or waived is kept in place of a more confident one" {
+  expect repeats_in(crowded, "{each("bill", "waive")} a d AB12CDE") == ["b a", "c a", "e d"]
+}
+
+test "a passage keeps every reading that's billed or waived" {
+  expect repeats_in(crowded, "bill a e AB12CDE\nwaive c f") == ["b c", "d e"]
+}
+
+test "a rejection doesn't change what's kept" {
+  expect repeats_in(crowded, each("", "reject a d", "reject b e")) == ["a b", "c b", "d e"]
 }
