@@ -10,15 +10,16 @@ import ./input
 import ./ledger { Rules }
 import ./outages
 import ./pairing
+import ./passages { Sifted }
 import ./plates
 import ./readings
-import ./report { DecisionReport, Report }
+import ./report { DecisionReport, RepeatReport, Report }
 import ./rulings
 import ./tariff
 import ./timeline { Timeline }
 
 // All that's ever written is a report that's true to what `pair_up` and the reviewers decided.
-claim before save(_, saved, reviewed) {
+claim before save(_, saved, reviewed, _) {
   any pairing.pair_up(lot, _, ruled) returned outcome {
     saved.is_true_to(lot, outcome) and any amendments.apply(_, decided) returned amended {
       lot.readings == amended.kept
@@ -111,8 +112,12 @@ data Options {
   outages: cli.File?,         // CSV of start, end: when a gate was out of order
   decisions: List<cli.File>,  // CSV of what reviewers decided
   long_stay: Duration = 16h,  // a longer stay goes to review
+  repeat_window: Duration?,   // count a plate once if a gate reads it again within this time
   out: cli.File,              // a new folder for firm.csv, review.csv and unmatched.csv
-} where long_stay > 0s, "--long-stay must be more than 0"
+}
+  where long_stay > 0s, "--long-stay must be more than 0",
+    repeat_window is not some(window) or 0s < window <= 60s,
+    "--repeat-window must be more than 0 and at most 60 seconds"
 
 Options is cli.Cli {
   readings as "READINGS"
@@ -155,7 +160,7 @@ fn load_decisions(files: [cli.File]) -> List<Decision> {
 
 // The folder appears whole or not at all, so one run's bills are never beside another's review
 // list. It replaces nothing, so an input or a reviewer's notes can't be lost.
-fn save(folder: cli.File, files: Report, reviewed: DecisionReport?) {
+fn save(folder: cli.File, files: Report, reviewed: DecisionReport?, repeated: RepeatReport?) {
   options = system.TreeOptions {
     max_total_bytes: Size.largest(),
     mode: 0o666,
@@ -169,6 +174,10 @@ fn save(folder: cli.File, files: Report, reviewed: DecisionReport?) {
     if reviewed is some(more) {
       tree.add_file("decided.csv", fill: add => add(more.decided.text))
       tree.add_file("discarded.csv", fill: add => add(more.discarded.text))
+    }
+
+    if repeated is some(more) {
+      tree.add_file("repeats.csv", fill: add => add(more.repeats.text))
     }
   }) catch e {
     fail Failure.write_failed("can't create {folder.text()}: {e}")
@@ -187,7 +196,8 @@ fn run(options: Options) {
   decided = load_decisions(options.decisions)
   conflicts.check(decided, all)
 
-  Amended { kept, discarded } = amendments.apply(all, decided)
+  Amended { kept: amended, discarded } = amendments.apply(all, decided)
+  Sifted { kept, repeats } = passages.set_aside(amended, options.repeat_window, decided)
   lot = Timeline.new(kept, confusions, decisions.stay_plates(decided))
   ruled = rulings.of(decided, lot, rules.tariff)
 
@@ -198,9 +208,12 @@ fn run(options: Options) {
     none
   }
 
-  save(options.out, files, reviewed)
+  repeated = if options.repeat_window is none { none } else { report.of_repeats(repeats) }
+
+  save(options.out, files, reviewed, repeated)
   Console.print(files.summary)
   if reviewed is some(more) { Console.print(more.summary) }
+  if repeated is some(more) { Console.print(more.summary) }
 }
 
 fn report_error(exit_code: u8, message: Str) -> u8 {

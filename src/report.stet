@@ -1,9 +1,11 @@
-// Writes the outcome as the three files that the operator gets, and any decisions as two more.
+// Writes the outcome as the three files that the operator gets, any decisions as two more, and any
+// repeats as another.
 import graph
 import ./candidates { Candidate }
 import ./decisions { Decision }
 import ./ledger { Stay }
 import ./pairing { Outcome }
+import ./passages { Repeat }
 import ./readings { Reading }
 import ./rulings { DecidedStay }
 import ./sheets { Draft, Sheet }
@@ -19,6 +21,7 @@ pub data Report {
 }
 
 pub data DecisionReport { decided: Sheet, discarded: Sheet, summary: Text }
+pub data RepeatReport { repeats: Sheet, summary: Text }
 
 const pair_columns: List<Text> = ["entry_id", "entry_time", "entry_plate", "entry_confidence"]
   + ["exit_id", "exit_time", "exit_plate", "exit_confidence"]
@@ -313,6 +316,15 @@ fn discarded_csv(discarded: [Reading]) -> Sheet {
   }
 
   out.finish()
+}
+
+pub fn of_repeats(repeats: [Repeat]) -> RepeatReport {
+  var out = Draft.new(reading_columns + ["kept_id"])
+  for Repeat { reading, kept_id } in repeats {
+    out.add(reading_cells(reading) + ["{reading.direction.name}", kept_id])
+  }
+
+  RepeatReport { repeats: out.finish(), summary: "Repeats: {repeats.size} set aside" }
 }
 
 fn stay_cells(lot: Timeline, stay: Stay) -> List<Text> {
