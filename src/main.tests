@@ -436,7 +436,7 @@ fn columns_of(path: Str, names: [Str]) -> List<Text> {
   rows
 }
 
-fn expect_each_reading_once(lines: [Text]) {
+fn expect_each_reading_once(lines: [Text], repeats: List<Text> = []) {
   pair = ["entry_id", "exit_id"]
   doubtful = columns_of("week/review.csv", ["role", "entry_id", "exit_id"])
     .filter_map(row => "{try row.strip_prefix("proposed ")}")
@@ -445,6 +445,7 @@ fn expect_each_reading_once(lines: [Text]) {
     + doubtful
     + columns_of("week/unmatched.csv", ["id"])
     + columns_of("week/discarded.csv", ["id"])
+    + repeats
   expect listed.join(" ").words().list().sorted() == lines.map(line => line.cut(' ').0).sorted()
 }
 
@@ -650,6 +651,66 @@ test "a visit that was waived by its less confident readings isn't billed" with 
     ]
     expect columns_of("week/decided.csv", ["entry_id", "exit_id"]) == ["a f"]
     expect repeats_listed() == ["b a", "d f", "e f"]
+  })
+}
+
+test "with random repeats and decisions, all goes as if each car was read once" (seed: u32)
+    with scenarios {
+  var rng = random.new(seed)
+  lines = plain_model.random_lines_with_repeats(edit rng)
+  window = plain_model.random_window(edit rng)
+  var amended = copy lines
+  changes = amend_at_random(edit amended, edit rng)
+  ruled = plain_model.random_ruling_lines(amended, edit rng)
+  with_tool(() => {
+    write_file("readings.csv", samples.readings_csv(lines.join("\n")))
+    write_file("a.csv", samples.decisions_csv((changes + ruled).join("\n")))
+    result = run_command("{inputs} --decisions a.csv --repeat-window {window} --out week")
+    repeats = columns_of("week/repeats.csv", ["id"])
+    expect result.stdout.ends_with(" discarded\nRepeats: {repeats.size} set aside\n")
+    expect repeats_listed().sorted()
+      == plain_model.plain_repeats(amended, window, plain_model.settled_in(ruled))
+    expect columns_of("week/repeats.csv", ["time"]).is_sorted()
+    expect_each_reading_once(lines, repeats)
+    expect_no_plate_billed_twice()
+    expect_carried_out(ruled)
+
+    // To set a repeat aside is the same as to delete its row, and any rejection that names it.
+    read_once = amended.filter(line => not repeats.any(id => line.starts_with("{id} ")))
+    still_ruled = ruled.filter(row => not repeats.any(id => row.contains(" {id} ")))
+    write_file("readings.csv", samples.readings_csv(read_once.join("\n")))
+    write_file("a.csv", samples.decisions_csv(still_ruled.join("\n")))
+    edited = run_command("{inputs} --decisions a.csv --out edited")
+    expect edited.stdout.lines()[0] == result.stdout.lines()[0]
+    for name in ["firm", "review", "unmatched", "decided"] {
+      expect read_file("week/{name}.csv") == read_file("edited/{name}.csv")
+    }
+  })
+}
+
+test "with repeats, the order of the rows doesn't affect the bills, even without ids" (seed: u32)
+    with scenarios {
+  var rng = random.new(seed)
+  lines = plain_model.random_lines_with_repeats(edit rng)
+  var shuffled = copy lines
+  rng.shuffle(edit shuffled)
+  options = "{inputs} --repeat-window {plain_model.random_window(edit rng)}"
+  with_tool(() => {
+    for (name, rows) in [("a", lines), ("b", shuffled)] {
+      text = samples.readings_csv(rows.join("\n"))
+      write_file("readings.csv", text)
+      expect run_command("{options} --out {name}").exit_code == 0
+      write_file("readings.csv", text.replace("id,time", "ignored,time"))
+      expect run_command("{options} --out {name}_by_line").exit_code == 0
+    }
+
+    for name in ["firm", "review", "unmatched", "repeats"] {
+      expect read_file("a/{name}.csv") == read_file("b/{name}.csv")
+    }
+
+    bill = ["plate", "fee", "entry_time", "exit_time"]
+    expect columns_of("a_by_line/firm.csv", bill) == columns_of("a/firm.csv", bill)
+    expect columns_of("b_by_line/firm.csv", bill) == columns_of("a/firm.csv", bill)
   })
 }
 

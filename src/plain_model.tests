@@ -5,6 +5,7 @@ import ./candidates { Candidate }
 import ./decisions
 import ./ledger { Doubt, Rules }
 import ./pairing
+import ./passages
 import ./plates { Confusions }
 import ./readings { Reading }
 import ./rulings
@@ -330,4 +331,71 @@ test "neither the order of the rows nor their ids affect the pairing" (seed: u32
   before = pairing.pair_up(samples.timeline_of(numbered_by_line(lines)), samples.rules())
   rng.shuffle(edit lines)
   expect pairing.pair_up(samples.timeline_of(numbered_by_line(lines)), samples.rules()) == before
+}
+
+// Takes one passage at a time from what's left. Returns "ID KEPT_ID" for each repeat, sorted.
+// `settled` are the ids in rows that bill or waive.
+pub fn plain_repeats(lines: [Text], window: Duration, settled: [Str] = []) -> List<Text> {
+  var repeats = List<Text>()
+  var left = readings_of(lines).filter(one => one.plate != "" and not one.plate.contains("?"))
+  while left.min_by(one => one.time) is some(first) {
+    passage = left.filter(one => {
+      one.plate == first.plate
+        and one.direction == first.direction
+        and one.time <= first.time + window
+    })
+
+    var choices = passage.filter(one => settled.any(id => id == one.id))
+    if choices.is_empty() { choices = passage }
+    choices = choices.filter(one => choices.all(other => other.confidence <= one.confidence))
+    choices = choices.filter(one => choices.all(other => one.time <= other.time))
+    kept_id = choices.map(one => one.id).sorted()[0]
+    for one in passage {
+      if one.id != kept_id and not settled.any(id => id == one.id) {
+        repeats.push("{one.id} {kept_id}")
+      }
+    }
+
+    left = left.filter(one => not passage.has(one))
+  }
+
+  repeats.sorted()
+}
+
+// A random lot where some cars are read again in the same minute, often with the same confidence.
+pub fn random_lines_with_repeats(edit rng: Rng) -> List<Text> {
+  var lines = random_lines(edit rng)
+  for _ in 0..lines.size {
+    var words = lines[rng.below(lines.size)].words().map(word => "{word}")
+    words[0] = "r{lines.size}"
+    words[2] = "{words[2][..6]}{["00", "01", "20", "30", "31", "59"][rng.below(6)]}"
+    if rng.chance(0.5) { words[5] = ["0.5", "0.9", "1"][rng.below(3)] }
+    lines.push(words.join(" "))
+  }
+
+  lines
+}
+
+pub fn random_window(edit rng: Rng) -> Duration { 1s * [1, 20, 30, 60][rng.below(4)] }
+
+// The ids in those of these lines that bill or waive.
+pub fn settled_in(rows: [Text]) -> List<Str> {
+  var ids = List<Str>()
+  for row in rows {
+    if row.words().list() is ["bill" | "waive", entry, exit, ..] { ids += [entry, exit] }
+  }
+
+  ids
+}
+
+test "the repeats, and what's kept for each, are the plain model's" (seed: u32) {
+  var rng = random.new(seed)
+  for _ in 0..10 {
+    lines = random_lines_with_repeats(edit rng)
+    window = random_window(edit rng)
+    rows: List<Text> = if rng.chance(0.5) { random_ruling_lines(lines, edit rng) } else { [] }
+    sifted = passages.set_aside(readings_of(lines), window, samples.decisions_of(rows.join("\n")))
+    expect sifted.repeats.map(one => "{one.reading.id} {one.kept_id}").sorted()
+      == plain_repeats(lines, window, settled_in(rows))
+  }
 }
