@@ -19,10 +19,18 @@ import ./tariff
 import ./timeline { Timeline }
 
 // All that's ever written is a report that's true to what `pair_up` and the reviewers decided.
-claim before save(_, saved, reviewed, _) {
+claim before save(_, saved, reviewed, repeated) {
   any pairing.pair_up(lot, _, ruled) returned outcome {
     saved.is_true_to(lot, outcome) and any amendments.apply(_, decided) returned amended {
-      lot.readings == amended.kept
+      (any passages.set_aside(given, window, _) returned sifted {
+        given == amended.kept
+          and lot.readings == sifted.kept
+          and if repeated is some(file) {
+            window is not none and file.is_true_to(sifted.repeats)
+          } else {
+            window is none
+          }
+      })
         and if reviewed is some(files) {
           files.is_true_to(lot, ruled.stays, amended.discarded)
         } else {
@@ -33,7 +41,8 @@ claim before save(_, saved, reviewed, _) {
 }
 
 // The pairing goes by just what the command line and its files say. So no outage, reading, band or
-// decision is lost or altered between its parser and the claims of `apply` and `pair_up`.
+// decision is lost or altered between its parser and the claims of `apply`, `set_aside` and
+// `pair_up`.
 claim before pairing.pair_up(_, rules, _) {
   any cli.read<Options>(_, _, _, _, _) returned options {
     (options.outages is not some(file) or has_outages(file, rules.outages))
@@ -50,11 +59,20 @@ claim before amendments.apply(all, decided) {
   }
 }
 
+claim before passages.set_aside(given, window, decided) {
+  (any cli.read<Options>(_, _, _, _, _) returned options { window == options.repeat_window })
+    and any amendments.apply(_, applied) returned amended {
+      given == amended.kept and decided == applied
+    }
+}
+
 // Nothing is paired, and so nothing is written, unless every decision is carried out.
 claim before pairing.pair_up(lot, rules, ruled) {
   any amendments.apply(all, decided) returned amended {
     conflicts.are_sound(decided, all)
-      and lot.readings == amended.kept
+      and (any passages.set_aside(given, _, _) returned sifted {
+        given == amended.kept and lot.readings == sifted.kept
+      })
       and ruled.carry_out(decided, lot, rules.tariff)
       and rulings.bill_nobody_twice(ruled.stays, lot)
   }

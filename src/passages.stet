@@ -8,18 +8,134 @@ pub data Repeat { reading: Reading, kept_id: Text }
 // Both lists are in order of time.
 pub data Sifted { kept: List<Reading>, repeats: List<Repeat> }
 
+spec fn may_share_a_passage(a: Reading, b: Reading) -> Bool {
+  a.plate == b.plate
+    and a.direction == b.direction
+    and not a.plate.is_empty()
+    and not a.plate.has('?')
+}
+
+// `starts` names the first reading of each one's passage. A reading joins a passage that began up
+// to `window` before it, and begins its own just when there's none.
+spec fn are_passages(starts: [Size], all: [Reading], window: Duration) -> Bool {
+  starts.size == all.size and every at, start in starts {
+    start <= at
+      and starts[start] == start
+      and if start < at {
+        may_share_a_passage(all[start], all[at]) and all[at].time - all[start].time <= window
+      } else {
+        every earlier in 0..at {
+          if starts[earlier] == earlier and may_share_a_passage(all[earlier], all[at]) {
+            all[at].time - all[earlier].time > window
+          }
+        }
+      }
+  }
+}
+
+spec fn is_settled(id: Str, decided: [Decision]) -> Bool {
+  any decision in decided {
+    decision.action is :settle(_, ids, _) and (ids.entry == id or ids.exit == id)
+  }
+}
+
+spec fn beats(a: Reading, b: Reading, decided: [Decision]) -> Bool {
+  if is_settled(a.id, decided) != is_settled(b.id, decided) { return is_settled(a.id, decided) }
+  if a.confidence != b.confidence { return a.confidence > b.confidence }
+  if a.time != b.time { a.time < b.time } else { a.id < b.id }
+}
+
+// `keepers` names the reading that's kept for each one. A settled reading is kept for itself, and
+// the others of a passage all have one keeper, which nothing in the passage beats.
+spec fn are_keepers(keepers: [Size], starts: [Size], all: [Reading], decided: [Decision]) -> Bool {
+  keepers.size == all.size and starts.size == all.size and every at, keeper in keepers {
+    keeper < all.size
+      and starts[keeper] == starts[at]
+      and keepers[keeper] == keeper
+      and if is_settled(all[at].id, decided) {
+        keeper == at
+      } else {
+        every other, start in starts {
+          if start == starts[at] {
+            not beats(all[other], all[keeper], decided)
+              and (is_settled(all[other].id, decided) or keepers[other] == keeper)
+          }
+        }
+      }
+  }
+}
+
+// The readings that are their own keepers.
+spec fn kept_by(keepers: [Size], all: [Reading]) -> [Reading] {
+  last = all.last() else return []
+  at = all.size - 1
+  kept_by(keepers, all[..at]) + if keepers.get(at) == at { [last] } else { [] }
+}
+
+spec fn Sifted.goes_by(self, keepers: [Size], all: [Reading]) -> Bool {
+  @kept == kept_by(keepers, all)
+    and every repeat in @repeats { is_listed_right(repeat, keepers, all) }
+}
+
+spec fn is_listed_right(repeat: Repeat, keepers: [Size], all: [Reading]) -> Bool {
+  any at, keeper in keepers {
+    keeper != at and all.get(at) == repeat.reading and all.get(keeper)?.id == repeat.kept_id
+  }
+}
+
 // With no window, there are no repeats. A reading that a reviewer billed or waived is never one,
 // since that decision couldn't then be carried out.
 pub fn set_aside(take all: List<Reading>, window: Duration?, decided: [Decision] = []) -> Sifted {
-  longest = window else return Sifted { kept: all, repeats: [] }
-  keepers = find_keepers(all, find_starts(all, longest), settled_ids(decided))
+  proved require readings.is_in_time_order(all)
+  proved require window is not some(length) or length > 0s
+
+  // Each reading is kept, or else is listed once as a repeat.
+  spec aside = result.repeats.map(repeat => repeat.reading)
+  claim is_permutation(result.kept + aside, old all)
+  claim readings.is_in_time_order(result.kept) and readings.is_in_time_order(aside)
+  claim if window is none { result.kept == old all and result.repeats.is_empty() }
+  claim if window is some(length) {
+    any starts: List<Size> {
+      are_passages(starts, old all, length) and any keepers: List<Size> {
+        are_keepers(keepers, starts, old all, decided) and result.goes_by(keepers, old all)
+      }
+    }
+  }
+
+  // No car goes unseen, and no decided stay loses a reading.
+  claim every repeat in result.repeats {
+    window is some(length) and any kept in result.kept {
+      kept.id == repeat.kept_id
+        and may_share_a_passage(kept, repeat.reading)
+        and (kept.time - repeat.reading.time).abs() <= length
+    }
+  }
+
+  claim every repeat in result.repeats { not is_settled(repeat.reading.id, decided) }
+
+  length = window else return Sifted { kept: all, repeats: [] }
+  keepers = find_keepers(all, find_starts(all, length), decided)
   split(all, keepers)
 }
 
 // Returns, for each reading, the one that began its passage.
 fn find_starts(all: [Reading], window: Duration) -> List<Size> {
+  proved require readings.is_in_time_order(all), window > 0s
+  claim are_passages(result, all, window)
+
   var starts = List<Size>(), latest = Map<(Text, Direction), Size>()
   for at, reading in all {
+    invariant are_passages(starts, all[..at], window)
+    invariant every key, start in latest {
+      start < at and starts[start] == start and key == (all[start].plate, all[start].direction)
+    }
+
+    invariant every earlier in 0..at {
+      if starts[earlier] == earlier and may_share_a_passage(all[earlier], all[earlier]) {
+        latest.get((all[earlier].plate, all[earlier].direction)) is some(start) and earlier <= start
+      }
+    }
+
     if reading.plate.is_empty() or reading.plate.has(plates.unread) {
       starts.push(at)
       continue
@@ -34,6 +150,8 @@ fn find_starts(all: [Reading], window: Duration) -> List<Size> {
 }
 
 fn settled_ids(decided: [Decision]) -> Set<Text> {
+  claim every id: Text { result.has(id) == is_settled(id, decided) }
+
   var ids = Set<Text>()
   for decision in decided {
     if decision.action is :settle(_, pair, _) { ids.extend([pair.entry, pair.exit]) }
@@ -43,9 +161,18 @@ fn settled_ids(decided: [Decision]) -> Set<Text> {
 }
 
 // Returns, for each reading, the one that's kept for it, which may be itself.
-fn find_keepers(all: [Reading], starts: [Size], settled: Set<Text>) -> List<Size> {
+fn find_keepers(all: [Reading], starts: [Size], decided: [Decision]) -> List<Size> {
+  proved require starts.size == all.size
+  proved require every start in starts { starts.get(start) == start }
+  claim are_keepers(result, starts, all, decided)
+
+  settled = settled_ids(decided)
   var best = copy starts  // By the passage's start.
   for at, start in starts {
+    invariant best.size == starts.size
+    invariant every first in starts { starts.get(best[first]) == first }
+    invariant every done in 0..at { not beats(all[done], all[best[starts[done]]], decided) }
+
     if is_better(all[at], all[best[start]], settled) { best[start] = at }
   }
 
@@ -58,14 +185,29 @@ fn is_better(a: Reading, b: Reading, settled: Set<Text>) -> Bool {
 }
 
 fn split(take all: List<Reading>, keepers: [Size]) -> Sifted {
+  proved require readings.is_in_time_order(all), keepers.size == all.size
+  spec aside = result.repeats.map(repeat => repeat.reading)
+  claim result.goes_by(keepers, old all) and is_permutation(result.kept + aside, old all)
+  claim readings.is_in_time_order(result.kept) and readings.is_in_time_order(aside)
+  claim every at, keeper in keepers {
+    if keeper == at { result.kept.has((old all)[at]) }
+  }
+
   var repeats = List<Repeat>(), kept = List<Reading>()
   for at, reading in all {
+    spec so_far = repeats.map(repeat => repeat.reading)
+
+    invariant is_permutation(kept_by(keepers, all[..at]) + so_far, all[..at])
+    invariant readings.is_in_time_order(so_far) and every one in so_far { all[..at].has(one) }
+
     if keepers[at] != at {
       repeats.push(Repeat { reading, kept_id: all[keepers[at]].id })
     }
   }
 
   for at, reading in take all {
+    invariant kept == kept_by(keepers, (old all)[..at])
+
     if keepers[at] == at { kept.push(reading) }
   }
 

@@ -318,7 +318,16 @@ fn discarded_csv(discarded: [Reading]) -> Sheet {
   out.finish()
 }
 
+pub spec fn RepeatReport.is_true_to(self, repeats: [Repeat]) -> Bool {
+  @repeats.rows.size == 1 + repeats.size and every at, repeat in repeats {
+    shows_reading(@repeats.rows[1 + at], 0, repeat.reading)
+      and @repeats.rows[1 + at].get(5) == repeat.kept_id
+  }
+}
+
 pub fn of_repeats(repeats: [Repeat]) -> RepeatReport {
+  claim result.is_true_to(repeats)
+
   var out = Draft.new(reading_columns + ["kept_id"])
   for Repeat { reading, kept_id } in repeats {
     out.add(reading_cells(reading) + ["{reading.direction.name}", kept_id])
