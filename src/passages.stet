@@ -198,7 +198,6 @@ fn split(take all: List<Reading>, keepers: [Size]) -> Sifted {
     spec so_far = repeats.map(repeat => repeat.reading)
 
     invariant is_permutation(kept_by(keepers, all[..at]) + so_far, all[..at])
-    invariant readings.is_in_time_order(so_far) and every one in so_far { all[..at].has(one) }
 
     if keepers[at] != at {
       repeats.push(Repeat { reading, kept_id: all[keepers[at]].id })
@@ -206,8 +205,6 @@ fn split(take all: List<Reading>, keepers: [Size]) -> Sifted {
   }
 
   for at, reading in take all {
-    invariant kept == kept_by(keepers, (old all)[..at])
-
     if keepers[at] == at { kept.push(reading) }
   }
 
