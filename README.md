@@ -63,6 +63,31 @@ two real cars with such plates that come and go together.
 **Limit:** a visit that's read twice can still be billed to two plates if either gate's readings
 are over 60 seconds apart, or the plates are too different to be paired.
 
+## When a gate reads a car twice
+A camera may read a car again as it waits at the barrier, which often sends the visit to review. Add
+`--repeat-window 30s` to count each passage once. The time has to be more than 0 and at most 60
+seconds. Without the option, nothing is set aside.
+
+Readings of the very same plate in the same direction are grouped into passages. The earliest begins
+one, which takes every such reading up to and including that time after it. The next after that
+begins another. Plates are compared as tidied and corrected. Discarded readings take no part, nor
+does a plate that's blank or has a `?`. **A second reading with a different plate isn't a repeat,**
+even if it's as similar as `A812CDE` is to `AB12CDE`.
+
+A passage keeps its reading with the highest confidence. On a tie it keeps the earliest, and then
+the one whose id sorts first as text. The others are repeats, and all goes as if the gate had never
+read them. But a reading that a reviewer has billed or waived is always kept, in place of a more
+confident one, so decisions from a run without the option are still carried out.
+
+With the option there's one more file, **repeats.csv**, which has the repeats in order of time:
+
+    id,time,plate,confidence,direction,kept_id
+    a,2027-01-04T07:12:00Z,AB12CDE,0.81,entry,b
+
+They're in no other file, and aren't counted in the first printed line. A last line counts them, as
+in `Repeats: 1 set aside`. If a reviewer discards a kept reading, its repeats are grouped afresh, so
+discard those too to be rid of the whole passage.
+
 ## A round of review
 Reviewers settle review.csv and unmatched.csv from the gates' photos. They can add a `decision`
 column to either file and hand it straight back, or write a file like example/decisions.csv:
@@ -126,8 +151,8 @@ be paired around it for at most 10 points less. The weights are set by hand, and
 only on simulated lots.
 
 A million readings of 100,000 different plates take about 15 seconds on four cores, and 400 MB, with
-50,000 decisions or with none. It's much slower if most plates are similar and many readings are
-missed: a month of 1,000 consecutive plates with 30% missed takes half a minute.
+or without 50,000 decisions and `--repeat-window`. It's much slower if most plates are similar and
+many readings are missed: a month of 1,000 consecutive plates with 30% missed takes half a minute.
 
 ## What's proved, and what isn't
 The proofs start from the readings, tariff, outages and decisions as they were parsed, and end at
@@ -136,9 +161,12 @@ possible and what each scores are only tested, so the proofs take those as they 
 
 **Proved:**
 - The run goes by just the outages, readings, tariff and decisions that were parsed from the files
-  named on the command line, and the `--long-stay` that was given.
-- Each reading gets its correction, if it has one. It's then discarded if a row says so, and
-  otherwise goes to the pairing. Below, the readings are those that the pairing got.
+  named on the command line, and the `--long-stay` and `--repeat-window` that were given.
+- Each reading gets its correction, if it has one. It's then discarded if a row says so. Any other
+  reading either goes to the pairing or is listed once as a repeat.
+- The passages, and the readings that they keep, are just as described above. Each repeat names a
+  kept reading of its plate and direction, at most the window away. No billed or waived reading is a
+  repeat, and without the option none is. Below, the readings are those that the pairing got.
 - Each `bill` or `waive` row has a decided stay with its readings and plate, at the tariff's fee or
   at 0.00, and each decided stay has such a row. No other stay or rival has one of their readings,
   or is a rejected pair.
@@ -161,8 +189,9 @@ possible and what each scores are only tested, so the proofs take those as they 
 - firm.csv has a row for each firm stay and no others, with its plate, fee, minutes, score and
   readings. So does review.csv for the doubtful stays, and it has each rival's score and readings.
   Rows that share a reading are in one case. unmatched.csv has just the unmatched readings,
-  decided.csv just the decided stays and discarded.csv just the discarded readings. All this leaves
-  aside the quotes and apostrophes that CSV adds.
+  decided.csv just the decided stays, discarded.csv just the discarded readings, and repeats.csv
+  just the repeats, each with its `kept_id`. All this leaves aside the quotes and apostrophes that
+  CSV adds.
 - The command changes no files except by saving such a report, of its own pairing.
 
 **Checked on every run,** which would stop before it wrote anything. The searches aren't proved, but
@@ -182,7 +211,8 @@ it's proved that these follow whenever the checks pass:
   accepted. Also the refusal of a bad word, a blank cell, a partial plate or readings without ids,
   the line that a refusal names, and the counts that are printed.
 - Parsing the files and the options, and handing the confusions to the pairing. Random files of
-  outages are read back exactly. Also that the order of the rows doesn't matter.
+  outages are read back exactly. Also that the order of the rows doesn't matter, with or without
+  `--repeat-window`.
 - Quoting, the headers, and that each file gets the right name. Also the cells that aren't named
   above, such as the list of doubts and a rival's fee, and that unrelated rows are in separate
   cases.
