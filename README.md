@@ -155,49 +155,60 @@ or without 50,000 decisions and `--repeat-window`. It's much slower if most plat
 many readings are missed: a month of 1,000 consecutive plates with 30% missed takes half a minute.
 
 ## What's proved, and what isn't
-The proofs start from the readings, tariff, outages and decisions as they were parsed, and end at
-the text of the files. They cover runs that finish. Which plates are similar, which stays are
-possible and what each scores are only tested, so the proofs take those as they were found.
+The proofs cover runs that finish, from the parsed input to the text that's to be saved. They rely
+on three jobs that are only tested:
+- Reading the files, which includes tidying plates and rounding confidences to two decimals. So
+  0.951 ties with 0.954, and 0.495 counts as 0.5.
+- Finding which plates are similar, which stays are possible and what each scores. A stay that this
+  missed would be neither chosen nor a rival.
+- Saving the text in the output folder.
 
-**Proved:**
-- The run goes by just the outages, readings, tariff and decisions that were parsed from the files
-  named on the command line, and the `--long-stay` and `--repeat-window` that were given.
-- Each reading gets its correction, if it has one. It's then discarded if a row says so. Any other
+**Proved of the readings and decisions:**
+- No outage, reading, tariff band or decision is lost or altered on its way from the parser, and the
+  run uses the `--long-stay` and `--repeat-window` that you gave.
+- Each reading gets its correction, if it has one, and is discarded if a row says so. Any other
   reading either goes to the pairing or is listed once as a repeat.
-- The passages, and the readings that they keep, are just as described above. Each repeat names a
-  kept reading of its plate and direction, at most the window away. No billed or waived reading is a
-  repeat, and without the option none is. Below, the readings are those that the pairing got.
-- Each `bill` or `waive` row has a decided stay with its readings and plate, at the tariff's fee or
-  at 0.00, and each decided stay has such a row. No other stay or rival has one of their readings,
-  or is a rejected pair.
+- Readings are grouped into passages, and kept, as "When a gate reads a car twice" says. Each repeat
+  names a kept reading of its plate and direction, at most the window away. No billed or waived
+  reading is a repeat, and without the option none is.
+- Each `bill` or `waive` row has a decided stay with its readings and plate, and each decided stay
+  has such a row. No other stay or rival uses one of those readings.
+- No stay or rival is the very pair of readings that a row rejects.
 - Nothing is written if a decision has an unknown id or a pair that isn't an entry and a later exit,
   or if two rows clash over a reading or a pair.
 - No two `bill` stays of one plate overlap.
-- No firm stay overlaps a listed outage, is longer than the limit, or has the plate that it bills
-  read again during it, which includes the five minutes above. Two visits that together fit within
-  the limit, with both middle readings missed, blank or badly misread, still look like one.
-- No unmatched reading during a firm stay fits the plate at either of its ends.
-- A firm stay bills a plate that was read at its entry or its exit, with a confidence of 0.5 or
-  more. That plate isn't blank, has no `?`, and is the one that the rule in NOTES.md picks.
-- No firm stay overlaps another stay with the same plate, or has a double, whether that one is firm,
-  doubtful or decided.
-- Each stay has just the doubts that apply to it, and is firm if none does. `close_rival` goes by
-  the rivals that are listed.
-- A stay is an entry and a later exit. Unless it's waived, its fee is what the tariff gives for the
-  minutes that it began, as described above. No fee is negative or overflows, and by the tariff,
-  leaving sooner never costs more.
-- firm.csv has a row for each firm stay and no others, with its plate, fee, minutes, score and
-  readings. So does review.csv for the doubtful stays, and it has each rival's score and readings.
-  Rows that share a reading are in one case. unmatched.csv has just the unmatched readings,
-  decided.csv just the decided stays, discarded.csv just the discarded readings, and repeats.csv
-  just the repeats, each with its `kept_id`. All this leaves aside the quotes and apostrophes that
-  CSV adds.
-- The command changes no files except by saving such a report, of its own pairing.
 
-**Checked on every run,** which would stop before it wrote anything. The searches aren't proved, but
-it's proved that these follow whenever the checks pass:
-- Each reading is in exactly one firm, doubtful or decided stay, or else is listed once as
-  unmatched.
+**Proved of the stays.** From here on, a corrected plate counts as read, and discarded readings and
+repeats don't count at all. So a repeat that was read during an outage holds no stay.
+- No firm stay overlaps a listed outage, or is longer than `--long-stay`.
+- During a firm stay, the plate that it bills isn't read again, and no unmatched reading fits the
+  plate at either end. That includes an exit up to five minutes before it, and an entry up to five
+  minutes after. Two visits within `--long-stay` can still be billed as one, if both readings
+  between them are missed, blank or badly misread.
+- A firm stay bills a plate that was read at its entry or its exit, with a confidence of 0.5 or
+  more. That plate isn't blank and has no `?`. If the two ends differ, it's the one that the rule in
+  NOTES.md picks, which isn't always a corrected one.
+- No firm stay has a double, or overlaps another stay with the same plate, whether that one is firm,
+  doubtful or decided. A decided stay goes by the plate in its row, so a `waive` with no plate holds
+  nothing under this rule.
+- Each stay has just the doubts that apply to it, and is firm if none does. It has `close_rival`
+  just when a listed rival shares one of its readings.
+- A stay is an entry and a later exit. A waived one costs 0.00, and any other what the tariff gives,
+  with a begun minute counted in full. No fee is negative or overflows, and by the tariff, leaving
+  sooner never costs more.
+
+**Proved of the files,** apart from the quotes and apostrophes that CSV adds:
+- Each file has a row for every stay, rival or reading that belongs in it, and no others.
+- Each reading is shown with its id, time and plate, and each repeat with its `kept_id`.
+- Each stay is shown with its readings, plate, fee and minutes, and its score or decision. Each
+  rival is shown with its readings and score. Rows of review.csv that share a reading are in one
+  case.
+- The command changes no files except when it saves this report.
+
+**Checked on every run.** The search for the best pairing isn't proved. The program checks its
+answer, and stops without writing anything if a check fails. It's proved that when the checks pass:
+- Each reading that isn't discarded or a repeat is in exactly one firm, doubtful or decided stay, or
+  else is listed once as unmatched.
 - No other way to pair the possible stays that the decisions leave open has a higher total.
 - If another way is within 10 points, then each stay that's only in that way is listed as a rival,
   and each that's only in the chosen way goes to review.
@@ -214,8 +225,8 @@ it's proved that these follow whenever the checks pass:
   outages are read back exactly. Also that the order of the rows doesn't matter, with or without
   `--repeat-window`.
 - Quoting, the headers, and that each file gets the right name. Also the cells that aren't named
-  above, such as the list of doubts and a rival's fee, and that unrelated rows are in separate
-  cases.
+  above, such as a reading's confidence and direction, the list of doubts, a rival's fee and the
+  case in unmatched.csv, and that unrelated rows are in separate cases.
 - That the output folder appears whole or not at all, under simulated crashes.
 - On simulated lots with 3% of readings missed, 8% misread and a tenth of the plates looking like
   another's, 87% of visits are billed automatically, none as two visits merged, and under 1 bill in
