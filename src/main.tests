@@ -160,6 +160,38 @@ test "a night is billed if no partly read plate during it fits" with scenarios {
   })
 }
 
+test "a misread that happens twice doesn't pass for another car" with scenarios {
+  lines = """
+    w 1 08:00 entry AB12CD  0.70
+    x 1 17:00 exit  AB12CDE 0.95
+    a 4 18:00 entry AB12CDE 0.95
+    b 4 19:00 exit  AB12CD  0.70
+    d 5 09:30 exit  AB12CDE 0.95
+    """
+  with_tool(() => {
+    expect verdicts(lines) == [
+      "0 firm stays, 2 doubtful stays, 1 unmatched reading\n",
+      "proposed close_rival weak_match AB12CDE",
+      "rival  ",
+      "proposed seen_between AB12CDE",
+    ]
+  })
+}
+
+test "a real car with a similar plate holds nothing when its entry is missed" with scenarios {
+  lines = """
+    w 1 08:00 entry AB12CDF 0.95
+    x 1 17:00 exit  AB12CDF 0.95
+    a 4 07:00 entry AB12CDE 0.95
+    b 4 12:00 exit  AB12CDF 0.95
+    d 4 17:00 exit  AB12CDE 0.95
+    """
+  with_tool(() => {
+    expect verdicts(lines)
+      == ["2 firm stays, 0 doubtful stays, 1 unmatched reading\n", "firm AB12CDF", "firm AB12CDE"]
+  })
+}
+
 test "a car that both gates read twice, with one mistake, isn't billed as two" with scenarios {
   lines = """
     a 1 07:00:00 entry AB12CDE 0.95
