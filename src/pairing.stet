@@ -4,6 +4,7 @@ part proofs/pairing
 import ./candidates { Candidate }
 import ./ledger { Doubt, Rules, Stay }
 import ./matching { Link }
+import ./overlaps
 import ./plates
 import ./proposals
 import ./readings { Reading }
@@ -73,6 +74,21 @@ spec fn is_well_outside(reading: Reading, stay: Stay, lot: Timeline) -> Bool {
 spec fn fits_an_end(reading: Reading, stay: Stay, lot: Timeline) -> Bool {
   plates.fits(reading.plate, lot.readings[stay.pair.entry].plate)
     or plates.fits(reading.plate, lot.readings[stay.pair.exit].plate)
+}
+
+spec fn is_near_an_end(reading: Size, stay: Stay, lot: Timeline) -> Bool {
+  overlaps.is_alike(lot, lot.plate_of[stay.pair.entry], lot.plate_of[reading])
+    or overlaps.is_alike(lot, lot.plate_of[stay.pair.exit], lot.plate_of[reading])
+}
+
+// Whether the reports show that a car with this plate came and went.
+spec fn has_visited(plate: Str, outcome: Outcome, lot: Timeline, ruled: Rulings) -> Bool {
+  (any decided in ruled.stays { decided.plate == plate }) or any stay in outcome.stays {
+    lot.readings[stay.pair.entry].plate == plate
+      and lot.readings[stay.pair.exit].plate == plate
+      and not stay.doubts.has(:weak_match)
+      and not stay.doubts.has(:long_stay)
+  }
 }
 
 // Whether the two plates are the same, or near enough to be paired.
@@ -159,6 +175,15 @@ pub fn pair_up(lot: Timeline, rules: Rules, ruled: Rulings = Rulings {}) -> Outc
     every at, reading in lot.readings {
       if stay.is_firm() and result.unmatched.has(at) and fits_an_end(reading, stay, lot) {
         is_well_outside(reading, stay, lot)
+      }
+    }
+  }
+
+  // Or if its plate is similar to either, unless the reports show that there's such a car.
+  claim every stay in result.stays {
+    every at, reading in lot.readings {
+      if stay.is_firm() and result.unmatched.has(at) and is_near_an_end(at, stay, lot) {
+        is_well_outside(reading, stay, lot) or has_visited(reading.plate, result, lot, ruled)
       }
     }
   }

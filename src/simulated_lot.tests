@@ -143,6 +143,39 @@ test "no two drop-offs are billed as a stay, with the exit's clock up to 5 minut
   }
 }
 
+// One driver comes once a day, and the gates often make the same mistake at one end or the other.
+// On the last day there are two visits, with that mistake between them.
+test "two visits aren't billed as one, however often the misread between them has happened" (
+  seed: u32,
+) {
+  var rng = random.new(seed), seen = List<Reading>()
+  plate = List.filled_by(7, _ => "{any_character(edit rng)}").join("")
+  mistake = misread(plate, edit rng)
+  last_day = 1 + rng.below(5)
+  var passages = List<(Int, Direction, Text)>()  // The first part is the hour.
+  for day in 0..last_day {
+    misread_end = rng.below(3)
+    passages.push((24 * day + 8, :entry, if misread_end == 0 { mistake } else { plate }))
+    passages.push((24 * day + 17, :exit, if misread_end == 1 { mistake } else { plate }))
+  }
+
+  morning = 24 * last_day + 7
+  missed_end = rng.below(3)
+  passages.push((morning, :entry, plate))
+  if missed_end != 0 { passages.push((morning + 4, :exit, mistake)) }
+  if missed_end != 1 { passages.push((morning + 8, :entry, mistake)) }
+  passages.push((morning + 10, :exit, plate))
+  for (hour, direction, spelling) in passages {
+    time = Moment.epoch() + 1h * hour
+    confidence = 50 + rng.below(51)
+    seen.push(Reading { id: "{hour}", time, time_text: "", direction, plate: spelling, confidence })
+  }
+
+  for stay in pairing.pair_up(Timeline.new(seen, samples.confusions()), samples.rules()).stays {
+    expect not stay.is_firm() or stay.pair.exit == stay.pair.entry + 1
+  }
+}
+
 test "a visit that both gates read twice, with one mistake, is never billed twice" (seed: u32) {
   var rng = random.new(seed), seen = List<Reading>()
   plate = List.filled_by(7, _ => "{any_character(edit rng)}").join("")
