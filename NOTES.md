@@ -19,7 +19,8 @@
 7. No plate is billed twice for the same time, automatically or by decision.
 8. A stay is never billed automatically if its plate left up to five minutes before its entry, or
    entered up to five minutes after its exit.
-9. A stay is never billed automatically if an unmatched reading during it fits either of its plates.
+9. A stay is never billed automatically if an unmatched reading during it fits either of its plates,
+   or is similar to either and has no stay of its own.
 10. Two stays are never billed automatically if they show the same or similar plates, and passed
     each gate within 60 seconds of each other.
 11. Every decision is carried out exactly, or the run is refused and writes nothing.
@@ -33,7 +34,8 @@
 - When two pairings are about equally good, one is the proposed stay and the other is its rival,
   which isn't a stay. A reading that's only in a rival is unmatched, so it can hold a stay.
 - A stay spans an outage if it overlaps one of any gate, even for an instant at either end.
-- Ordinary lengths of stay are learned from the period's own clear stays.
+- Ordinary lengths of stay are learned from the period's own clear stays. A clear stay is an entry
+  whose plate is next read leaving, even if a reviewer rejected that pair.
 - Separators never tell plates apart, so B-AB 123 and BA-B 123 are one car, billed as `BAB123`.
 - Plates are compared and reported in capitals, without spaces, dashes, dots or invisible
   characters. A letter is the same whether or not its accent is written as a separate character.
@@ -53,8 +55,7 @@
   three times as often in the period. It needs 0.5, a lead of 0.15 over a different plate at the
   other end, and no `?`. On a tie, the entry's plate is the one that's shown.
 - A similar plate doesn't count as `seen_between` if it's in a decided stay or one that's neither
-  weak nor long, or if it has a clear stay of its own and differs by 24 points or more. A clear stay
-  is an entry whose plate is next read leaving, even if a reviewer rejected that pair.
+  weak nor long.
 - For whether a reading fits, a `?` in the stay's own plate isn't the same as any character.
 - A car that was already parked when the period began, or still is at its end, has an unmatched
   reading.

@@ -51,6 +51,13 @@ so does an entry up to five minutes after its exit. That's how a drop-off looks 
 clock is behind. A car that really does come back within five minutes has both stays reviewed.
 **Limit:** if the exit's clock is over five minutes behind, two drop-offs can be billed as a stay.
 
+A similar plate that differs by 24 points or more is taken for another car's if it has a stay of its
+own. That's a decided stay whose row has that very plate, or a firm or doubtful stay that has it at
+both ends and is neither weak nor long.
+**Limit:** a plate that's misread alike at both ends of one visit passes for another car, for the
+whole period. So can one that's misread alike at the first entry and last exit of two visits within
+`--long-stay`. Two other visits with only that misread between them can then be billed as one.
+
 An unmatched reading fits a stay if it's as long as the plate at either end, has at least three
 characters that aren't `?`, and each of those is that plate's character in that place. So `AB1????`
 fits `AB12CDE`, in either direction and at any confidence, even if it was really another car.
@@ -184,7 +191,9 @@ repeats don't count at all. So a repeat that was read during an outage holds no 
 - During a firm stay, the plate that it bills isn't read again, and no unmatched reading fits the
   plate at either end. That includes an exit up to five minutes before it, and an entry up to five
   minutes after. Two visits within `--long-stay` can still be billed as one, if both readings
-  between them are missed, blank or badly misread.
+  between them are missed, blank, badly misread or taken for another car's.
+- Nor is there an unmatched reading during it whose plate is similar to that at either end, unless
+  that plate has a stay of its own.
 - A firm stay bills a plate that was read at its entry or its exit, with a confidence of 0.5 or
   more. That plate isn't blank and has no `?`. If the two ends differ, it's the one that the rule in
   NOTES.md picks, which isn't always a corrected one.

@@ -186,6 +186,8 @@ pub fn pair_up(lot: Timeline, rules: Rules, ruled: Rulings = Rulings {}) -> Outc
         is_well_outside(reading, stay, lot) or has_visited(reading.plate, result, lot, ruled)
       }
     }
+  } by {
+    own_stays_are_reported(result, lot, rules, ruled)
   }
 
   // A car can't be parked twice at once, so nobody pays twice for the same time, even if a doubtful
@@ -240,10 +242,18 @@ pub fn pair_up(lot: Timeline, rules: Rules, ruled: Rulings = Rulings {}) -> Outc
   )
   outcome = Outcome { stays: settled.stays, rivals, unmatched: settled.unmatched }
   prove outcome.chosen() == chosen
+  prove every at, stay in outcome.stays { as_candidate(stay) == chosen[at] }
+  prove every stay in outcome.stays {
+    every doubt: Doubt {
+      stay.doubts.has(doubt) == applies(doubt, stay, outcome, lot, rules, ruled)
+    }
+  }
+
   prove every stay in outcome.stays {
     stay.is_firm() or applies(stay.doubts[0], stay, outcome, lot, rules, ruled)
   }
 
+  prove every stay in outcome.stays { stay.plate == proposals.most_trusted_plate(lot, stay.pair) }
   prove every at in 0..lot.readings.size {
     if outcome.unmatched.has(at) { not proposals.is_in_a_stay(chosen, ruled, at) }
   }

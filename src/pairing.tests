@@ -224,6 +224,31 @@ test "a known car with the next plate in a fleet doesn't hold the stay" {
   expect outcome_of(lines + next_day) == "a-b 4.50, y-z 4.50, unmatched x"
 }
 
+// Whether Monday's stay is held by an unmatched AB13CDE, given two readings on later days.
+fn is_held_beside(entry: Str, exit: Str, after: Str = "", with_rules: Rules = rules()) -> Bool {
+  monday: List<Text> = [monday_in, "x 1 08:00 entry AB13CDE 0.9", monday_out]
+  outcome = outcome_of(monday + ["y 9 {entry}", "z {exit}"], with_rules, after)
+  expect outcome.starts_with("a-b ") and outcome.contains("unmatched x")
+  outcome.starts_with("a-b seen_between, ")
+}
+
+test "a plate is a known car's if it's at both ends of a stay that's neither weak nor long" {
+  entry = "08:00 entry AB13CDE 1"
+  expect not is_held_beside(entry, "10 00:00 exit AB13CDE 1")
+  expect not is_held_beside(entry, "9 17:00 exit AB13CDE 1", with_rules: rules(["9 12:00 13:00"]))
+  expect is_held_beside(entry, "10 00:01 exit AB13CDE 1")
+  expect is_held_beside(entry, "9 17:00 exit A813CDE 0.6")
+  expect is_held_beside("08:00 entry A813CDE 0.6", "9 17:00 exit AB13CDE 1")
+  expect is_held_beside(entry, "9 17:00 exit AB13CDE 1", after: "reject y z")
+}
+
+test "a decided stay makes a known car of the plate in its row, and not of those that were read" {
+  word = each("bill", "waive")
+  expect not is_held_beside("08:00 entry - 0", "20 17:00 exit - 0", after: "{word} y z AB13CDE")
+  other = each("{word} y z AB12CDE", "waive y z")
+  expect is_held_beside("08:00 entry AB13CDE 1", "9 17:00 exit AB13CDE 1", after: other)
+}
+
 test "a known car still holds the stay if its plate is under 24 points away" {
   plate = each("A812CDE", "A81?CDE")  // 8 and 20 points.
   lines: List<Text> = [monday_in, "x 1 08:00 entry {plate} 0.3", monday_out]

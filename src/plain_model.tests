@@ -143,7 +143,10 @@ fn Model.is_seen_between(self, pair: Pair, chosen: [Candidate]) -> Bool {
     is_explained = is_decided or sound.any(one => one.pair.entry == index or one.pair.exit == index)
     is_unmatched =
       not is_decided and chosen.all(one => one.pair.entry != index and one.pair.exit != index)
-    is_known = @clear_stays().any(stay => @all[stay.entry].plate == other.plate)
+    is_known = @decided_stays().any(row => row.plate == other.plate)
+      or sound.any(
+        one => [one.pair.entry, one.pair.exit].all(end => @all[end].plate == other.plate)
+      )
     for end in [pair.entry, pair.exit] {
       if other.plate == @all[end].plate { return true }
       if is_unmatched and fits(other.plate, @all[end].plate) { return true }

@@ -65,9 +65,20 @@ pub spec fn is_in_a_stay(chosen: [Candidate], ruled: Rulings, reading: Size) -> 
   ruled.has_reading(reading) or any one in chosen { ledger.has_reading(one.pair, reading) }
 }
 
-pub spec fn has_clear_stay(lot: Timeline, plate: Size) -> Bool {
-  any stay: Pair {
-    lot.is_clear_stay(stay) and lot.plate_of[stay.entry] == plate
+// Whether the plate is in a decided stay's row, or at both ends of one that's neither weak nor
+// long.
+pub spec fn has_own_stay(
+  lot: Timeline,
+  chosen: [Candidate],
+  ruled: Rulings,
+  long_stay: Duration,
+  plate: Size,
+) -> Bool {
+  (any decided in ruled.stays { lot.numbers.get(decided.plate) == plate }) or any one in chosen {
+    lot.plate_of[one.pair.entry] == plate
+      and lot.plate_of[one.pair.exit] == plate
+      and one.score >= 30
+      and lot.length(one.pair) <= long_stay
   }
 }
 
@@ -97,7 +108,7 @@ pub spec fn may_be_same_car(
     or any near in lot.plates_near(lot.plate_of[end]) {
       near.plate == lot.plate_of[reading]
         and not is_in_sound_stay(lot, chosen, ruled, long_stay, reading)
-        and (near.difference < 24 or not has_clear_stay(lot, near.plate))
+        and (near.difference < 24 or not has_own_stay(lot, chosen, ruled, long_stay, near.plate))
     }
 }
 
@@ -188,7 +199,7 @@ pub fn of(
 
   is_explained = explained_readings(lot, chosen, ruled, long_stay)
   is_matched = matched_readings(lot, chosen, ruled)
-  known_cars = plates_with_clear_stays(lot)
+  known_cars = plates_with_own_stays(lot, chosen, ruled, long_stay)
   is_repeated = stays_parked_twice(lot, chosen, ruled)
   List.filled_by(chosen.size, at => {
     Candidate { pair, score } = chosen[at]
@@ -209,6 +220,11 @@ pub fn of(
   })
 }
 
+// Whether the stay is neither weak nor long.
+fn is_sound(lot: Timeline, one: Candidate, long_stay: Duration) -> Bool {
+  one.score >= firm_score and lot.length(one.pair) <= long_stay
+}
+
 fn explained_readings(
   lot: Timeline,
   chosen: [Candidate],
@@ -222,10 +238,10 @@ fn explained_readings(
   }
 
   var is_explained = decided_readings(lot, ruled)
-  for Candidate { pair, score } in chosen {
-    if score >= firm_score and lot.length(pair) <= long_stay {
-      is_explained[pair.entry] = true
-      is_explained[pair.exit] = true
+  for one in chosen {
+    if is_sound(lot, one, long_stay) {
+      is_explained[one.pair.entry] = true
+      is_explained[one.pair.exit] = true
     }
   }
 
@@ -281,10 +297,25 @@ fn stays_parked_twice(lot: Timeline, chosen: [Candidate], ruled: Rulings) -> Lis
   overlaps.find_repeats(stays, lot)[..chosen.size]
 }
 
-fn plates_with_clear_stays(lot: Timeline) -> Set<Size> {
-  claim every plate: Size { result.has(plate) == has_clear_stay(lot, plate) }
+// Only a stay that's reported counts, since any two misreads that are alike could be paired.
+fn plates_with_own_stays(
+  lot: Timeline,
+  chosen: [Candidate],
+  ruled: Rulings,
+  long_stay: Duration,
+) -> Set<Size> {
+  proved require every one in chosen { ledger.exit_follows_entry(lot.readings, one.pair) }
+  claim every plate: Size {
+    result.has(plate) == has_own_stay(lot, chosen, ruled, long_stay, plate)
+  }
 
-  Set.of(lot.clear_stays().map(stay => lot.plate_of[stay.entry]))
+  var found = Set.of(ruled.stays.map(stay => lot.number_of(stay.plate)))
+  for one in chosen {
+    plate = lot.plate_of[one.pair.entry]
+    if plate == lot.plate_of[one.pair.exit] and is_sound(lot, one, long_stay) { found.add(plate) }
+  }
+
+  found
 }
 
 // Whether this plate was read during the stay, or a similar one that isn't explained as another

@@ -1,4 +1,5 @@
-// Carries what matching.stet proves of links over to the possible stays that they stand for.
+// Carries what matching.stet proves of links over to the possible stays that they stand for, and
+// what proposals.stet proves of plates' numbers over to the reported stays.
 part of pairing
 
 spec fn are_links_of(links: [Link], possible: [Candidate]) -> Bool {
@@ -45,4 +46,18 @@ proof fn scores_no_more(other: [Candidate], best: matching.Matching, possible: [
 
   is_the_same_as_its_links(other, places_of(other, possible), possible, best.links)
   matching.no_choice_scores_more(best, places_of(other, possible))
+}
+
+proof fn own_stays_are_reported(outcome: Outcome, lot: Timeline, rules: Rules, ruled: Rulings) {
+  require every stay in outcome.stays { ledger.exit_follows_entry(lot.readings, stay.pair) }
+  require every stay in outcome.stays {
+    stay.doubts.has(:weak_match) == (stay.score < 30)
+      and stay.doubts.has(:long_stay) == (lot.length(stay.pair) > rules.long_stay)
+  }
+
+  claim every at, reading in lot.readings {
+    if proposals.has_own_stay(lot, outcome.chosen(), ruled, rules.long_stay, lot.plate_of[at]) {
+      has_visited(reading.plate, outcome, lot, ruled)
+    }
+  }
 }
