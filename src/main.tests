@@ -399,6 +399,38 @@ test "decided stays hold others by the plates in their rows, and by their readin
   })
 }
 
+// A day's stay of this plate on each of those days.
+fn regular_stays(plate: Str, days: [Int]) -> Text {
+  var lines = ""
+  for day in days {
+    lines.add("{plate}in{day} {day} 07:00 entry {plate} 0.95\n")
+    lines.add("{plate}out{day} {day} 17:00 exit {plate} 0.95\n")
+  }
+
+  lines
+}
+
+test "a regular isn't billed for a stay whose entry was corrected to a rare plate" with scenarios {
+  (confidence, counts, verdict) = each(
+    ("0.90", "4 firm stays, 1 doubtful stay", "proposed unsure_plate A812CDE"),
+    ("0.80", "5 firm stays, 0 doubtful stays", "firm A812CDE"),
+  )
+  lines = regular_stays("AB12CDE", [1, 2, 3, 4])
+    + "a 5 07:00 entry A?12CDE 0.50\nb 5 17:00 exit AB12CDE {confidence}"
+  with_tool(() => {
+    write_file("decisions.csv", samples.decisions_csv("correct a A812CDE"))
+    expect verdicts(lines, "--decisions decisions.csv") == [
+      "{counts}, 0 unmatched readings\n"
+        + "Decisions: 0 billed, 0 waived, 0 rejected, 1 corrected, 0 discarded\n",
+      "firm AB12CDE",
+      "firm AB12CDE",
+      "firm AB12CDE",
+      "firm AB12CDE",
+      verdict,
+    ]
+  })
+}
+
 fn expect_refusal(options: Str, message: Str) {
   expect run_command("{inputs} --out week {options}")
     == CommandResult { exit_code: 1, stderr: "pair-stays: {message}\n" }
