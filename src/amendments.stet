@@ -1,11 +1,11 @@
 // Carries out the decisions that change the readings themselves.
-import ./decisions { Decision }
+import ./decisions { Decision, WholePlate }
 import ./readings { Reading }
 
 pub data Amended { kept: List<Reading>, discarded: List<Reading> }
 
 // There's at most one, once the decisions have passed `conflicts.check`.
-spec fn correction_of(id: Str, decided: [Decision]) -> Text? {
+spec fn correction_of(id: Str, decided: [Decision]) -> WholePlate? {
   last = try decided.last()
   if last.action is :correct(corrected, plate) and corrected == id { return plate }
   correction_of(id, decided[..decided.size - 1])
@@ -13,7 +13,7 @@ spec fn correction_of(id: Str, decided: [Decision]) -> Text? {
 
 spec fn as_corrected(reading: Reading, decided: [Decision]) -> Reading {
   plate = correction_of(reading.id, decided) else return reading
-  Reading { ..reading, plate, confidence: 100 }
+  Reading { ..reading, plate, confidence: 100, replaced_plate: reading.plate }
 }
 
 spec fn is_discarded(id: Str, decided: [Decision]) -> Bool {
@@ -57,18 +57,18 @@ fn correct(edit all: List<Reading>, decided: [Decision]) {
   for at, edit reading in all {
     invariant all[..at] == corrected[..at] and all[at..] == (old all)[at..]
 
-    reading.plate = plates.get(reading.id) else continue
-    reading.confidence = 100
+    plate = plates.get(reading.id) else continue
+    reading = Reading { ..reading, plate, confidence: 100, replaced_plate: reading.plate }
   }
 
   prove all == corrected
   readings.sort(edit all)  // A correction can change how a tie is broken.
 }
 
-fn corrected_plates(decided: [Decision]) -> Map<Text, Text> {
+fn corrected_plates(decided: [Decision]) -> Map<Text, WholePlate> {
   claim every id: Text { result.get(id) == correction_of(id, decided) }
 
-  var plates = Map<Text, Text>()
+  var plates = Map<Text, WholePlate>()
   for decision in decided {
     if decision.action is :correct(id, plate) { plates[id] = plate }
   }

@@ -5,12 +5,13 @@ import ./plates
 
 pub type Verdict = bill | waive
 pub data Ids { entry: Text, exit: Text }
+pub type WholePlate = Text where not it.is_empty() and not it.has('?')
 
 // Plates are normalized. A waived stay's may be empty.
 pub type Action =
   | settle(verdict: Verdict, ids: Ids, plate: Text)
   | reject(ids: Ids)
-  | correct(id: Text, plate: Text)
+  | correct(id: Text, plate: WholePlate)
   | discard(id: Text)
 
 // The readings that it names.
@@ -64,13 +65,9 @@ fn parse_ids(row: input.Row) -> Ids {
   Ids { entry: needed_cell(row, "entry_id"), exit: needed_cell(row, "exit_id") }
 }
 
-fn parse_whole_plate(row: input.Row) -> Text {
-  plate = plates.normalize(needed_cell(row, "plate"))
-  if plate.is_empty() or plate.has(plates.unread) {
-    fail row.invalid("plate must be a whole plate, with no ?")
-  }
-
-  plate
+fn parse_whole_plate(row: input.Row) -> WholePlate {
+  WholePlate.of(plates.normalize(needed_cell(row, "plate")))
+    else fail row.invalid("plate must be a whole plate, with no ?")
 }
 
 fn needed_cell(row: input.Row, column: Str) -> Text {

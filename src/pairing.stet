@@ -231,6 +231,15 @@ pub fn pair_up(lot: Timeline, rules: Rules, ruled: Rulings = Rulings {}) -> Outc
     }
   }
 
+  // Nor for a stay where a reviewer saw another plate in a gate's photo.
+  claim every stay in result.stays {
+    every at, reading in lot.readings {
+      if stay.is_firm() and ledger.has_reading(stay.pair, at) and reading.is_corrected() {
+        stay.plate == reading.plate
+      }
+    }
+  }
+
   possible = candidates.find_open(lot, rules.long_stay, ruled)
   (chosen, rivals) = choose(lot.readings.size, possible)
   settled = ledger.settle(

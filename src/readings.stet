@@ -12,7 +12,10 @@ pub data Reading {
   direction: Direction,
   plate: Text,  // Normalized. It's empty if the gate saw a car but no plate.
   confidence: Percent,
-}
+  replaced_plate: Text? = none,  // What the gate read, if a reviewer has corrected it.
+} where replaced_plate is none or (confidence == 100 and not plate.has('?'))
+
+pub fn Reading.is_corrected(self) -> Bool { @replaced_plate is not none }
 
 pub spec fn is_in_time_order(all: [Reading]) -> Bool {
   every later in 0..all.size {
