@@ -27,6 +27,7 @@
 12. A passage always keeps a reading, and every reading that's set aside is listed once in
     repeats.csv.
 13. The order of the readings' rows doesn't affect the pairing, or what's billed.
+14. A stay with a corrected reading is never billed automatically to another plate.
 
 ## Other rules
 - Every stay over `--long-stay` goes to review, however well its plates match. A night shift within
@@ -52,8 +53,9 @@
 - A reading in the other direction doesn't end a passage.
 - A passage's confidences are compared as rounded, and its ids byte by byte, so `10` is before `9`.
 - The plate that's billed is the one read with more confidence, less 0.4 if a similar plate was read
-  three times as often in the period. It needs 0.5, a lead of 0.15 over a different plate at the
-  other end, and no `?`. On a tie, the entry's plate is the one that's shown.
+  three times as often in the period and the reading wasn't corrected. It needs 0.5, a lead of 0.15
+  over a different plate at the other end, and no `?`. On a tie, the entry's plate is the one that's
+  shown, even if the exit's was corrected.
 - A similar plate doesn't count as `seen_between` if it's in a decided stay or one that's neither
   weak nor long.
 - For whether a reading fits, a `?` in the stay's own plate isn't the same as any character.

@@ -124,7 +124,7 @@ the next round, repeat `--decisions` for every file so far. They count as one, i
 | `bill` | `entry_id`, `exit_id`, `plate` | One stay, billed to that plate by the tariff. A `rival` row's plate has to be filled in. |
 | `waive` | `entry_id`, `exit_id` | One stay, at 0.00. It shows the row's `plate`, if any. |
 | `reject` | `entry_id`, `exit_id` | These two are never a stay or a rival together. Each may pair with another. |
-| `correct` | `id`, `plate` | All goes as if the gate had read that plate, with confidence 1. |
+| `correct` | `id`, `plate` | The reading has that plate, with confidence 1. Its stay is never billed automatically to another. |
 | `discard` | `id` | Pairing goes as if the reading weren't there. |
 
 Other cells are ignored, as are rows with a blank decision. Any entry and later exit can be billed
@@ -196,7 +196,7 @@ repeats don't count at all. So a repeat that was read during an outage holds no 
   that plate has a stay of its own.
 - A firm stay bills a plate that was read at its entry or its exit, with a confidence of 0.5 or
   more. That plate isn't blank and has no `?`. If the two ends differ, it's the one that the rule in
-  NOTES.md picks, which isn't always a corrected one.
+  NOTES.md picks. If either end was corrected, it's the plate that the reviewer gave.
 - No firm stay has a double, or overlaps another stay with the same plate, whether that one is firm,
   doubtful or decided. A decided stay goes by the plate in its row, so a `waive` with no plate holds
   nothing under this rule.

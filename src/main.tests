@@ -551,6 +551,45 @@ fn amend_at_random(edit lines: List<Text>, edit rng: random.Rng) -> List<Text> {
   rows
 }
 
+// All that a run says of its stays, rivals and unmatched readings, except what depends on whose
+// plates they are.
+fn pairing_in(folder: Str) -> List<Text> {
+  var cells: List<Str> = ["fee", "minutes", "score", "entry_id", "entry_time", "entry_plate"]
+  cells += ["entry_confidence", "exit_id", "exit_time", "exit_plate", "exit_confidence"]
+  heading: List<Str> = ["role", "doubts"]
+  rows = columns_of("{folder}/firm.csv", cells).map(row => "proposed {row}")
+    + columns_of("{folder}/review.csv", heading + cells)
+    + columns_of("{folder}/unmatched.csv", ["id", "time", "plate", "confidence", "direction"])
+  rows
+    .map(row => row.words().filter(word => word != "unsure_plate" and word != "parked_twice"))
+    .map(words => words.join(" "))
+    .sorted()
+}
+
+// Compares the run in week/, which printed `summary`, with runs on files that were changed by hand.
+// `left` are those of `lines` that it should have paired, with the corrections in `changes`.
+fn expect_as_by_hand(summary: Str, lines: [Text], left: [Text], changes: [Text], ruled: [Text]) {
+  ids = left.map(line => line.cut(' ').0)
+
+  // To discard a reading or set it aside is the same as to delete its row.
+  rows = changes.filter(row => ids.any(id => row.starts_with("correct {id} "))) + ruled
+  as_read = lines.filter(line => ids.has(line.cut(' ').0))
+  write_file("readings.csv", samples.readings_csv(as_read.join("\n")))
+  write_file("a.csv", samples.decisions_csv(rows.join("\n")))
+  deleted = run_command("{inputs} --decisions a.csv --out deleted")
+  expect deleted.exit_code == 0 and deleted.stdout.lines()[0] == summary.lines()[0]
+  for name in ["firm", "review", "unmatched", "decided"] {
+    expect read_file("week/{name}.csv") == read_file("deleted/{name}.csv")
+  }
+
+  // A corrected reading is paired and scored as if its row had been edited.
+  write_file("readings.csv", samples.readings_csv(left.join("\n")))
+  write_file("a.csv", samples.decisions_csv(ruled.join("\n")))
+  expect run_command("{inputs} --decisions a.csv --out edited").exit_code == 0
+  expect pairing_in("week") == pairing_in("edited")
+  expect read_file("week/decided.csv") == read_file("edited/decided.csv")
+}
+
 test "random decisions are carried out and keep the rules, in any order and any files" (seed: u32)
     with scenarios {
   var rng = random.new(seed)
@@ -565,18 +604,12 @@ test "random decisions are carried out and keep the rules, in any order and any 
     write_file("readings.csv", samples.readings_csv(lines.join("\n")))
     write_file("a.csv", samples.decisions_csv(rows[..split].join("\n")))
     write_file("b.csv", samples.decisions_csv(rows[split..].join("\n")))
-    expect run_command("{inputs} --decisions a.csv --decisions b.csv --out week").exit_code == 0
+    result = run_command("{inputs} --decisions a.csv --decisions b.csv --out week")
+    expect result.exit_code == 0
     expect_each_reading_once(lines)
     expect_no_plate_billed_twice()
     expect_carried_out(ruled)
-
-    // To correct or discard a reading is the same as to edit the file of readings.
-    write_file("readings.csv", samples.readings_csv(amended.join("\n")))
-    write_file("a.csv", samples.decisions_csv(ruled.join("\n")))
-    expect run_command("{inputs} --decisions a.csv --out edited").exit_code == 0
-    for name in ["firm", "review", "unmatched", "decided"] {
-      expect read_file("week/{name}.csv") == read_file("edited/{name}.csv")
-    }
+    expect_as_by_hand(result.stdout, lines, amended, changes, ruled)
   })
 }
 
@@ -742,13 +775,7 @@ test "with random repeats and decisions, all goes as if each car was read once" 
     // To set a repeat aside is the same as to delete its row, and any rejection that names it.
     read_once = amended.filter(line => not repeats.any(id => line.starts_with("{id} ")))
     still_ruled = ruled.filter(row => not repeats.any(id => row.contains(" {id} ")))
-    write_file("readings.csv", samples.readings_csv(read_once.join("\n")))
-    write_file("a.csv", samples.decisions_csv(still_ruled.join("\n")))
-    edited = run_command("{inputs} --decisions a.csv --out edited")
-    expect edited.stdout.lines()[0] == result.stdout.lines()[0]
-    for name in ["firm", "review", "unmatched", "decided"] {
-      expect read_file("week/{name}.csv") == read_file("edited/{name}.csv")
-    }
+    expect_as_by_hand(result.stdout, lines, read_once, changes, still_ruled)
   })
 }
 

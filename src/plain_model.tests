@@ -168,7 +168,8 @@ fn Model.support(self, index: Size) -> Int {
       and @times_read(other.plate) >= 3 * @times_read(plate)
   })
 
-  @all[index].confidence - if is_overshadowed { 40 } else { 0 }
+  @all[index].confidence
+    - if is_overshadowed and @all[index].replaced_plate is none { 40 } else { 0 }
 }
 
 // The end whose plate is billed, and then the other.
@@ -220,10 +221,9 @@ fn Ruling.line(self, all: [Reading]) -> Text {
 }
 
 // Several choices may tie, so the model takes the program's, once it's seen to be one of the best.
-fn expect_as_modeled(lines: [Text], rules: Rules, ruled: [Ruling] = []) {
-  all = readings_of(lines)
+fn expect_as_modeled(all: [Reading], rules: Rules, ruled: [Ruling] = []) {
   decided = samples.decisions_of(ruled.map(row => row.line(all)).join("\n"))
-  lot = samples.timeline_of(lines.join("\n"), decisions.stay_plates(decided))
+  lot = Timeline.new(all, samples.confusions(), decisions.stay_plates(decided))
   model = Model { all, confusions: samples.confusions(), rules, ruled }
   expect candidates.find(lot, rules.long_stay).sorted_by(one => (one.pair.entry, one.pair.exit))
     == model.possible()
@@ -272,7 +272,7 @@ test "the stays, scores, rivals, doubts and plates are the plain model's" (seed:
   var rng = random.new(seed)
   for _ in 0..10 {
     rules = samples.rules(["1 12:00 13:00"], long_stay: 1h * [6, 16, 30][rng.below(3)])
-    expect_as_modeled(random_lines(edit rng), rules)
+    expect_as_modeled(readings_of(random_lines(edit rng)), rules)
   }
 }
 
@@ -314,8 +314,30 @@ test "the pairing around bills, waivers and rejections is the plain model's" (se
   var rng = random.new(seed)
   for _ in 0..10 {
     rules = samples.rules(["1 12:00 13:00"], long_stay: 1h * [6, 16, 30][rng.below(3)])
-    lines = random_lines(edit rng)
-    expect_as_modeled(lines, rules, random_rulings(readings_of(lines), edit rng))
+    all = readings_of(random_lines(edit rng))
+    expect_as_modeled(all, rules, random_rulings(all, edit rng))
+  }
+}
+
+// A reviewer may confirm the plate that was read, or give any other.
+fn correct_at_random(edit all: List<Reading>, edit rng: Rng) {
+  for edit reading in all {
+    plate: Text = [reading.plate[..], "AB12CDE", "A812CDE", "XY99XYX"][rng.below(4)]
+    if rng.chance(0.3) and plate != "" and not plate.contains("?") {
+      reading = Reading { ..reading, plate, confidence: 100, replaced_plate: reading.plate }
+    }
+  }
+
+  readings.sort(edit all)
+}
+
+test "the pairing of corrected readings is the plain model's" (seed: u32) {
+  var rng = random.new(seed)
+  for _ in 0..10 {
+    var all = readings_of(random_lines(edit rng))
+    correct_at_random(edit all, edit rng)
+    ruled: List<Ruling> = if rng.chance(0.5) { random_rulings(all, edit rng) } else { [] }
+    expect_as_modeled(all, samples.rules(), ruled)
   }
 }
 

@@ -30,6 +30,7 @@ pub spec fn trust_in(lot: Timeline, reading: Size) -> Int {
   }
 
   if lot.readings[reading].plate.has('?') { return 0 }
+  if lot.readings[reading].is_corrected() { return 100 }
   lot.readings[reading].confidence - if is_overshadowed { 40 } else { 0 }
 }
 
@@ -395,11 +396,13 @@ fn likeliest_end(lot: Timeline, pair: Pair) -> (Size, Bool) {
   (if for_entry >= for_exit { pair.entry } else { pair.exit }, is_sure)
 }
 
-// Both gates can make the same mistake with a regular's plate, so agreeing isn't enough.
+// Both gates can make the same mistake with a regular's plate, so agreeing isn't enough. A reviewer
+// has seen the photo, so a corrected plate counts in full however rare it is.
 fn support(lot: Timeline, reading: Size) -> Int {
   claim result == trust_in(lot, reading)
 
   if lot.readings[reading].plate.has(plates.unread) { return 0 }
+  if lot.readings[reading].is_corrected() { return lot.readings[reading].confidence }
   plate = lot.plate_of[reading]
   is_overshadowed = lot.plates_near(plate).any(near => {
     lot.times_read(near.plate) >= overshadowing_ratio * lot.times_read(plate)
