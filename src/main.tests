@@ -431,6 +431,33 @@ test "a regular isn't billed for a stay whose entry was corrected to a rare plat
   })
 }
 
+test "a regular isn't billed for a visitor whose plate was read far better" with scenarios {
+  lines =
+    regular_stays("KLS0MNP", [2, 3]) + "a 4 07:00 entry KL50MNP 0.99\nb 4 17:00 exit KLS0MNP 0.75"
+  with_tool(() => {
+    expect verdicts(lines) == [
+      "2 firm stays, 1 doubtful stay, 0 unmatched readings\n",
+      "firm KLS0MNP",
+      "firm KLS0MNP",
+      "proposed unsure_plate KLS0MNP",
+    ]
+  })
+}
+
+test "a regular's stay is held by a plate that's 0.15 more confident, and not 0.14" with scenarios {
+  lines = regular_stays("KLS0MNP", [2, 3]) + regular_stays("AB12CDE", [2, 3]) + """
+    a 4 07:00 entry KL50MNP 0.90
+    b 4 17:00 exit  KLS0MNP 0.75
+    c 4 07:30 entry AB12CDE 0.75
+    d 4 17:30 exit  A812CDE 0.89
+    """
+  with_tool(() => {
+    found = verdicts(lines)
+    expect found[0] == "5 firm stays, 1 doubtful stay, 0 unmatched readings\n"
+    expect found[5..] == ["firm AB12CDE", "proposed unsure_plate KLS0MNP"]
+  })
+}
+
 fn expect_refusal(options: Str, message: Str) {
   expect run_command("{inputs} --out week {options}")
     == CommandResult { exit_code: 1, stderr: "pair-stays: {message}\n" }
