@@ -9,7 +9,7 @@ import ./plates
 import ./proposals
 import ./readings { Reading }
 import ./rulings { Rulings }
-import ./timeline { Timeline }
+import ./timeline { Pair, Timeline }
 
 // Two ways to pair the period are about equally good if their totals are at most this far apart.
 // It's under what one confused character costs when both gates were sure.
@@ -59,6 +59,15 @@ spec fn is_well_read(plate: Str, reading: Reading) -> Bool {
     and not plate.is_empty()
     and not plate.has('?')
     and reading.confidence >= 50
+}
+
+// Whether a gate read this plate at one end, with nearly as much confidence as `other` or more.
+spec fn is_read_about_as_well(plate: Str, other: Reading, pair: Pair, lot: Timeline) -> Bool {
+  any at, reading in lot.readings {
+    ledger.has_reading(pair, at)
+      and reading.plate == plate
+      and reading.confidence > other.confidence - 15
+  }
 }
 
 // The reading was before or after the stay, even if the exit's clock is up to five minutes behind.
@@ -236,6 +245,15 @@ pub fn pair_up(lot: Timeline, rules: Rules, ruled: Rulings = Rulings {}) -> Outc
     every at, reading in lot.readings {
       if stay.is_firm() and ledger.has_reading(stay.pair, at) and reading.is_corrected() {
         stay.plate == reading.plate
+      }
+    }
+  }
+
+  // Nor, however often they park here, for one where a gate was clearly surer of another plate.
+  claim every stay in result.stays {
+    every at, reading in lot.readings {
+      if stay.is_firm() and ledger.has_reading(stay.pair, at) and not reading.plate.has('?') {
+        is_read_about_as_well(stay.plate, reading, stay.pair, lot)
       }
     }
   }
