@@ -56,6 +56,8 @@
   three times as often in the period and the reading wasn't corrected. It needs 0.5, a lead of 0.15
   over a different plate at the other end, and no `?`. On a tie, the entry's plate is the one that's
   shown, even if the exit's was corrected.
+- A stay is also held as `unsure_plate` if its other end has a different plate, with no `?`, that
+  was read with at least 0.15 more confidence than the one shown, before any 0.4 is taken off.
 - A similar plate doesn't count as `seen_between` if it's in a decided stay or one that's neither
   weak nor long.
 - For whether a reading fits, a `?` in the stay's own plate isn't the same as any character.

@@ -196,7 +196,8 @@ repeats don't count at all. So a repeat that was read during an outage holds no 
   that plate has a stay of its own.
 - A firm stay bills a plate that was read at its entry or its exit, with a confidence of 0.5 or
   more. That plate isn't blank and has no `?`. If the two ends differ, it's the one that the rule in
-  NOTES.md picks. If either end was corrected, it's the plate that the reviewer gave.
+  NOTES.md picks. If either end was corrected, it's the plate that the reviewer gave. No plate
+  without a `?` was read at the other end with 0.15 or more above its confidence.
 - No firm stay has a double, or overlaps another stay with the same plate, whether that one is firm,
   doubtful or decided. A decided stay goes by the plate in its row, so a `waive` with no plate holds
   nothing under this rule.

@@ -205,6 +205,9 @@ fn Model.doubts(self, one: Candidate, chosen: [Candidate], rivals: [Candidate]) 
     :weak_match => one.score < 30
     :unsure_plate => @support(billed) < 50
       or (@all[billed].plate != @all[other].plate and @support(billed) - @support(other) < 15)
+      or (@all[billed].plate != @all[other].plate
+        and not @all[other].plate.contains("?")
+        and @all[other].confidence >= @all[billed].confidence + 15)
     :parked_twice => @decided_stays().any(row => @may_be_one_visit(one.pair, row.pair, row.plate))
       or chosen.any(second => {
         second != one and @may_be_one_visit(one.pair, second.pair, @plate(second.pair))

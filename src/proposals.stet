@@ -3,6 +3,7 @@ import ./candidates { Candidate }
 import ./ledger { Doubt, Proposal }
 import ./overlaps { Parked }
 import ./plates
+import ./readings { Reading }
 import ./rulings { DecidedStay, Rulings }
 import ./timeline { Pair, Timeline }
 
@@ -46,7 +47,14 @@ pub spec fn is_plate_unsure(lot: Timeline, pair: Pair) -> Bool {
   at_entry = trust_in(lot, pair.entry)
   at_exit = trust_in(lot, pair.exit)
   do_differ = lot.readings[pair.entry].plate != lot.readings[pair.exit].plate
-  (at_entry < 50 and at_exit < 50) or (do_differ and -15 < at_entry - at_exit < 15)
+  shown = lot.readings[most_trusted_end(lot, pair)]
+  is_outread = any end in [pair.entry, pair.exit] {
+    lot.readings[end].plate != shown.plate
+      and not lot.readings[end].plate.has('?')
+      and lot.readings[end].confidence >= shown.confidence + 15
+  }
+
+  (at_entry < 50 and at_exit < 50) or (do_differ and -15 < at_entry - at_exit < 15) or is_outread
 }
 
 // Whether the reading is in a decided stay, or one that's neither weak nor long.
@@ -386,14 +394,25 @@ fn is_read_during(lot: Timeline, plate: Size, pair: Pair, counts: fn(Size) -> Bo
 // Returns the reading whose plate is billed, and whether that's clear enough to do automatically.
 fn likeliest_end(lot: Timeline, pair: Pair) -> (Size, Bool) {
   claim result.0 == most_trusted_end(lot, pair)
+  claim result.1 == not is_plate_unsure(lot, pair)
 
-  entry = lot.readings[pair.entry]
-  exit = lot.readings[pair.exit]
   for_entry = support(lot, pair.entry)
   for_exit = support(lot, pair.exit)
-  is_sure = max(for_entry, for_exit) >= least_confidence
-    and (entry.plate == exit.plate or (for_entry - for_exit).abs() >= least_lead)
-  (if for_entry >= for_exit { pair.entry } else { pair.exit }, is_sure)
+  (end, other_end) = if for_entry >= for_exit {
+    (pair.entry, pair.exit)
+  } else {
+    (pair.exit, pair.entry)
+  }
+
+  shown = lot.readings[end]
+  other = lot.readings[other_end]
+  has_lead = (for_entry - for_exit).abs() >= least_lead and not outreads(other, shown)
+  (end, max(for_entry, for_exit) >= least_confidence and (shown.plate == other.plate or has_lead))
+}
+
+// A plate that was read this much better may be a visitor's, however like a regular's it is.
+fn outreads(reading: Reading, shown: Reading) -> Bool {
+  not reading.plate.has(plates.unread) and reading.confidence - shown.confidence >= least_lead
 }
 
 // Both gates can make the same mistake with a regular's plate, so agreeing isn't enough. A reviewer

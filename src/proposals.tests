@@ -23,6 +23,12 @@ test "a regular's plate is favored" {
   expect billed("REGIONE 0.99", "REG1ONE 0.55") == "perhaps REGIONE"
 }
 
+test "a regular's plate is shown but not billed if a whole one was read 0.15 better" {
+  expect billed("REGIONE 0.9", "REG1ONE 0.75") == "perhaps REG1ONE"
+  expect billed("REG1ONE 0.75", "REGIONE 0.9") == "perhaps REG1ONE"
+  expect billed("REG1ONE 0.75", each("REGIONE 0.89", "REG?ONE 1", "REG1ONE 1")) == "REG1ONE"
+}
+
 test "a plate with an unread character is never billed" {
   expect billed("A?12CDE 0.99", "AB12CDE 0.6") == "AB12CDE"
   expect billed("A?12CDE 0.99", each("A?12CDE 0.99", "AB1?CDE 0.6")) == "perhaps A?12CDE"
