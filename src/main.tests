@@ -778,6 +778,42 @@ test "a visit that was waived by its less confident readings isn't billed" with 
   })
 }
 
+test "a visit isn't billed twice when its kept readings are corrected" with scenarios {
+  lines = """
+    a 1 07:00:00 entry AB12CDE 0.80
+    b 1 07:00:05 entry AB12CDE 0.90
+    c 1 17:00:00 exit  AB12CDE 0.90
+    d 1 17:00:05 exit  AB12CDE 0.80
+    """
+  with_tool(() => {
+    write_file("decisions.csv", samples.decisions_csv("correct b AB72CDF\ncorrect c AB72CDF"))
+    expect verdicts(lines, "--decisions decisions.csv --repeat-window 30s") == [
+      "0 firm stays, 2 doubtful stays, 0 unmatched readings\n"
+        + "Decisions: 0 billed, 0 waived, 0 rejected, 2 corrected, 0 discarded\n"
+        + "Repeats: 0 set aside\n",
+      "proposed parked_twice AB12CDE",
+      "proposed parked_twice AB72CDF",
+    ]
+  })
+}
+
+test "a visit that's waived with no plate isn't billed by its other readings" with scenarios {
+  lines = """
+    a 1 07:00:00 entry AB12CDE 0.90
+    b 1 07:00:02 entry A812CDE 0.90
+    c 1 17:00:00 exit  AB12CDE 0.90
+    d 1 17:00:02 exit  A812CDE 0.90
+    """
+  with_tool(() => {
+    write_file("decisions.csv", samples.decisions_csv("waive a c"))
+    expect verdicts(lines, "--decisions decisions.csv") == [
+      "0 firm stays, 1 doubtful stay, 0 unmatched readings\n"
+        + "Decisions: 0 billed, 1 waived, 0 rejected, 0 corrected, 0 discarded\n",
+      "proposed parked_twice A812CDE",
+    ]
+  })
+}
+
 test "with random repeats and decisions, all goes as if each car was read once" (seed: u32)
     with scenarios {
   var rng = random.new(seed)
