@@ -814,6 +814,35 @@ test "a visit that's waived with no plate isn't billed by its other readings" wi
   })
 }
 
+// The four readings are all of one visit, so a bill is right only if there's no other stay.
+test "whatever reviewers decide of a visit that's read twice, no second stay is billed" (seed: u32)
+    with scenarios {
+  var rng = random.new(seed), lines = List<Text>(), rows = List<Text>()
+  seen = ["AB12CDE", ["AB12CDE", "A812CDE", "AB12CD", "AB1?CDE"][rng.below(4)]]
+  given = ["AB12CDE", "AB72CDF", "XY99XYX"][rng.below(3)]
+  for (direction, minute) in [("entry", "07:00"), ("exit", "17:00")] {
+    for at, plate in seen {
+      time = "{minute}:{rng.below(60).zero_pad(2)}"
+      lines.push("{direction}{at} 1 {time} {direction} {plate} 0.{50 + rng.below(50)}")
+      if rng.chance(0.4) { rows.push("correct {direction}{at} {given}") }
+    }
+  }
+
+  pair = "entry{rng.below(2)} exit{rng.below(2)}"
+  if rng.chance(0.5) {
+    rows.push(["waive {pair}", "bill {pair} {given}"][rng.below(2)])
+  }
+
+  window = ["", "--repeat-window 30s"][rng.below(2)]
+  with_tool(() => {
+    write_file("decisions.csv", samples.decisions_csv(rows.join("\n")))
+    stays = verdicts(lines.join("\n"), "--decisions decisions.csv {window}")[1..]
+        .filter(row => not row.starts_with("rival"))
+      + decided_fees()
+    expect stays.size == 1 or not stays.any(row => row.starts_with("firm"))
+  })
+}
+
 test "with random repeats and decisions, all goes as if each car was read once" (seed: u32)
     with scenarios {
   var rng = random.new(seed)

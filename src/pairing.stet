@@ -100,14 +100,30 @@ spec fn has_visited(plate: Str, outcome: Outcome, lot: Timeline, ruled: Rulings)
   }
 }
 
-// Whether the two plates are the same, or near enough to be paired.
+// Whether the two plates are the same, or near enough to be paired. A blank is like no plate.
 spec fn are_alike(plate: Str, other: Str, lot: Timeline) -> Bool {
-  plate == other or any a, first in lot.readings {
-    first.plate == plate and any b, second in lot.readings {
-      second.plate == other
-        and any near in lot.plates_near(lot.plate_of[a]) { near.plate == lot.plate_of[b] }
-    }
-  }
+  not plate.is_empty()
+    and not other.is_empty()
+    and (plate == other
+      or (lot.numbers.get(plate) is some(first)
+        and lot.numbers.get(other) is some(second)
+        and overlaps.is_alike(lot, first, second)))
+}
+
+// Whether the plate is like the one that a stay shows, or one that a gate read at either end of it.
+spec fn is_like_stay(plate: Str, shown: Str, pair: Pair, lot: Timeline) -> Bool {
+  are_alike(plate, shown, lot)
+    or are_alike(plate, lot.readings[pair.entry].gate_plate(), lot)
+    or are_alike(plate, lot.readings[pair.exit].gate_plate(), lot)
+}
+
+// `other` is a stay of any kind, and `shown` is its plate.
+spec fn is_double_of(stay: Stay, shown: Str, other: Pair, lot: Timeline) -> Bool {
+  not are_over_a_minute_apart(stay.pair.entry, other.entry, lot)
+    and not are_over_a_minute_apart(stay.pair.exit, other.exit, lot)
+    and (is_like_stay(stay.plate, shown, other, lot)
+      or is_like_stay(lot.readings[stay.pair.entry].gate_plate(), shown, other, lot)
+      or is_like_stay(lot.readings[stay.pair.exit].gate_plate(), shown, other, lot))
 }
 
 spec fn are_over_a_minute_apart(a: Size, b: Size, lot: Timeline) -> Bool {
@@ -220,13 +236,17 @@ pub fn pair_up(lot: Timeline, rules: Rules, ruled: Rulings = Rulings {}) -> Outc
     }
   }
 
-  // Nor is a visit billed if it may be another stay's, read a second time under a similar plate.
+  // Nor is a visit billed if it may be another stay's, read a second time under a similar plate,
+  // whatever plates the reviewers gave to either.
   claim every at, stay in result.stays {
     every other_at, other in result.stays {
-      if stay.is_firm() and other_at != at and are_alike(stay.plate, other.plate, lot) {
-        are_over_a_minute_apart(stay.pair.entry, other.pair.entry, lot)
-          or are_over_a_minute_apart(stay.pair.exit, other.pair.exit, lot)
-      }
+      if stay.is_firm() and other_at != at { not is_double_of(stay, other.plate, other.pair, lot) }
+    }
+  }
+
+  claim every stay in result.stays {
+    every decided in ruled.stays {
+      if stay.is_firm() { not is_double_of(stay, decided.plate, decided.pair, lot) }
     }
   }
 

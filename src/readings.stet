@@ -17,6 +17,11 @@ pub data Reading {
 
 pub fn Reading.is_corrected(self) -> Bool { @replaced_plate is not none }
 
+// What the gate read, before any correction.
+pub fn Reading.gate_plate(self) -> Str {
+  if @replaced_plate is some(plate) { plate } else { @plate }
+}
+
 pub spec fn is_in_time_order(all: [Reading]) -> Bool {
   every later in 0..all.size {
     every earlier in 0..later { all[earlier].time <= all[later].time }
