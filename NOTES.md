@@ -21,8 +21,9 @@
    entered up to five minutes after its exit.
 9. A stay is never billed automatically if an unmatched reading during it fits either of its plates,
    or is similar to either and has no stay of its own.
-10. Two stays are never billed automatically if they show the same or similar plates, and passed
-    each gate within 60 seconds of each other.
+10. Neither of two doubles is ever billed automatically, whatever plates reviewers gave them. They
+    passed each gate within 60 seconds of each other, and show or were read as the same or similar
+    plates.
 11. Every decision is carried out exactly, or the run is refused and writes nothing.
 12. A passage always keeps a reading, and every reading that's set aside is listed once in
     repeats.csv.
@@ -75,8 +76,8 @@
 - Of two readings that differ only in direction, the exit counts as the earlier.
 - An output cell that a spreadsheet would run as a formula gets a `'` in front. A decision's ids and
   plate are read as the output spells them, so that mark is taken off again.
-- A waived stay's plate may have a `?`. If it has no plate, it holds no stay as `parked_twice`. It
-  may overlap any other decided stay.
+- A waived stay's plate may have a `?`. If it has no plate, it holds no stay by overlapping it, but
+  still holds its double. It may overlap any other decided stay.
 - A decided stay holds another as `parked_twice` by overlapping it or by being its double, even if
   no gate read its plate.
 - A corrected reading may also be billed, waived or discarded. Every file shows it as corrected.

@@ -65,8 +65,10 @@ fits `AB12CDE`, in either direction and at any confidence, even if it was really
 between them are billed as one, if that's within `--long-stay`.
 
 Two stays, of whatever kind, are doubles if their entries are at most 60 seconds apart, their exits
-are too, and the plates that they show are the same or near enough to be paired. That also holds
-two real cars with such plates that come and go together.
+are too, and any plate of one is the same as any of the other, or near enough to be paired with it.
+A stay has up to three plates for this: the one that it shows, and the two that the gates read at
+its ends, before any correction. A blank matches nothing. That also holds two real cars with such
+plates that come and go together, and deciding one of their stays doesn't release the other.
 **Limit:** a visit that's read twice can still be billed to two plates if either gate's readings
 are over 60 seconds apart, or the plates are too different to be paired.
 
@@ -130,7 +132,8 @@ the next round, repeat `--decisions` for every file so far. They count as one, i
 Other cells are ignored, as are rows with a blank decision. Any entry and later exit can be billed
 or waived, whatever their plates, even across an outage or over `--long-stay`. `bill`, `waive` and
 `reject` change no score. A decided stay can still hold another: as `seen_between` if one of its
-readings has that stay's very plate, or as `parked_twice` by the plate in its row.
+readings has that stay's very plate, or as `parked_twice` if it's that stay's double, or overlaps it
+and has its plate in its row.
 
 With `--decisions` there are two more files, whose readings are in no other:
 - **decided.csv** has the billed and waived stays, in order of entry.
@@ -185,8 +188,9 @@ on three jobs that are only tested:
   or if two rows clash over a reading or a pair.
 - No two `bill` stays of one plate overlap.
 
-**Proved of the stays.** From here on, a corrected plate counts as read, and discarded readings and
-repeats don't count at all. So a repeat that was read during an outage holds no stay.
+**Proved of the stays.** From here on, a corrected plate counts as read, except for doubles, and
+discarded readings and repeats don't count at all. So a repeat that was read during an outage holds
+no stay.
 - No firm stay overlaps a listed outage, or is longer than `--long-stay`.
 - During a firm stay, the plate that it bills isn't read again, and no unmatched reading fits the
   plate at either end. That includes an exit up to five minutes before it, and an entry up to five
@@ -198,9 +202,9 @@ repeats don't count at all. So a repeat that was read during an outage holds no 
   more. That plate isn't blank and has no `?`. If the two ends differ, it's the one that the rule in
   NOTES.md picks. If either end was corrected, it's the plate that the reviewer gave. No plate
   without a `?` was read at the other end with 0.15 or more above its confidence.
-- No firm stay has a double, or overlaps another stay with the same plate, whether that one is firm,
-  doubtful or decided. A decided stay goes by the plate in its row, so a `waive` with no plate holds
-  nothing under this rule.
+- No firm stay has a double, whatever plates reviewers gave them, or overlaps another stay that
+  shows the same plate. That one may be firm, doubtful or decided. A decided stay shows the plate in
+  its row, so a `waive` with no plate holds nothing by overlapping it.
 - Each stay has just the doubts that apply to it, and is firm if none does. It has `close_rival`
   just when a listed rival shares one of its readings.
 - A stay is an entry and a later exit. A waived one costs 0.00, and any other what the tariff gives,
@@ -228,9 +232,10 @@ answer, and stops without writing anything if a check fails. It's proved that wh
   the doubts and the plates are compared with a plain model that tries everything, on small random
   lots, with and without decisions. The search for near plates and the matching have models of their
   own.
-- That a plate which only a decision names changes no score, and that bills which don't overlap are
-  accepted. Also the refusal of a bad word, a blank cell, a partial plate or readings without ids,
-  the line that a refusal names, and the counts that are printed.
+- That a plate which only a decision names, or which a correction replaced, changes no score, and
+  that bills which don't overlap are accepted. Also the refusal of a bad word, a blank cell, a
+  partial plate or readings without ids, the line that a refusal names, and the counts that are
+  printed.
 - Parsing the files and the options, and handing the confusions to the pairing. Random files of
   outages are read back exactly. Also that the order of the rows doesn't matter, with or without
   `--repeat-window`.

@@ -814,6 +814,17 @@ test "a visit that's waived with no plate isn't billed by its other readings" wi
   })
 }
 
+test "two cars that pass together unread aren't doubles once they're corrected" with scenarios {
+  lines = "a 1 07:00 entry - 0\nb 1 07:00 entry - 0\nc 1 17:00 exit - 0\nd 1 17:00 exit - 0"
+  rows = "correct a AB12CDE\ncorrect c AB12CDE\n"
+    + each("correct b XY99XYX\ncorrect d XY99XYX", "waive b d")
+  with_tool(() => {
+    write_file("decisions.csv", samples.decisions_csv(rows))
+    found = verdicts(lines, "--decisions decisions.csv")
+    expect found[1] == "firm AB12CDE" and found[0].contains("0 doubtful stays")
+  })
+}
+
 // The four readings are all of one visit, so a bill is right only if there's no other stay.
 test "whatever reviewers decide of a visit that's read twice, no second stay is billed" (seed: u32)
     with scenarios {

@@ -4,10 +4,32 @@ import ./timeline { Pair, Timeline }
 // Two readings at one gate within this time may be of one car.
 const double_window = 60s
 
-pub data Parked { plate: Size, start: Moment, end: Moment }
+pub data Parked {
+  plate: Size,     // The one that it shows.
+  at_entry: Size,  // What each gate read, before any correction.
+  at_exit: Size,
+  start: Moment,
+  end: Moment,
+}
 
 pub fn Parked.of(lot: Timeline, pair: Pair, plate: Size) -> Parked {
-  Parked { plate, start: lot.readings[pair.entry].time, end: lot.readings[pair.exit].time }
+  Parked {
+    plate,
+    at_entry: lot.gate_plate_of[pair.entry],
+    at_exit: lot.gate_plate_of[pair.exit],
+    start: lot.readings[pair.entry].time,
+    end: lot.readings[pair.exit].time,
+  }
+}
+
+// Its plates, without repeats.
+fn Parked.plates(self) -> List<Size> {
+  claim every plate: Size { result.has(plate) == has_plate(self, plate) }
+
+  var found: List<Size> = [@plate]
+  found.push_unique(@at_entry)
+  found.push_unique(@at_exit)
+  found
 }
 
 pub fn Parked.overlaps(self, other: Parked) -> Bool {
@@ -15,7 +37,13 @@ pub fn Parked.overlaps(self, other: Parked) -> Bool {
 }
 
 pub spec fn as_parked(lot: Timeline, pair: Pair, plate: Size) -> Parked {
-  Parked { plate, start: lot.readings[pair.entry].time, end: lot.readings[pair.exit].time }
+  Parked {
+    plate,
+    at_entry: lot.gate_plate_of[pair.entry],
+    at_exit: lot.gate_plate_of[pair.exit],
+    start: lot.readings[pair.entry].time,
+    end: lot.readings[pair.exit].time,
+  }
 }
 
 spec fn overlap(a: Parked, b: Parked) -> Bool {
@@ -62,23 +90,48 @@ pub fn find(stays: [Parked]) -> List<Bool> {
   overlaps
 }
 
-pub spec fn are_within_a_minute(a: Moment, b: Moment) -> Bool { -60s <= a - b <= 60s }
+spec fn are_within_a_minute(a: Moment, b: Moment) -> Bool { -60s <= a - b <= 60s }
 
 pub spec fn is_alike(lot: Timeline, plate: Size, other: Size) -> Bool {
   plate == other or any near in lot.plates_near(plate) { near.plate == other }
+}
+
+spec fn has_plate(stay: Parked, plate: Size) -> Bool {
+  plate == stay.plate or plate == stay.at_entry or plate == stay.at_exit
+}
+
+// Whether this plate isn't blank, and is like any of the stay's.
+spec fn is_like_any(lot: Timeline, plate: Size, stay: Parked) -> Bool {
+  lot.numbers.get("") != plate
+    and (is_alike(lot, plate, stay.plate)
+      or is_alike(lot, plate, stay.at_entry)
+      or is_alike(lot, plate, stay.at_exit))
+}
+
+spec fn is_on(stay: Parked, lot: Timeline) -> Bool {
+  max(stay.plate, max(stay.at_entry, stay.at_exit)) < lot.numbers.size
 }
 
 spec fn pass_together(a: Parked, b: Parked) -> Bool {
   are_within_a_minute(a.start, b.start) and are_within_a_minute(a.end, b.end)
 }
 
+// Whether the two stays may be one visit that each gate read twice.
+pub spec fn are_doubles(a: Parked, b: Parked, lot: Timeline) -> Bool {
+  opaque
+  pass_together(a, b)
+    and (is_like_any(lot, a.plate, b)
+      or is_like_any(lot, a.at_entry, b)
+      or is_like_any(lot, a.at_exit, b))
+}
+
 pub spec fn may_be_one_visit(a: Parked, b: Parked, lot: Timeline) -> Bool {
-  overlap(a, b) or (is_alike(lot, a.plate, b.plate) and pass_together(a, b))
+  overlap(a, b) or are_doubles(a, b, lot)
 }
 
 // Returns whether each stay overlaps another, or has a double. They may be in any order.
 pub fn find_repeats(stays: [Parked], lot: Timeline) -> List<Bool> {
-  proved require every stay in stays { stay.start < stay.end and stay.plate < lot.numbers.size }
+  proved require every stay in stays { stay.start < stay.end and is_on(stay, lot) }
   claim result.size == stays.size
   claim every at, stay in stays {
     result[at]
@@ -88,9 +141,9 @@ pub fn find_repeats(stays: [Parked], lot: Timeline) -> List<Bool> {
   order = in_order_of_start(stays)
   sorted = order.map(at => stays[at])
   is_overlapped = find(sorted)
-  has_double = find_doubles(sorted, lot)
+  is_double = find_doubles(sorted, lot)
   var is_repeated = List.filled(stays.size, false)
-  for place, at in order { is_repeated[at] = is_overlapped[place] or has_double[place] }
+  for place, at in order { is_repeated[at] = is_overlapped[place] or is_double[place] }
   is_repeated
 }
 
@@ -105,41 +158,44 @@ fn in_order_of_start(stays: [Parked]) -> List<Size> {
   List.filled_by(stays.size, at => Size(at)).sorted_by(at => stays[at].start)
 }
 
-// Returns whether each stay has a double: another with the same plate or a similar one, that
-// passed both gates along with it.
+// Returns whether each stay has a double: another that passed both gates along with it, and has one
+// of its plates or a similar one.
 fn find_doubles(stays: [Parked], lot: Timeline) -> List<Bool> {
   proved require every at, stay in stays {
-    stay.plate < lot.numbers.size and every earlier in 0..at { stays[earlier].start <= stay.start }
+    is_on(stay, lot) and every earlier in 0..at { stays[earlier].start <= stay.start }
   }
 
   claim result.size == stays.size
   claim every at, stay in stays {
-    result[at] == any other in 0..stays.size {
-      other != at
-        and is_alike(lot, stay.plate, stays[other].plate)
-        and pass_together(stay, stays[other])
-    }
+    result[at]
+      == any other in 0..stays.size { other != at and are_doubles(stay, stays[other], lot) }
   }
 
   stays_of = by_plate(stays)
-  List.filled_by(stays.size, at => {
-    plate = stays[at].plate
-    passes_with(stays, at, plate, stays_of)
-      or lot.plates_near(plate).any(near => passes_with(stays, at, near.plate, stays_of))
-  })
+  List.filled_by(stays.size, at => has_double(stays, at, stays_of, lot))
 }
 
-// Each plate's list has just that plate's stays, in order.
-spec fn is_by_plate(stays_of: Map<Size, List<Size>>, stays: [Parked]) -> Bool {
-  stays.size <= Size.largest()
-    and (every at, stay in stays { stays_of.get(stay.plate) is some(listed) and listed.has(at) })
-    and every plate, listed in stays_of {
-      every at, one in listed {
-        one < stays.size
-          and stays[one].plate == plate
-          and every earlier in 0..at { listed[earlier] < one }
-      }
+spec fn lists_every_stay(stays_of: Map<Size, List<Size>>, stays: [Parked]) -> Bool {
+  stays.size <= Size.largest() and every at, stay in stays {
+    every plate: Size {
+      if has_plate(stay, plate) { stays_of.get(plate) is some(listed) and listed.has(at) }
     }
+  }
+}
+
+// Each plate's list has only stays that have that plate, in order.
+spec fn lists_no_others(stays_of: Map<Size, List<Size>>, stays: [Parked]) -> Bool {
+  every plate, listed in stays_of {
+    every at, one in listed {
+      one < stays.size
+        and has_plate(stays[one], plate)
+        and every earlier in 0..at { listed[earlier] <= one }
+    }
+  }
+}
+
+spec fn is_by_plate(stays_of: Map<Size, List<Size>>, stays: [Parked]) -> Bool {
+  lists_every_stay(stays_of, stays) and lists_no_others(stays_of, stays)
 }
 
 fn by_plate(stays: [Parked]) -> Map<Size, List<Size>> {
@@ -149,13 +205,48 @@ fn by_plate(stays: [Parked]) -> Map<Size, List<Size>> {
   for at, stay in stays {
     invariant is_by_plate(stays_of, stays[..at])
 
-    stays_of.get_or_insert(stay.plate, []).push(at)
+    plates = stay.plates()
+    for done, plate in plates {
+      invariant lists_every_stay(stays_of, stays[..at])
+      invariant lists_no_others(stays_of, stays[..at + 1])
+      invariant every added in plates[..done] {
+        stays_of.get(added) is some(listed) and listed.has(at)
+      }
+
+      stays_of.get_or_insert(plate, []).push(at)
+    }
   }
 
   stays_of
 }
 
-// Whether another stay, of this plate, passed both gates along with the one at `at`.
+fn has_double(stays: [Parked], at: Size, stays_of: Map<Size, List<Size>>, lot: Timeline) -> Bool {
+  proved require at < stays.size, is_on(stays[at], lot), is_by_plate(stays_of, stays)
+  proved require every later, stay in stays {
+    every earlier in 0..later { stays[earlier].start <= stay.start }
+  }
+
+  claim result
+    == any other in 0..stays.size { other != at and are_doubles(stays[at], stays[other], lot) }
+
+  plates = stays[at].plates()
+  for done, plate in plates {
+    invariant every tried in plates[..done] {
+      every other, stay in stays {
+        other == at or not is_like_any(lot, tried, stay) or not pass_together(stays[at], stay)
+      }
+    }
+
+    if lot.is_blank(plate) { continue }
+    is_found = passes_with(stays, at, plate, stays_of)
+      or lot.plates_near(plate).any(near => passes_with(stays, at, near.plate, stays_of))
+    if is_found { return true }
+  }
+
+  false
+}
+
+// Whether another stay, with this plate, passed both gates along with the one at `at`.
 fn passes_with(stays: [Parked], at: Size, plate: Size, stays_of: Map<Size, List<Size>>) -> Bool {
   proved require at < stays.size, is_by_plate(stays_of, stays)
   proved require every later, stay in stays {
@@ -163,7 +254,7 @@ fn passes_with(stays: [Parked], at: Size, plate: Size, stays_of: Map<Size, List<
   }
 
   claim result == any other in 0..stays.size {
-    other != at and stays[other].plate == plate and pass_together(stays[at], stays[other])
+    other != at and has_plate(stays[other], plate) and pass_together(stays[at], stays[other])
   }
 
   Parked { start, end, .. } = stays[at]

@@ -1,5 +1,11 @@
 fn parked(plate: Size, from_hour: Int, to_hour: Int) -> Parked {
-  Parked { plate, start: Moment.epoch() + 1h * from_hour, end: Moment.epoch() + 1h * to_hour }
+  Parked {
+    plate,
+    at_entry: 9,
+    at_exit: 9,
+    start: Moment.epoch() + 1h * from_hour,
+    end: Moment.epoch() + 1h * to_hour,
+  }
 }
 
 test "stays overlap if they share a plate and more than an instant" {

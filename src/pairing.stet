@@ -119,6 +119,7 @@ spec fn is_like_stay(plate: Str, shown: Str, pair: Pair, lot: Timeline) -> Bool 
 
 // `other` is a stay of any kind, and `shown` is its plate.
 spec fn is_double_of(stay: Stay, shown: Str, other: Pair, lot: Timeline) -> Bool {
+  opaque
   not are_over_a_minute_apart(stay.pair.entry, other.entry, lot)
     and not are_over_a_minute_apart(stay.pair.exit, other.exit, lot)
     and (is_like_stay(stay.plate, shown, other, lot)
@@ -242,12 +243,16 @@ pub fn pair_up(lot: Timeline, rules: Rules, ruled: Rulings = Rulings {}) -> Outc
     every other_at, other in result.stays {
       if stay.is_firm() and other_at != at { not is_double_of(stay, other.plate, other.pair, lot) }
     }
+  } by {
+    doubles_are_held(result, lot, ruled)
   }
 
   claim every stay in result.stays {
     every decided in ruled.stays {
       if stay.is_firm() { not is_double_of(stay, decided.plate, decided.pair, lot) }
     }
+  } by {
+    doubles_are_held(result, lot, ruled)
   }
 
   claim every stay in result.stays { stay.plate == proposals.most_trusted_plate(lot, stay.pair) }

@@ -208,13 +208,14 @@ test "a stay's double holds it even if that one is doubtful" {
 }
 
 // These plates are 40 and 48 points from Monday's.
-test "only the plates that two stays show decide whether they're doubles" {
+test "a stay is a double by the plate at either end, whichever it shows" {
   (near_end, far_end) =
     each(("x 1 07:31 entry", "y 1 17:31 exit"), ("y 1 17:31 exit", "x 1 07:31 entry"))
   expect outcome_of([monday_in, monday_out, "{near_end} A813C0E 0.9", "{far_end} A8I3C0E 0.6"])
     == "a-b parked_twice, x-y parked_twice"
   expect outcome_of([monday_in, monday_out, "{near_end} A813C0E 0.6", "{far_end} A8I3C0E 0.9"])
-    == "a-b 4.50, x-y 4.50"
+    == "a-b parked_twice, x-y parked_twice"
+  expect beside_monday("A8I3C0E", "07:31", "17:31") == "a-b 4.50, x-y 4.50"
 }
 
 test "a known car with the next plate in a fleet doesn't hold the stay" {
@@ -340,7 +341,13 @@ test "a decided stay holds its double, even if no gate read the plate in its row
   expect beside_decided(each("bill x y AB34CDE", "waive x y"), "07:29", "17:31") == "a-b 4.50"
 }
 
-test "a double is released once the other stay is billed to a different car" {
+test "a double is still held once the other stay is billed to a different car, or waived" {
   lines: List<Text> = ["x 1 07:31 entry AB13CDE 0.9", "y 1 17:31 exit AB13CDE 0.9"]
+  decision = each("bill x y XY99XYX", "waive x y")
+  expect outcome_of(lines + [monday_in, monday_out], after: decision) == "a-b parked_twice"
+}
+
+test "an overlap goes by the plates shown, and not by what the gates read" {
+  lines: List<Text> = ["x 1 06:00 entry AB12CDE 0.9", "y 1 19:00 exit AB12CDE 0.9"]
   expect outcome_of(lines + [monday_in, monday_out], after: "bill x y XY99XYX") == "a-b 4.50"
 }

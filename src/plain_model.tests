@@ -180,6 +180,11 @@ fn Model.ends_by_support(self, pair: Pair) -> (Size, Size) {
 
 fn Model.plate(self, pair: Pair) -> Str { @all[@ends_by_support(pair).0].plate }
 
+fn Model.plates(self, pair: Pair, shown: Str) -> List<Text> {
+  as_read = [@all[pair.entry], @all[pair.exit]].map(end => end.replaced_plate else end.plate)
+  (as_read + ["{shown}"]).filter(plate => plate != "")
+}
+
 // `other` is the plate that `b` shows.
 fn Model.may_be_one_visit(self, a: Pair, b: Pair, other: Str) -> Bool {
   plate = @plate(a)
@@ -188,7 +193,9 @@ fn Model.may_be_one_visit(self, a: Pair, b: Pair, other: Str) -> Bool {
   if plate == other and @all[last_in].time < @all[first_out].time { return true }
   @all[last_in].time - @all[first_in].time <= 1m
     and @all[last_out].time - @all[first_out].time <= 1m
-    and (plate == other or @difference(plate, other) is not none)
+    and @plates(a, plate).any(first => {
+      @plates(b, other).any(second => first == second or @difference(first, second) is not none)
+    })
 }
 
 fn Model.doubts(self, one: Candidate, chosen: [Candidate], rivals: [Candidate]) -> List<Doubt> {

@@ -127,19 +127,19 @@ pub spec fn is_overlapping(lot: Timeline, pair: Pair, other: Pair) -> Bool {
     and lot.readings[pair.entry].time < lot.readings[other.exit].time
 }
 
-// Whether the two stays may be one visit that each gate read twice.
-pub spec fn is_double(lot: Timeline, pair: Pair, other: Pair) -> Bool {
-  plate = lot.plate_of[most_trusted_end(lot, pair)]
-  overlaps.is_alike(lot, plate, lot.plate_of[most_trusted_end(lot, other)])
-    and overlaps.are_within_a_minute(lot.readings[pair.entry].time, lot.readings[other.entry].time)
-    and overlaps.are_within_a_minute(lot.readings[pair.exit].time, lot.readings[other.exit].time)
+pub spec fn as_parked(lot: Timeline, pair: Pair) -> Parked {
+  overlaps.as_parked(lot, pair, lot.plate_of[most_trusted_end(lot, pair)])
 }
 
-// Whether the decided stay overlaps this one or is its double, going by the plate in its row.
+pub spec fn is_double(lot: Timeline, pair: Pair, other: Pair) -> Bool {
+  overlaps.are_doubles(as_parked(lot, pair), as_parked(lot, other), lot)
+}
+
+// Whether the decided stay, which shows the plate in its row, overlaps this one or is its double.
 pub spec fn is_repeated_by(lot: Timeline, pair: Pair, decided: DecidedStay) -> Bool {
   lot.numbers.get(decided.plate) is some(plate)
     and overlaps.may_be_one_visit(
-      overlaps.as_parked(lot, pair, lot.plate_of[most_trusted_end(lot, pair)]),
+      as_parked(lot, pair),
       overlaps.as_parked(lot, decided.pair, plate),
       lot,
     )
@@ -292,12 +292,7 @@ fn stays_parked_twice(lot: Timeline, chosen: [Candidate], ruled: Rulings) -> Lis
 
   stays = chosen.map(one => Parked.of(lot, one.pair, lot.plate_of[likeliest_end(lot, one.pair).0]))
     + ruled.stays.map(stay => stay.parked(lot))
-  prove every at, one in chosen {
-    stays[at].plate == lot.plate_of[most_trusted_end(lot, one.pair)]
-      and stays[at].start == lot.readings[one.pair.entry].time
-      and stays[at].end == lot.readings[one.pair.exit].time
-  }
-
+  prove every at, one in chosen { stays[at] == as_parked(lot, one.pair) }
   prove every at, decided in ruled.stays {
     lot.numbers.get(decided.plate) is some(plate)
       and stays[chosen.size + at] == overlaps.as_parked(lot, decided.pair, plate)

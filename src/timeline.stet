@@ -10,15 +10,16 @@ pub fn Pair.has(self, reading: Size) -> Bool { reading == @entry or reading == @
 
 pub type Timeline {
   pub readonly readings: List<Reading>,
-  pub readonly plate_of: List<Size>,      // By reading.
-  pub readonly numbers: Map<Text, Size>,  // Each plate's number, by its spelling.
-  readings_of: List<List<Size>>,          // By plate.
-  exits_of: List<List<Size>>,             // By plate.
-  near: List<List<Near>>,                 // By plate.
-  fitting: List<List<Size>>,              // By plate.
+  pub readonly plate_of: List<Size>,       // By reading.
+  pub readonly gate_plate_of: List<Size>,  // By reading, before any correction.
+  pub readonly numbers: Map<Text, Size>,   // Each plate's number, by its spelling.
+  readings_of: List<List<Size>>,           // By plate.
+  exits_of: List<List<Size>>,              // By plate.
+  near: List<List<Near>>,                  // By plate.
+  fitting: List<List<Size>>,               // By plate.
 }
   claim readings.is_in_time_order(@readings)
-  claim @plate_of.size == @readings.size
+  claim @plate_of.size == @readings.size and @gate_plate_of.size == @readings.size
   claim lists_every_reading(@readings_of, @plate_of) and lists_no_others(@readings_of, @plate_of)
   claim every plate, seen in @readings_of { seen.size == @plate_of.count_of(plate) }
   claim lists_no_others(@exits_of, @plate_of)
@@ -45,6 +46,7 @@ pub type Timeline {
   }
   claim @numbers.size == @readings_of.size
   claim every at, reading in @readings { @numbers.get(reading.plate) == @plate_of[at] }
+  claim every at, reading in @readings { @numbers.get(reading.gate_plate()) == @gate_plate_of[at] }
   claim every text, number in @numbers {
     number < @readings_of.size and @numbers.keys().get(number) == text
   }
@@ -71,7 +73,8 @@ spec fn lists_no_others(readings_of: [List<Size>], plate_of: [Size]) -> Bool {
   }
 }
 
-// `other_plates` get numbers and near plates too, though they may have no readings.
+// `other_plates`, and those that corrections replaced, get numbers and near plates too, though they
+// may have no readings.
 pub fn Timeline.new(
   take in_order: List<Reading>,
   confusions: Confusions,
@@ -96,9 +99,10 @@ pub fn Timeline.new(
     readings_of[plate].push(index)
   }
 
-  for at, other in other_plates {
+  others = other_plates + in_order.filter_map(reading => reading.replaced_plate)
+  for at, other in others {
     invariant numbers.size == readings_of.size
-    invariant every done in other_plates[..at] { numbers.has(done) }
+    invariant every done in others[..at] { numbers.has(done) }
     invariant lists_every_reading(readings_of, plate_of) and lists_no_others(readings_of, plate_of)
     invariant every plate, seen in readings_of { seen.size == plate_of.count_of(plate) }
     invariant every index, reading in in_order { numbers.get(reading.plate) == plate_of[index] }
@@ -109,15 +113,30 @@ pub fn Timeline.new(
     if numbers.get_or_insert(other, readings_of.size) == readings_of.size { readings_of.push([]) }
   }
 
+  gate_plate_of = in_order.map(reading => {
+    numbers.get(reading.gate_plate()) else panic("every plate has a number")
+  })
+
   exits_of = readings_of.map(seen => seen.filter(reading => in_order[reading].direction == :exit))
   near = near_plates.find(numbers.keys(), confusions)
   fitting = partial_plates.find(numbers.keys())
-  Timeline { readings: in_order, plate_of, numbers, readings_of, exits_of, near, fitting }
+  Timeline {
+    readings: in_order,
+    plate_of,
+    gate_plate_of,
+    numbers,
+    readings_of,
+    exits_of,
+    near,
+    fitting,
+  }
 }
 
 pub fn Timeline.number_of(self, plate: Str) -> Size {
   @numbers.get(plate) else panic("the timeline was given every plate")
 }
+
+pub fn Timeline.is_blank(self, plate: Size) -> Bool { @numbers.get("") == plate }
 
 pub fn Timeline.length(self, pair: Pair) -> Duration {
   @readings[pair.exit].time - @readings[pair.entry].time

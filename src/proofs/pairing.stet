@@ -61,3 +61,42 @@ proof fn own_stays_are_reported(outcome: Outcome, lot: Timeline, rules: Rules, r
     }
   }
 }
+
+proof fn doubles_are_held(outcome: Outcome, lot: Timeline, ruled: Rulings) {
+  require ruled.are_on(lot), proposals.has_rising_entries(outcome.chosen())
+  require every stay in outcome.stays {
+    ledger.exit_follows_entry(lot.readings, stay.pair)
+      and stay.plate == proposals.most_trusted_plate(lot, stay.pair)
+      and not (stay.is_firm()
+        and proposals.is_parked_twice(lot, outcome.chosen(), ruled, stay.pair))
+  }
+
+  claim every at, stay in outcome.stays {
+    every other_at, other in outcome.stays {
+      if stay.is_firm() and other_at != at { not is_double_of(stay, other.plate, other.pair, lot) }
+    }
+  } by {
+    is_a_double_by_number(stay, other.plate, other.pair, lot)
+  }
+
+  claim every stay in outcome.stays {
+    every decided in ruled.stays {
+      if stay.is_firm() { not is_double_of(stay, decided.plate, decided.pair, lot) }
+    }
+  } by {
+    is_a_double_by_number(stay, decided.plate, decided.pair, lot)
+  }
+}
+
+proof fn is_a_double_by_number(stay: Stay, shown: Str, other: Pair, lot: Timeline) {
+  require ledger.exit_follows_entry(lot.readings, stay.pair)
+  require ledger.exit_follows_entry(lot.readings, other)
+  require stay.plate == proposals.most_trusted_plate(lot, stay.pair)
+  claim if is_double_of(stay, shown, other, lot) and lot.numbers.get(shown) is some(plate) {
+    overlaps.are_doubles(
+      proposals.as_parked(lot, stay.pair),
+      overlaps.as_parked(lot, other, plate),
+      lot,
+    )
+  }
+}
