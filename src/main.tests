@@ -908,6 +908,25 @@ test "with repeats, the order of the rows doesn't affect the bills, even without
   })
 }
 
+test "a plate that's padded with control characters is the same plate" with scenarios {
+  lines = """
+    a 1 18:00 entry AB12CDE 0.9
+    b 1 19:00 exit  AB12CDE\u{0}\u{0} 0.9
+    c 2 07:00 entry AB12CDE\u{0}\u{0} 0.9
+    d 2 09:30 exit  AB12CDE 0.9
+    e 2 10:00 entry \u{0}\u{0} 0.9
+    f 2 11:00 exit  \u{0}\u{0} 0.9
+    g 2 12:00 entry \u{2}\u{1f}\u{7f}\u{9d} 0.9
+    h 2 13:00 exit  \u{2}\u{1f}\u{7f}\u{9d} 0.9
+    """
+  with_tool(() => {
+    expect verdicts(lines)
+      == ["2 firm stays, 0 doubtful stays, 4 unmatched readings\n", "firm AB12CDE", "firm AB12CDE"]
+    expect columns_of("week/firm.csv", ["fee", "entry_id", "exit_id"]) == ["2.00 a b", "4.50 c d"]
+    expect columns_of("week/unmatched.csv", ["plate"]) == ["", "", "", ""]
+  })
+}
+
 test "a file that's wrong or missing is named, and nothing is written" with scenarios {
   with_tool(() => {
     expect run_command("{inputs} --outages x --out week")
