@@ -927,6 +927,58 @@ test "a plate that's padded with control characters is the same plate" with scen
   })
 }
 
+// Puts control characters anywhere in a plate. A line break would move the lines that a refusal
+// names, so plates.tests tries those.
+fn with_controls(plate: Str, edit rng: random.Rng) -> Text {
+  var spelling = plate.char_list()
+  for _ in 0..rng.below(4) {
+    control = Char(u8(if rng.chance(0.5) { rng.below(0x20) } else { 0x7f + rng.below(0x21) }))
+    if control is not '\n' | '\r' { spelling.insert(rng.below(spelling.size + 1), control) }
+  }
+
+  spelling.map(character => "{character}").join("")
+}
+
+// The file's cells have no commas or quotes.
+fn with_controls_in_column(text: Str, column: Size, edit rng: random.Rng) -> Text {
+  var changed = "{text.lines()[0]}\n"
+  for line in text.lines()[1..] {
+    var cells = line.split(',').map(cell => "{cell}")
+    cells[column] = with_controls(cells[column], edit rng)
+    changed.add("{cells.join(",")}\n")
+  }
+
+  changed
+}
+
+test "control characters in plates change no file and no message" (seed: u32) with scenarios {
+  var rng = random.new(seed)
+  lines = plain_model.random_lines_with_repeats(edit rng)
+  var amended = copy lines
+  rows =
+    amend_at_random(edit amended, edit rng) + plain_model.random_ruling_lines(amended, edit rng)
+
+  // There may also be a blank row, and a correction that's blank or is marked as not a formula.
+  seen =
+    samples.readings_csv("z 3 12:00 exit - 0\n" + lines.join("\n")) + [",,,,\n", ""][rng.below(2)]
+  decided = samples.decisions_csv(rows.join("\n"))
+    + ["", "correct,,,z,\n", "correct,,,z,'=A1\n", "correct,,,z, 'A'=1\n"][rng.below(4)]
+  padded =
+    (with_controls_in_column(seen, 3, edit rng), with_controls_in_column(decided, 4, edit rng))
+  options = "{inputs} --decisions decisions.csv {["", "--repeat-window 30s"][rng.below(2)]}"
+  with_tool(() => {
+    write_file("readings.csv", seen)
+    write_file("decisions.csv", decided)
+    plain = run_command("{options} --out plain")
+    write_file("readings.csv", padded.0)
+    write_file("decisions.csv", padded.1)
+    expect run_command("{options} --out padded") == plain
+    for name in ["firm", "review", "unmatched", "decided", "discarded", "repeats"] {
+      expect read_file("padded/{name}.csv") == read_file("plain/{name}.csv")
+    }
+  })
+}
+
 test "a file that's wrong or missing is named, and nothing is written" with scenarios {
   with_tool(() => {
     expect run_command("{inputs} --outages x --out week")

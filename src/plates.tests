@@ -26,6 +26,11 @@ test "no dash, space or invisible character is part of a plate" {
   }
 }
 
+test "no control character is part of a plate, or keeps an accent from its letter" {
+  control = Char(u8(each(each(0..=0x1f), each(0x7f..=0x9f))))
+  expect normalize("{control}mu{control}\u{308}1{control}") == "MÜ1"
+}
+
 test "each letter is kept, and is the same whether or not its accents are written apart" {
   for letter in characters_with(each("Latin", "Cyrillic", "Hangul")) {
     if unicode.is_default_ignorable(letter) { continue }
