@@ -29,6 +29,7 @@
     repeats.csv.
 13. The order of the readings' rows doesn't affect the pairing, or what's billed.
 14. A stay with a corrected reading is never billed automatically to another plate.
+15. Control characters in a plate, U+0000 to U+001F and U+007F to U+009F, change no answer.
 
 ## Other rules
 - Every stay over `--long-stay` goes to review, however well its plates match. A night shift within
@@ -39,8 +40,9 @@
 - Ordinary lengths of stay are learned from the period's own clear stays. A clear stay is an entry
   whose plate is next read leaving, even if a reviewer rejected that pair.
 - Separators never tell plates apart, so B-AB 123 and BA-B 123 are one car, billed as `BAB123`.
-- Plates are compared and reported in capitals, without spaces, dashes, dots or invisible
-  characters. A letter is the same whether or not its accent is written as a separate character.
+- Plates are compared and reported in capitals, without spaces, dashes, dots, or control or other
+  invisible characters. A plate of nothing else is blank, and a confusion can't name one of them. A
+  letter is the same whether or not its accent is written as a separate character.
 - Confidence is rounded to two decimals.
 - An exit at the very instant of an entry isn't paired with it.
 - Two plates aren't paired if they differ by more than 40 points, or 6 for each character of the

@@ -28,7 +28,8 @@ Each file is UTF-8 CSV with a header, and other columns are ignored. Times need 
 
 Only a blank or a `?` means unread. If your gates write a word such as `NOREAD`, or another mark as
 in `AB1*CDE`, **convert it first**, to a blank or a `?`. Otherwise it's paired and billed like any
-plate.
+plate. Control characters, such as the NULs that a camera may pad a plate with, are left out of
+plates in readings and decisions alike, and a plate of nothing else is blank.
 
 ### What it writes
 - **firm.csv** has the stays to bill, each with its plate, its fee and both readings.
@@ -238,7 +239,7 @@ answer, and stops without writing anything if a check fails. It's proved that wh
   printed.
 - Parsing the files and the options, and handing the confusions to the pairing. Random files of
   outages are read back exactly. Also that the order of the rows doesn't matter, with or without
-  `--repeat-window`.
+  `--repeat-window`, and that control characters in plates change no answer.
 - Quoting, the headers, and that each file gets the right name. Also the cells that aren't named
   above, such as a reading's confidence and direction, the list of doubts, a rival's fee and the
   case in unmatched.csv, and that unrelated rows are in separate cases.

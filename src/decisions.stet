@@ -53,30 +53,29 @@ pub fn parse(file: Str, text: Str) -> List<Decision> {
 fn parse_action(row: input.Row) -> Action {
   match row.cell("decision").lower_ascii() {
     "bill" => :settle(:bill, parse_ids(row), parse_whole_plate(row))
-    "waive" => :settle(:waive, parse_ids(row), plates.normalize(cell_or_blank(row, "plate")))
+    "waive" => :settle(:waive, parse_ids(row), parse_plate(row))
     "reject" => :reject(parse_ids(row))
-    "correct" => :correct(needed_cell(row, "id"), parse_whole_plate(row))
-    "discard" => :discard(needed_cell(row, "id"))
+    "correct" => :correct(parse_id(row, "id"), parse_whole_plate(row))
+    "discard" => :discard(parse_id(row, "id"))
     else => fail row.invalid("decision must be bill, waive, reject, correct or discard")
   }
 }
 
 fn parse_ids(row: input.Row) -> Ids {
-  Ids { entry: needed_cell(row, "entry_id"), exit: needed_cell(row, "exit_id") }
+  Ids { entry: parse_id(row, "entry_id"), exit: parse_id(row, "exit_id") }
 }
+
+// The file may be one of our own reports, which put a ' before any plate or id that reads as a
+// formula.
+fn parse_plate(row: input.Row) -> Text { plates.normalize(csv.unescape_formula(row.plate())) }
 
 fn parse_whole_plate(row: input.Row) -> WholePlate {
-  WholePlate.of(plates.normalize(needed_cell(row, "plate")))
-    else fail row.invalid("plate must be a whole plate, with no ?")
+  if row.plate().is_empty() { fail row.invalid("plate is blank or missing") }
+  WholePlate.of(parse_plate(row)) else fail row.invalid("plate must be a whole plate, with no ?")
 }
 
-fn needed_cell(row: input.Row, column: Str) -> Text {
-  cell = cell_or_blank(row, column)
-  if cell.is_empty() { fail row.invalid("{column} is blank or missing") }
-  cell
-}
-
-// The file may be one of our own reports, which put a ' before anything that reads as a formula.
-fn cell_or_blank(row: input.Row, column: Str) -> Text {
-  csv.unescape_formula(row.optional_cell(column) else "")
+fn parse_id(row: input.Row, column: Str) -> Text {
+  id = csv.unescape_formula(row.optional_cell(column) else "")
+  if id.is_empty() { fail row.invalid("{column} is blank or missing") }
+  id
 }

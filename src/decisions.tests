@@ -59,6 +59,13 @@ test "only a whole plate can be billed, or be a correction" {
     == "line 2: plate must be a whole plate, with no ?"
 }
 
+test "control characters can't hide that a plate is blank, or that it's marked as no formula" {
+  expect problem_with(header + "{each("bill", "correct")},a,b,c,\u{0} \u{9f}")
+    == "line 2: plate is blank or missing"
+  expect actions_in(header + "correct,,,a,{each("\u{0}'=A1", "'\u{0}=A1")}")
+    == [:correct("a", "=A1")]
+}
+
 test "an id and a plate are read back as a report wrote them" {
   id: Text = each("=1", "'=1", "-a", "-1", "@a", "a,+b", "'007", "'a", "\"a\"")
   var report = Draft.new(["id", "plate", "decision"])

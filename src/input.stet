@@ -7,6 +7,8 @@ pub data Invalid { message: Text }
 
 pub fn invalid(line: Int, problem: Str) -> Invalid { Invalid { message: "line {line}: {problem}" } }
 
+pub fn is_control(character: Char) -> Bool { character is '\u{0}'..='\u{1f}' | '\u{7f}'..='\u{9f}' }
+
 // One row of a file.
 pub type Row { reader: read csv.Reader }
 
@@ -19,6 +21,26 @@ pub fn Row.optional_cell(self, column: Str) -> Str? { (try @reader.get(column)).
 // The column has to be one of those that `each_row` was given.
 pub fn Row.cell(self, column: Str) -> Str {
   @optional_cell(column) else panic("each_row checked that the column is there")
+}
+
+// The `plate` cell, if there is one, as it would be without the control characters that a camera
+// may pad it with. They mustn't hide that it's blank, or what it begins with.
+pub fn Row.plate(self) -> Text {
+  var plate = ""
+  for character in (@optional_cell("plate") else "").chars {
+    if not is_control(character) { plate.push_char(character) }
+  }
+
+  plate.trim()
+}
+
+fn Row.is_blank(self) -> Bool {
+  for at, cell in @reader.row {
+    is_empty = if @reader.names[at] == "plate" { @plate().is_blank() } else { cell.is_blank() }
+    if not is_empty { return false }
+  }
+
+  true
 }
 
 // A time needs its offset, since a local time is ambiguous on the night that the clocks go back.
@@ -39,7 +61,8 @@ pub fn each_row(text: Str, columns: [Str], handle: fn(Row) fails Invalid) {
     }
 
     while reader.next() {
-      if not reader.row.all(cell => cell.is_blank()) { handle(Row { reader }) }
+      row = Row { reader }
+      if not row.is_blank() { handle(row) }
     }
   } catch csv.ParseError(e) {
     fail invalid(e.line, "{e.kind.message()}")

@@ -27,6 +27,7 @@ pub fn normalize(as_read: Str) -> Text {
 
 fn is_separator(character: Char) -> Bool {
   character.is_space()
+    or input.is_control(character)
     or unicode.is_default_ignorable(character)
     or unicode.category(character) == :dash_punctuation
     or character is '−' | '⁻' | '₋' | '⁓'  // Unicode files these dashes under other categories.

@@ -27,6 +27,8 @@ test "a spreadsheet's export is read, and a reading without an id is known by it
   ]
 }
 
+expect parse(header + ",,,\u{0}\u{0},\n").is_empty()
+
 test "a mistake is reported with its line" {
   row = "a,2027-01-04T07:30:00Z,entry,AB12,0.9\n"
   expect problem_with(header + row + row) == "line 3: this id was already used on line 2"
