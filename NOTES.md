@@ -1,10 +1,9 @@
 # Notes
 
 ## Open questions about the spec
-- What if a `bill` or `waive` names a reading that `--repeat-window` would set aside? The ticket
-  doesn't say, and rule 11 outranks it. So that reading is kept in place of its passage's most
-  confident one, and the decision is carried out. If rows settle several readings of one passage,
-  all of those are kept, and `kept_id` is the best of them. The run could be refused instead.
+- Should a passage keep its corrected reading ahead of an earlier one that a gate read at 1.00? The
+  ticket leaves passages as they are, so it keeps the earlier. The correction is then a repeat and
+  counts for nothing, so a rare plate still loses 0.4, and a regular can be billed for the stay.
 
 ## Rules that must always hold
 1. Each reading is in exactly one firm, doubtful or decided stay, or is unmatched, discarded or
@@ -53,6 +52,8 @@
   instant are all left unmatched.
 - A passage took place at the time of the reading that it keeps. Its repeats count for nothing, so
   they hold no stay under rules 3 to 10.
+- If rows bill or waive several readings of one passage, all of those are kept, and `kept_id` is the
+  best of them.
 - A reading in the other direction doesn't end a passage.
 - A passage's confidences are compared as rounded, and its ids byte by byte, so `10` is before `9`.
 - The plate that's billed is the one read with more confidence, less 0.4 if a similar plate was read

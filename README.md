@@ -161,7 +161,7 @@ The program chooses the stays with the highest total. A pairing is a rival if th
 be paired around it for at most 10 points less. The weights are set by hand, and have been tried
 only on simulated lots.
 
-A million readings of 100,000 different plates take about 15 seconds on four cores, and 400 MB, with
+A million readings of 100,000 different plates take about 15 seconds on four cores, and 430 MB, with
 or without 50,000 decisions and `--repeat-window`. It's much slower if most plates are similar and
 many readings are missed: a month of 1,000 consecutive plates with 30% missed takes half a minute.
 
@@ -177,8 +177,9 @@ on three jobs that are only tested:
 **Proved of the readings and decisions:**
 - No outage, reading, tariff band or decision is lost or altered on its way from the parser, and the
   run uses the `--long-stay` and `--repeat-window` that you gave.
-- Each reading gets its correction, if it has one, and is discarded if a row says so. Any other
-  reading either goes to the pairing or is listed once as a repeat.
+- Each reading gets its correction, if it has one, and still has the plate that the gate read. It's
+  discarded if a row says so. Any other reading either goes to the pairing or is listed once as a
+  repeat.
 - Readings are grouped into passages, and kept, as "When a gate reads a car twice" says. Each repeat
   names a kept reading of its plate and direction, at most the window away. No billed or waived
   reading is a repeat, and without the option none is.
@@ -201,8 +202,9 @@ no stay.
   that plate has a stay of its own.
 - A firm stay bills a plate that was read at its entry or its exit, with a confidence of 0.5 or
   more. That plate isn't blank and has no `?`. If the two ends differ, it's the one that the rule in
-  NOTES.md picks. If either end was corrected, it's the plate that the reviewer gave. No plate
-  without a `?` was read at the other end with 0.15 or more above its confidence.
+  NOTES.md picks. If either end was corrected, it's the plate that the reviewer gave. It's never
+  billed if the other end has a different plate, with no `?`, whose confidence is 0.15 or more above
+  its own.
 - No firm stay has a double, whatever plates reviewers gave them, or overlaps another stay that
   shows the same plate. That one may be firm, doubtful or decided. A decided stay shows the plate in
   its row, so a `waive` with no plate holds nothing by overlapping it.
