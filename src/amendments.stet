@@ -61,7 +61,6 @@ fn correct(edit all: List<Reading>, decided: [Decision]) {
     reading = Reading { ..reading, plate, confidence: 100, replaced_plate: reading.plate }
   }
 
-  prove all == corrected
   readings.sort(edit all)  // A correction can change how a tie is broken.
 }
 

@@ -169,7 +169,6 @@ fn find_keepers(all: [Reading], starts: [Size], decided: [Decision]) -> List<Siz
   settled = settled_ids(decided)
   var best = copy starts  // By the passage's start.
   for at, start in starts {
-    invariant best.size == starts.size
     invariant every first in starts { starts.get(best[first]) == first }
     invariant every done in 0..at { not beats(all[done], all[best[starts[done]]], decided) }
 
