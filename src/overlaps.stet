@@ -243,6 +243,10 @@ fn has_double(stays: [Parked], at: Size, stays_of: Map<Size, List<Size>>, lot: T
     if is_found { return true }
   }
 
+  // Without this step, the search for the proof is slow.
+  prove plates.has(stays[at].plate)
+    and plates.has(stays[at].at_entry)
+    and plates.has(stays[at].at_exit)
   false
 }
 
