@@ -1,10 +1,5 @@
 # Notes
 
-## Open questions about the spec
-- Should a passage keep its corrected reading ahead of an earlier one that a gate read at 1.00? The
-  ticket leaves passages as they are, so it keeps the earlier. The correction is then a repeat and
-  counts for nothing, so a rare plate still loses 0.4, and a regular can be billed for the stay.
-
 ## Rules that must always hold
 1. Each reading is in exactly one firm, doubtful or decided stay, or is unmatched, discarded or
    set aside as a repeat.
@@ -31,60 +26,55 @@
 15. Control characters in a plate, U+0000 to U+001F and U+007F to U+009F, change no answer.
 
 ## Other rules
-- Every stay over `--long-stay` goes to review, however well its plates match. A night shift within
-  the limit is billed, though two visits with both middle readings missed look the same.
-- When two pairings are about equally good, one is the proposed stay and the other is its rival,
-  which isn't a stay. A reading that's only in a rival is unmatched, so it can hold a stay.
-- A stay spans an outage if it overlaps one of any gate, even for an instant at either end.
+
+### Plates
+- Plates are compared and reported in capitals, without spaces, dashes, dots or invisible
+  characters. A plate of nothing else is blank, and a confusion can't name one of them. A letter is
+  the same whether or not its accent is written as a separate character.
+- Confusions work in both directions, and don't chain: 0/O and O/Q don't make 0/Q.
+- Two plates are similar, and so may be paired, if they differ by at most 40 points, and at most 6
+  for each character of the longer one. So there's at most one difference that's neither a listed
+  confusion nor a `?`.
+- A stay shows the plate at the end that's trusted more, or on a tie the entry's, even if the exit's
+  was corrected. Trust is 0 for a plate with a `?`. Otherwise it's the reading's confidence, less
+  0.4 if a similar plate was read three times as often in the period and the reading wasn't
+  corrected. The stay is held as `unsure_plate` if the plate shown is trusted less than 0.5. If the
+  other end has a different plate, it's also held if the lead in trust is under 0.15, or if that
+  plate has no `?` and was read with at least 0.15 more confidence than the one shown.
+
+### Stays
 - Ordinary lengths of stay are learned from the period's own clear stays. A clear stay is an entry
   whose plate is next read leaving, even if a reviewer rejected that pair.
-- Separators never tell plates apart, so B-AB 123 and BA-B 123 are one car, billed as `BAB123`.
-- Plates are compared and reported in capitals, without spaces, dashes, dots, or control or other
-  invisible characters. A plate of nothing else is blank, and a confusion can't name one of them. A
-  letter is the same whether or not its accent is written as a separate character.
-- Confidence is rounded to two decimals.
-- An exit at the very instant of an entry isn't paired with it.
-- Two plates aren't paired if they differ by more than 40 points, or 6 for each character of the
-  longer one. So there's at most one difference that's neither a listed confusion nor a `?`.
-- Confusions work in both directions, and don't chain: 0/O and O/Q don't make 0/Q.
-- A second reading in the same direction within an hour, unless it's set aside, may still be of the
-  same passage. If it scores about as well, the stay goes to review. About 20 such readings at one
-  instant are all left unmatched.
-- A passage took place at the time of the reading that it keeps. Its repeats count for nothing, so
-  they hold no stay under rules 3 to 10.
-- If rows bill or waive several readings of one passage, all of those are kept, and `kept_id` is the
-  best of them.
-- A reading in the other direction doesn't end a passage.
-- A passage's confidences are compared as rounded, and its ids byte by byte, so `10` is before `9`.
-- The plate that's billed is the one read with more confidence, less 0.4 if a similar plate was read
-  three times as often in the period and the reading wasn't corrected. It needs 0.5, a lead of 0.15
-  over a different plate at the other end, and no `?`. On a tie, the entry's plate is the one that's
-  shown, even if the exit's was corrected.
-- A stay is also held as `unsure_plate` if its other end has a different plate, with no `?`, that
-  was read with at least 0.15 more confidence than the one shown, before any 0.4 is taken off.
-- A similar plate doesn't count as `seen_between` if it's in a decided stay or one that's neither
-  weak nor long.
-- For whether a reading fits, a `?` in the stay's own plate isn't the same as any character.
+- A second reading in the same direction within an hour, unless it's set aside, may be a reread of a
+  car that's still at the gate. If it scores about as well, the stay goes to review. About 20 such
+  readings at one instant are all left unmatched.
+- Of two readings that differ only in direction, the exit counts as the earlier.
 - A car that was already parked when the period began, or still is at its end, has an unmatched
   reading.
-- A minute that has begun counts in full. Fees go by elapsed time, and not by the calendar or the
-  time of day.
+- A rival isn't a stay, so a reading that's only in a rival is unmatched, and can hold a stay.
+- A stay spans an outage if it overlaps one of any gate, even for an instant at either end.
+- For `seen_between`, a similar plate's reading is explained if it's in a decided stay, or in one
+  that's neither weak nor long. For whether a reading fits, a `?` in the stay's own plate isn't the
+  same as any character.
+- Fees go by elapsed time, and not by the calendar or the time of day.
+
+### Decisions
+- A corrected reading may also be billed, waived or discarded. Every file shows it as corrected.
+- A waived stay's plate may have a `?`, and the stay may overlap any other decided stay.
+- If rows bill or waive several readings of one passage, `kept_id` is the best of them.
+- A `reject` may name a reading that another row bills, waives or discards, or that's set aside as a
+  repeat, and is still counted.
+- Of two rows that clash, the later is the one in the later `--decisions` file, or else further
+  down. Two identical rows clash too.
+
+### Files and options
+- One bad row refuses the whole run, since a skipped reading could make two visits look like one. If
+  there are several mistakes, just one is named.
+- No two columns of a file may have the same name, even if they're ignored.
 - A band's fee is at most 1,000,000, and its length at most a billion minutes, so that no fee can
   overflow. A longer band can't cost less.
-- No two columns of a file may have the same name, even if they're ignored.
-- `--out` can't be `.` or a link, and the folder that it's in has to exist.
-- Any option but `--decisions` that's given twice refuses the run, so all the gates' outages go in
-  one file.
-- One bad row refuses the whole run, since a skipped reading could make two visits look like one.
-- Of two readings that differ only in direction, the exit counts as the earlier.
 - An output cell that a spreadsheet would run as a formula gets a `'` in front. A decision's ids and
   plate are read as the output spells them, so that mark is taken off again.
-- A waived stay's plate may have a `?`. If it has no plate, it holds no stay by overlapping it, but
-  still holds its double. It may overlap any other decided stay.
-- A decided stay holds another as `parked_twice` by overlapping it or by being its double, even if
-  no gate read its plate.
-- A corrected reading may also be billed, waived or discarded. Every file shows it as corrected.
-- A `reject` may name a reading that another row bills, waives or discards, or that's set aside as a
-  repeat, and is still counted. It doesn't pass to the reading that's kept in a repeat's place.
-- Of two rows that clash, the later is the one in the later `--decisions` file, or else further
-  down. Two identical rows clash too. If there are several mistakes, just one is named.
+- Any option but `--decisions` that's given twice refuses the run, so all the gates' outages go in
+  one file.
+- `--out` can't be `.` or a link, and the folder that it's in has to exist.

@@ -30,6 +30,7 @@ Only a blank or a `?` means unread. If your gates write a word such as `NOREAD`,
 in `AB1*CDE`, **convert it first**, to a blank or a `?`. Otherwise it's paired and billed like any
 plate. Control characters, such as the NULs that a camera may pad a plate with, are left out of
 plates in readings and decisions alike, and a plate of nothing else is blank.
+**Limit:** separators never tell plates apart, so B-AB 123 and BA-B 123 are one car, `BAB123`.
 
 ### What it writes
 - **firm.csv** has the stays to bill, each with its plate, its fee and both readings.
@@ -85,9 +86,14 @@ does a plate that's blank or has a `?`. **A second reading with a different plat
 even if it's as similar as `A812CDE` is to `AB12CDE`.
 
 A passage keeps its reading with the highest confidence. On a tie it keeps the earliest, and then
-the one whose id sorts first as text. The others are repeats, and all goes as if the gate had never
-read them. But a reading that a reviewer has billed or waived is always kept, in place of a more
-confident one, so decisions from a run without the option are still carried out.
+the one whose id sorts first as text, so `10` is before `9`. The others are repeats, and all goes as
+if the gate had never read them. But a reading that a reviewer has billed or waived is always kept,
+in place of a more confident one, so decisions from a run without the option are still carried out.
+
+**Limit:** a corrected reading loses a tie to an earlier one that was read at 1.00, and then counts
+for nothing, so a regular can still be billed. A reading in the other direction doesn't end a
+passage, so a car that turns round within the window can lose its second entry. A `reject` doesn't
+pass to the reading that's kept in a repeat's place.
 
 With the option there's one more file, **repeats.csv**, which has the repeats in order of time:
 
