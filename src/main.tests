@@ -63,6 +63,23 @@ test "the limit on long stays can be moved" with scenarios {
   })
 }
 
+test "a raised limit bills a stay of just that length, and not one a second longer" with scenarios {
+  lines = """
+    a 1 07:00:00 entry AB12CDE 0.95
+    b 2 13:00:00 exit  AB12CDE 0.95
+    c 1 08:00:00 entry KL34MNP 0.95
+    d 2 14:00:01 exit  KL34MNP 0.95
+    """
+  with_tool(() => {
+    expect verdicts(lines, "--long-stay 30h") == [
+      "1 firm stay, 1 doubtful stay, 0 unmatched readings\n",
+      "firm AB12CDE",
+      "proposed long_stay KL34MNP",
+    ]
+    expect columns_of("week/firm.csv", ["fee", "entry_id", "exit_id"]) == ["12.50 a b"]
+  })
+}
+
 test "by default, a stay of 16 hours is billed, and one a second longer isn't" with scenarios {
   with_tool(() => {
     text = samples.readings_csv("a 1 07:00 entry AB12CDE 1\nb 1 23:00 exit AB12CDE 1")
@@ -82,6 +99,20 @@ fn verdicts(lines: Str, options: Str = "") -> List<Text> {
   [result.stdout]
     + rows_of("week/firm.csv").map(row => "firm {row.cut(',').0}")
     + rows_of("week/review.csv").map(row => row.split(',').list()[1..4].join(" "))
+}
+
+test "two visits with misread plates between them are billed as two" with scenarios {
+  lines = """
+    a 1 07:30 entry AB12CDE 0.97
+    b 1 17:30 exit  A812CDE 0.60
+    c 2 07:30 entry AB1ZCDE 0.55
+    d 2 17:30 exit  AB12CDE 0.96
+    """
+  with_tool(() => {
+    expect verdicts(lines)
+      == ["2 firm stays, 0 doubtful stays, 0 unmatched readings\n", "firm AB12CDE", "firm AB12CDE"]
+    expect columns_of("week/firm.csv", ["fee", "entry_id", "exit_id"]) == ["4.50 a b", "4.50 c d"]
+  })
 }
 
 test "drop-offs aren't billed as days and nights when the exit's clock is behind" with scenarios {
@@ -396,6 +427,29 @@ test "decided stays hold others by the plates in their rows, and by their readin
       "proposed parked_twice AB12CDE",
       "proposed seen_between KL34MNP",
     ]
+  })
+}
+
+test "a waiver holds a stay that it overlaps only if its row has the plate" with scenarios {
+  lines = """
+    a 1 07:00 entry AB12CDE 0.95
+    b 1 17:00 exit  AB12CDE 0.95
+    c 1 09:00 entry -       0.00
+    d 1 10:00 exit  -       0.00
+    e 2 07:00 entry AB12CDE 0.95
+    f 2 17:00 exit  AB12CDE 0.95
+    g 2 09:00 entry -       0.00
+    h 2 10:00 exit  -       0.00
+    """
+  with_tool(() => {
+    write_file("decisions.csv", samples.decisions_csv("waive c d AB12CDE\nwaive g h"))
+    expect verdicts(lines, "--decisions decisions.csv") == [
+      "1 firm stay, 1 doubtful stay, 0 unmatched readings\n"
+        + "Decisions: 0 billed, 2 waived, 0 rejected, 0 corrected, 0 discarded\n",
+      "firm AB12CDE",
+      "proposed parked_twice AB12CDE",
+    ]
+    expect columns_of("week/firm.csv", ["entry_id", "exit_id"]) == ["e f"]
   })
 }
 
@@ -778,6 +832,70 @@ test "a visit that was waived by its less confident readings isn't billed" with 
   })
 }
 
+test "a visit that was billed by its less confident readings is billed once" with scenarios {
+  lines = """
+    a 1 07:00:00 entry AB12CDE 0.70
+    b 1 07:00:05 entry AB12CDE 0.95
+    c 1 17:00:00 exit  AB12CDE 0.95
+    d 1 17:00:05 exit  AB12CDE 0.70
+    """
+  with_tool(() => {
+    write_file("decisions.csv", samples.decisions_csv("bill a d AB12CDE"))
+    expect verdicts(lines, "--decisions decisions.csv --repeat-window 30s") == [
+      "0 firm stays, 0 doubtful stays, 0 unmatched readings\n"
+        + "Decisions: 1 billed, 0 waived, 0 rejected, 0 corrected, 0 discarded\n"
+        + "Repeats: 2 set aside\n",
+    ]
+    expect columns_of("week/decided.csv", ["fee", "entry_id", "exit_id"]) == ["4.50 a d"]
+    expect repeats_listed() == ["b a", "c d"]
+  })
+}
+
+// AB12CDE is a regular, and the photo shows that this is another car.
+const visitor_read_twice = """
+  a 5 07:00:00 entry A812CDE 1.00
+  b 5 07:00:05 entry A?12CDE 0.50
+  c 5 17:00:00 exit  AB12CDE 0.90
+  """
+
+test "a correction that loses a tie is a repeat, and counts for nothing" with scenarios {
+  lines = regular_stays("AB12CDE", [1, 2, 3, 4]) + visitor_read_twice
+  with_tool(() => {
+    write_file("decisions.csv", samples.decisions_csv("correct b A812CDE"))
+    expect verdicts(lines, "--decisions decisions.csv --repeat-window 30s")[0]
+      == "5 firm stays, 0 doubtful stays, 0 unmatched readings\n"
+        + "Decisions: 0 billed, 0 waived, 0 rejected, 1 corrected, 0 discarded\n"
+        + "Repeats: 1 set aside\n"
+    expect columns_of("week/firm.csv", ["plate", "entry_id", "exit_id"])[4] == "AB12CDE a c"
+    expect repeats_listed() == ["b a"]
+  })
+}
+
+test "correcting the kept reading as well, or billing the stay, spares the regular" with scenarios {
+  lines = regular_stays("AB12CDE", [1, 2, 3, 4]) + visitor_read_twice
+  row = each("correct a A812CDE", "bill a c A812CDE")
+  with_tool(() => {
+    write_file("decisions.csv", samples.decisions_csv("correct b A812CDE\n{row}"))
+    found = verdicts(lines, "--decisions decisions.csv --repeat-window 30s")
+    expect found.count(verdict => verdict == "firm AB12CDE") == 4
+  })
+}
+
+test "a car that turns round within the window can lose its second entry" with scenarios {
+  lines = """
+    a 1 07:00:00 entry AB12CDE 0.95
+    b 1 07:00:20 exit  AB12CDE 0.95
+    c 1 07:00:50 entry AB12CDE 0.80
+    d 1 17:00:00 exit  AB12CDE 0.95
+    """
+  with_tool(() => {
+    expect verdicts(lines, "--repeat-window 60s")[0]
+      == "1 firm stay, 0 doubtful stays, 1 unmatched reading\nRepeats: 1 set aside\n"
+    expect columns_of("week/firm.csv", ["fee", "entry_id", "exit_id"]) == ["0.00 a b"]
+    expect repeats_listed() == ["c a"] and columns_of("week/unmatched.csv", ["id"]) == ["d"]
+  })
+}
+
 test "a visit isn't billed twice when its kept readings are corrected" with scenarios {
   lines = """
     a 1 07:00:00 entry AB12CDE 0.80
@@ -924,6 +1042,28 @@ test "a plate that's padded with control characters is the same plate" with scen
       == ["2 firm stays, 0 doubtful stays, 4 unmatched readings\n", "firm AB12CDE", "firm AB12CDE"]
     expect columns_of("week/firm.csv", ["fee", "entry_id", "exit_id"]) == ["2.00 a b", "4.50 c d"]
     expect columns_of("week/unmatched.csv", ["plate"]) == ["", "", "", ""]
+  })
+}
+
+test "a padded correction is carried out, and a row of only padding is skipped" with scenarios {
+  seen = samples.readings_csv("a 1 07:00 entry AB12CDE 0.95\nb 1 17:00 exit - 0")
+  with_tool(() => {
+    write_file("readings.csv", seen + ",,,\u{0}\u{0},\n")
+    write_file("decisions.csv", samples.decisions_csv("correct b \u{0}AB12\u{1f}CDE\u{0}"))
+    expect run_command("{inputs} --decisions decisions.csv --out week") == CommandResult {
+      stdout: "1 firm stay, 0 doubtful stays, 0 unmatched readings\n"
+        + "Decisions: 0 billed, 0 waived, 0 rejected, 1 corrected, 0 discarded\n",
+    }
+
+    expect columns_of("week/firm.csv", ["plate", "fee", "entry_id", "exit_id"])
+      == ["AB12CDE 4.50 a b"]
+  })
+}
+
+test "a bill whose plate is only padding refuses the run" with scenarios {
+  with_tool(() => {
+    write_file("bills.csv", samples.decisions_csv("bill a b \u{0}\u{0}"))
+    expect_refusal("--decisions bills.csv", "bills.csv: line 2: plate is blank or missing")
   })
 }
 
