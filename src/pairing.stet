@@ -9,6 +9,7 @@ import ./plates
 import ./proposals
 import ./readings { Reading }
 import ./rulings { Rulings }
+import ./shown_plates
 import ./timeline { Pair, Timeline }
 
 // Two ways to pair the period are about equally good if their totals are at most this far apart.
@@ -255,7 +256,9 @@ pub fn pair_up(lot: Timeline, rules: Rules, ruled: Rulings = Rulings {}) -> Outc
     doubles_are_held(result, lot, ruled)
   }
 
-  claim every stay in result.stays { stay.plate == proposals.most_trusted_plate(lot, stay.pair) }
+  claim every stay in result.stays {
+    stay.plate == shown_plates.most_trusted_plate(lot, stay.pair)
+  }
 
   // Nobody is billed under a plate that neither gate read in full, with fair confidence.
   claim every stay in result.stays {
@@ -305,7 +308,10 @@ pub fn pair_up(lot: Timeline, rules: Rules, ruled: Rulings = Rulings {}) -> Outc
     stay.is_firm() or applies(stay.doubts[0], stay, outcome, lot, rules, ruled)
   }
 
-  prove every stay in outcome.stays { stay.plate == proposals.most_trusted_plate(lot, stay.pair) }
+  prove every stay in outcome.stays {
+    stay.plate == shown_plates.most_trusted_plate(lot, stay.pair)
+  }
+
   prove every at in 0..lot.readings.size {
     if outcome.unmatched.has(at) { not proposals.is_in_a_stay(chosen, ruled, at) }
   }

@@ -160,7 +160,7 @@ fn Model.is_seen_between(self, pair: Pair, chosen: [Candidate]) -> Bool {
 
 fn Model.times_read(self, plate: Str) -> Int { @all.count(reading => reading.plate == plate) }
 
-fn Model.support(self, index: Size) -> Int {
+fn Model.trust(self, index: Size) -> Int {
   plate = @all[index].plate
   if plate.contains("?") { return 0 }
   is_overshadowed = @all.any(other => {
@@ -173,12 +173,12 @@ fn Model.support(self, index: Size) -> Int {
 }
 
 // The end whose plate is billed, and then the other.
-fn Model.ends_by_support(self, pair: Pair) -> (Size, Size) {
-  is_entry_first = @support(pair.entry) >= @support(pair.exit)
+fn Model.ends_by_trust(self, pair: Pair) -> (Size, Size) {
+  is_entry_first = @trust(pair.entry) >= @trust(pair.exit)
   if is_entry_first { (pair.entry, pair.exit) } else { (pair.exit, pair.entry) }
 }
 
-fn Model.plate(self, pair: Pair) -> Str { @all[@ends_by_support(pair).0].plate }
+fn Model.plate(self, pair: Pair) -> Str { @all[@ends_by_trust(pair).0].plate }
 
 fn Model.plates(self, pair: Pair, shown: Str) -> List<Text> {
   as_read = [@all[pair.entry], @all[pair.exit]].map(end => end.replaced_plate else end.plate)
@@ -201,7 +201,7 @@ fn Model.may_be_one_visit(self, a: Pair, b: Pair, other: Str) -> Bool {
 fn Model.doubts(self, one: Candidate, chosen: [Candidate], rivals: [Candidate]) -> List<Doubt> {
   arrival = @all[one.pair.entry].time
   departure = @all[one.pair.exit].time
-  (billed, other) = @ends_by_support(one.pair)
+  (billed, other) = @ends_by_trust(one.pair)
   Doubt.all.filter(doubt => match doubt {
     :outage => @rules.outages.any(outage => {
       max(outage.start, arrival) <= min(outage.end else departure, departure)
@@ -210,8 +210,8 @@ fn Model.doubts(self, one: Candidate, chosen: [Candidate], rivals: [Candidate]) 
     :long_stay => departure - arrival > @rules.long_stay
     :seen_between => @is_seen_between(one.pair, chosen)
     :weak_match => one.score < 30
-    :unsure_plate => @support(billed) < 50
-      or (@all[billed].plate != @all[other].plate and @support(billed) - @support(other) < 15)
+    :unsure_plate => @trust(billed) < 50
+      or (@all[billed].plate != @all[other].plate and @trust(billed) - @trust(other) < 15)
       or (@all[billed].plate != @all[other].plate
         and not @all[other].plate.contains("?")
         and @all[other].confidence >= @all[billed].confidence + 15)
@@ -249,7 +249,7 @@ fn expect_as_modeled(all: [Reading], rules: Rules, ruled: [Ruling] = []) {
   expect outcome.rivals.sorted_by(one => (one.pair.entry, one.pair.exit)) == rivals
   for at, stay in outcome.stays {
     expect stay.doubts == model.doubts(chosen[at], chosen, rivals)
-    expect stay.plate == model.all[model.ends_by_support(stay.pair).0].plate
+    expect stay.plate == model.all[model.ends_by_trust(stay.pair).0].plate
   }
 }
 

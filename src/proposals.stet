@@ -3,59 +3,17 @@ import ./candidates { Candidate }
 import ./ledger { Doubt, Proposal }
 import ./overlaps { Parked }
 import ./plates
-import ./readings { Reading }
 import ./rulings { DecidedStay, Rulings }
+import ./shown_plates { is_plate_unsure, most_trusted_end, most_trusted_plate }
 import ./timeline { Pair, Timeline }
 
 // A stay that scores less than this isn't billed automatically.
 const firm_score = 30
 
-// These are in points of confidence, from 0 to 100.
-const least_confidence = 50  // For the plate that's billed.
-const least_lead = 15        // Over the other end's plate, if they differ.
-const overshadowed_cost = 40
-
-// A plate is overshadowed by a similar one that was read this many times as often.
-const overshadowing_ratio = 3
-
 // The exit's clock may be this far behind the entry's.
 const clock_lag = 5m
 
 // The spec functions spell out their numbers, so that a slip in a constant can't change them too.
-
-// How far a reading's plate can be trusted, in points of confidence.
-pub spec fn trust_in(lot: Timeline, reading: Size) -> Int {
-  plate = lot.plate_of[reading]
-  is_overshadowed = any near in lot.plates_near(plate) {
-    lot.plate_of.count_of(near.plate) >= 3 * lot.plate_of.count_of(plate)
-  }
-
-  if lot.readings[reading].plate.has('?') { return 0 }
-  if lot.readings[reading].is_corrected() { return 100 }
-  lot.readings[reading].confidence - if is_overshadowed { 40 } else { 0 }
-}
-
-pub spec fn most_trusted_end(lot: Timeline, pair: Pair) -> Size {
-  if trust_in(lot, pair.entry) >= trust_in(lot, pair.exit) { pair.entry } else { pair.exit }
-}
-
-pub spec fn most_trusted_plate(lot: Timeline, pair: Pair) -> Str {
-  lot.readings[most_trusted_end(lot, pair)].plate
-}
-
-pub spec fn is_plate_unsure(lot: Timeline, pair: Pair) -> Bool {
-  at_entry = trust_in(lot, pair.entry)
-  at_exit = trust_in(lot, pair.exit)
-  do_differ = lot.readings[pair.entry].plate != lot.readings[pair.exit].plate
-  shown = lot.readings[most_trusted_end(lot, pair)]
-  is_outread = any end in [pair.entry, pair.exit] {
-    lot.readings[end].plate != shown.plate
-      and not lot.readings[end].plate.has('?')
-      and lot.readings[end].confidence >= shown.confidence + 15
-  }
-
-  (at_entry < 50 and at_exit < 50) or (do_differ and -15 < at_entry - at_exit < 15) or is_outread
-}
 
 // Whether the reading is in a decided stay, or one that's neither weak nor long.
 pub spec fn is_in_sound_stay(
@@ -222,10 +180,10 @@ pub fn of(
     prove is_seen == applies(:seen_between, lot, chosen, ruled, long_stay, chosen[at])
     if is_seen { doubts.push(:seen_between) }
     if score < firm_score { doubts.push(:weak_match) }
-    (end, is_sure) = likeliest_end(lot, pair)
-    if not is_sure { doubts.push(:unsure_plate) }
+    shown = shown_plates.pick(lot, pair)
+    if not shown.is_sure { doubts.push(:unsure_plate) }
     if is_repeated[at] { doubts.push(:parked_twice) }
-    Proposal { pair, score, plate: lot.readings[end].plate, doubts }
+    Proposal { pair, score, plate: lot.readings[shown.reading].plate, doubts }
   })
 }
 
@@ -290,8 +248,9 @@ fn stays_parked_twice(lot: Timeline, chosen: [Candidate], ruled: Rulings) -> Lis
   claim result.size == chosen.size
   claim every at, one in chosen { result[at] == is_parked_twice(lot, chosen, ruled, one.pair) }
 
-  stays = chosen.map(one => Parked.of(lot, one.pair, lot.plate_of[likeliest_end(lot, one.pair).0]))
-    + ruled.stays.map(stay => stay.parked(lot))
+  stays = chosen.map(
+    one => Parked.of(lot, one.pair, lot.plate_of[shown_plates.pick(lot, one.pair).reading])
+  ) + ruled.stays.map(stay => stay.parked(lot))
   prove every at, one in chosen { stays[at] == as_parked(lot, one.pair) }
   prove every at, decided in ruled.stays {
     lot.numbers.get(decided.plate) is some(plate)
@@ -384,43 +343,4 @@ fn is_read_during(lot: Timeline, plate: Size, pair: Pair, counts: fn(Size) -> Bo
 
     is_inside and not pair.has(other) and counts(other)
   })
-}
-
-// Returns the reading whose plate is billed, and whether that's clear enough to do automatically.
-fn likeliest_end(lot: Timeline, pair: Pair) -> (Size, Bool) {
-  claim result.0 == most_trusted_end(lot, pair)
-  claim result.1 == not is_plate_unsure(lot, pair)
-
-  for_entry = support(lot, pair.entry)
-  for_exit = support(lot, pair.exit)
-  (end, other_end) = if for_entry >= for_exit {
-    (pair.entry, pair.exit)
-  } else {
-    (pair.exit, pair.entry)
-  }
-
-  shown = lot.readings[end]
-  other = lot.readings[other_end]
-  has_lead = (for_entry - for_exit).abs() >= least_lead and not outreads(other, shown)
-  (end, max(for_entry, for_exit) >= least_confidence and (shown.plate == other.plate or has_lead))
-}
-
-// A plate that was read this much better may be a visitor's, however like a regular's it is.
-fn outreads(reading: Reading, shown: Reading) -> Bool {
-  not reading.plate.has(plates.unread) and reading.confidence - shown.confidence >= least_lead
-}
-
-// Both gates can make the same mistake with a regular's plate, so agreeing isn't enough. A reviewer
-// has seen the photo, so a corrected plate counts in full however rare it is.
-fn support(lot: Timeline, reading: Size) -> Int {
-  claim result == trust_in(lot, reading)
-
-  if lot.readings[reading].plate.has(plates.unread) { return 0 }
-  if lot.readings[reading].is_corrected() { return lot.readings[reading].confidence }
-  plate = lot.plate_of[reading]
-  is_overshadowed = lot.plates_near(plate).any(near => {
-    lot.times_read(near.plate) >= overshadowing_ratio * lot.times_read(plate)
-  })
-
-  lot.readings[reading].confidence - if is_overshadowed { overshadowed_cost } else { 0 }
 }

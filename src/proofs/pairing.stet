@@ -66,7 +66,7 @@ proof fn doubles_are_held(outcome: Outcome, lot: Timeline, ruled: Rulings) {
   require ruled.are_on(lot), proposals.has_rising_entries(outcome.chosen())
   require every stay in outcome.stays {
     ledger.exit_follows_entry(lot.readings, stay.pair)
-      and stay.plate == proposals.most_trusted_plate(lot, stay.pair)
+      and stay.plate == shown_plates.most_trusted_plate(lot, stay.pair)
       and not (stay.is_firm()
         and proposals.is_parked_twice(lot, outcome.chosen(), ruled, stay.pair))
   }
@@ -91,7 +91,7 @@ proof fn doubles_are_held(outcome: Outcome, lot: Timeline, ruled: Rulings) {
 proof fn is_a_double_by_number(stay: Stay, shown: Str, other: Pair, lot: Timeline) {
   require ledger.exit_follows_entry(lot.readings, stay.pair)
   require ledger.exit_follows_entry(lot.readings, other)
-  require stay.plate == proposals.most_trusted_plate(lot, stay.pair)
+  require stay.plate == shown_plates.most_trusted_plate(lot, stay.pair)
   claim if is_double_of(stay, shown, other, lot) and lot.numbers.get(shown) is some(plate) {
     overlaps.are_doubles(
       proposals.as_parked(lot, stay.pair),

@@ -1,3 +1,6 @@
+import ./candidates { Candidate }
+import ./proposals
+import ./rulings { Rulings }
 import ./samples { timeline_of }
 
 // The plate of a stay whose ends were read so, as "PLATE CONFIDENCE". REG1ONE is a regular.
@@ -8,7 +11,7 @@ fn billed(at_entry: Str, at_exit: Str) -> Text {
   }
 
   stay = Candidate { pair: Pair { entry: 0, exit: 1 }, score: 60 }
-  proposal = of(timeline_of(lines), [stay], Rulings {}, 16h)[0]
+  proposal = proposals.of(timeline_of(lines), [stay], Rulings {}, 16h)[0]
   if proposal.doubts.has(:unsure_plate) { "perhaps {proposal.plate}" } else { proposal.plate }
 }
 
