@@ -125,26 +125,26 @@ pub spec fn are_doubles(a: Parked, b: Parked, lot: Timeline) -> Bool {
       or is_like_any(lot, a.at_exit, b))
 }
 
-pub spec fn may_be_one_visit(a: Parked, b: Parked, lot: Timeline) -> Bool {
-  overlap(a, b) or are_doubles(a, b, lot)
+// Whether the stay at `at` overlaps another, or has a double.
+pub spec fn is_parked_twice(stays: [Parked], at: Size, lot: Timeline) -> Bool {
+  any other in 0..stays.size {
+    other != at and (overlap(stays[at], stays[other]) or are_doubles(stays[at], stays[other], lot))
+  }
 }
 
-// Returns whether each stay overlaps another, or has a double. They may be in any order.
-pub fn find_repeats(stays: [Parked], lot: Timeline) -> List<Bool> {
+// The stays may be in any order.
+pub fn find_parked_twice(stays: [Parked], lot: Timeline) -> List<Bool> {
   proved require every stay in stays { stay.start < stay.end and is_on(stay, lot) }
   claim result.size == stays.size
-  claim every at, stay in stays {
-    result[at]
-      == any other in 0..stays.size { other != at and may_be_one_visit(stay, stays[other], lot) }
-  }
+  claim every at in 0..stays.size { result[at] == is_parked_twice(stays, at, lot) }
 
   order = in_order_of_start(stays)
   sorted = order.map(at => stays[at])
   is_overlapped = find(sorted)
   is_double = find_doubles(sorted, lot)
-  var is_repeated = List.filled(stays.size, false)
-  for place, at in order { is_repeated[at] = is_overlapped[place] or is_double[place] }
-  is_repeated
+  var is_twice = List.filled(stays.size, false)
+  for place, at in order { is_twice[at] = is_overlapped[place] or is_double[place] }
+  is_twice
 }
 
 fn in_order_of_start(stays: [Parked]) -> List<Size> {

@@ -8,6 +8,7 @@ import ./overlaps
 import ./plates
 import ./proposals
 import ./readings { Reading }
+import ./roster
 import ./rulings { Rulings }
 import ./shown_plates
 import ./timeline { Pair, Timeline }
@@ -43,16 +44,18 @@ spec fn as_candidate(stay: Stay) -> Candidate { Candidate { pair: stay.pair, sco
 
 spec fn Outcome.chosen(self) -> [Candidate] { @stays.map(stay => as_candidate(stay)) }
 
+// Whether there's reason for this doubt about the stay at `at`.
 spec fn applies(
   doubt: Doubt,
-  stay: Stay,
+  at: Size,
   outcome: Outcome,
   lot: Timeline,
   rules: Rules,
   ruled: Rulings,
 ) -> Bool {
-  ledger.applies(doubt, lot.readings, stay.pair, outcome.rivals.map(rival => rival.pair), rules)
-    or proposals.applies(doubt, lot, outcome.chosen(), ruled, rules.long_stay, as_candidate(stay))
+  rivals = outcome.rivals.map(rival => rival.pair)
+  ledger.applies(doubt, lot.readings, outcome.stays[at].pair, rivals, rules)
+    or proposals.applies(doubt, lot, outcome.chosen(), ruled, rules.long_stay, at)
 }
 
 spec fn is_well_read(plate: Str, reading: Reading) -> Bool {
@@ -176,14 +179,14 @@ pub fn pair_up(lot: Timeline, rules: Rules, ruled: Rulings = Rulings {}) -> Outc
   }
 
   // A stay lists just the doubts that apply to it, and is firm if none does.
-  claim every stay in result.stays {
+  claim every at, stay in result.stays {
     every doubt: Doubt {
-      stay.doubts.has(doubt) == applies(doubt, stay, result, lot, rules, ruled)
+      stay.doubts.has(doubt) == applies(doubt, at, result, lot, rules, ruled)
     }
   }
 
-  claim every stay in result.stays {
-    stay.is_firm() == every doubt: Doubt { not applies(doubt, stay, result, lot, rules, ruled) }
+  claim every at, stay in result.stays {
+    stay.is_firm() == every doubt: Doubt { not applies(doubt, at, result, lot, rules, ruled) }
   }
 
   // However high the limit on long stays is, no bill covers a time when its plate passed a gate,
@@ -298,14 +301,14 @@ pub fn pair_up(lot: Timeline, rules: Rules, ruled: Rulings = Rulings {}) -> Outc
   outcome = Outcome { stays: settled.stays, rivals, unmatched: settled.unmatched }
   prove outcome.chosen() == chosen
   prove every at, stay in outcome.stays { as_candidate(stay) == chosen[at] }
-  prove every stay in outcome.stays {
+  prove every at, stay in outcome.stays {
     every doubt: Doubt {
-      stay.doubts.has(doubt) == applies(doubt, stay, outcome, lot, rules, ruled)
+      stay.doubts.has(doubt) == applies(doubt, at, outcome, lot, rules, ruled)
     }
   }
 
-  prove every stay in outcome.stays {
-    stay.is_firm() or applies(stay.doubts[0], stay, outcome, lot, rules, ruled)
+  prove every at, stay in outcome.stays {
+    stay.is_firm() or applies(stay.doubts[0], at, outcome, lot, rules, ruled)
   }
 
   prove every stay in outcome.stays {
@@ -319,9 +322,15 @@ pub fn pair_up(lot: Timeline, rules: Rules, ruled: Rulings = Rulings {}) -> Outc
   outcome
 }
 
+spec fn has_rising_entries(chosen: [Candidate]) -> Bool {
+  every at, one in chosen {
+    every earlier in 0..at { chosen[earlier].pair.entry < one.pair.entry }
+  }
+}
+
 // Returns the best way to pair the period, and its rivals.
 fn choose(reading_count: Size, possible: [Candidate]) -> (List<Candidate>, List<Candidate>) {
-  claim if candidates.is_in_entry_order(possible) { proposals.has_rising_entries(result.0) }
+  claim if candidates.is_in_entry_order(possible) { has_rising_entries(result.0) }
   claim is_pairing(result.0, possible) and every rival in result.1 { possible.has(rival) }
   claim every other: List<Candidate> {
     if is_pairing(other, possible) { total(other) <= total(result.0) }

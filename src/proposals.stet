@@ -3,8 +3,9 @@ import ./candidates { Candidate }
 import ./ledger { Doubt, Proposal }
 import ./overlaps { Parked }
 import ./plates
-import ./rulings { DecidedStay, Rulings }
-import ./shown_plates { is_plate_unsure, most_trusted_end, most_trusted_plate }
+import ./roster { RosterStay }
+import ./rulings { Rulings }
+import ./shown_plates { is_plate_unsure, most_trusted_plate }
 import ./timeline { Pair, Timeline }
 
 // A stay that scores less than this isn't billed automatically.
@@ -79,46 +80,8 @@ pub spec fn may_be_same_car(
     }
 }
 
-pub spec fn is_overlapping(lot: Timeline, pair: Pair, other: Pair) -> Bool {
-  most_trusted_plate(lot, other) == most_trusted_plate(lot, pair)
-    and lot.readings[other.entry].time < lot.readings[pair.exit].time
-    and lot.readings[pair.entry].time < lot.readings[other.exit].time
-}
-
-pub spec fn as_parked(lot: Timeline, pair: Pair) -> Parked {
-  overlaps.as_parked(lot, pair, lot.plate_of[most_trusted_end(lot, pair)])
-}
-
-pub spec fn is_double(lot: Timeline, pair: Pair, other: Pair) -> Bool {
-  overlaps.are_doubles(as_parked(lot, pair), as_parked(lot, other), lot)
-}
-
-// Whether the decided stay, which shows the plate in its row, overlaps this one or is its double.
-pub spec fn is_repeated_by(lot: Timeline, pair: Pair, decided: DecidedStay) -> Bool {
-  lot.numbers.get(decided.plate) is some(plate)
-    and overlaps.may_be_one_visit(
-      as_parked(lot, pair),
-      overlaps.as_parked(lot, decided.pair, plate),
-      lot,
-    )
-}
-
-pub spec fn is_parked_twice(
-  lot: Timeline,
-  chosen: [Candidate],
-  ruled: Rulings,
-  pair: Pair,
-) -> Bool {
-  (any decided in ruled.stays { is_repeated_by(lot, pair, decided) }) or any other in chosen {
-    other.pair != pair
-      and (is_overlapping(lot, pair, other.pair) or is_double(lot, pair, other.pair))
-  }
-}
-
-pub spec fn has_rising_entries(chosen: [Candidate]) -> Bool {
-  every at, one in chosen {
-    every earlier in 0..at { chosen[earlier].pair.entry < one.pair.entry }
-  }
+pub spec fn all_parked(lot: Timeline, stays: [RosterStay]) -> [Parked] {
+  stays.map(stay => overlaps.as_parked(lot, stay.pair, stay.plate))
 }
 
 // Whether this is one of the four doubts that are found here, and there's reason for it.
@@ -128,8 +91,10 @@ pub spec fn applies(
   chosen: [Candidate],
   ruled: Rulings,
   long_stay: Duration,
-  one: Candidate,
+  at: Size,
 ) -> Bool {
+  one = chosen[at]
+  stays = roster.every_stay(lot, chosen, ruled)
   match doubt {
     :seen_between => any reading in 0..lot.readings.size {
       is_during(lot, reading, one.pair)
@@ -138,7 +103,7 @@ pub spec fn applies(
     }
     :weak_match => one.score < 30
     :unsure_plate => is_plate_unsure(lot, one.pair)
-    :parked_twice => is_parked_twice(lot, chosen, ruled, one.pair)
+    :parked_twice => overlaps.is_parked_twice(all_parked(lot, stays), at, lot)
     :outage | :close_rival | :long_stay => false
   }
 }
@@ -150,7 +115,7 @@ pub fn of(
   long_stay: Duration,
 ) -> List<Proposal> {
   proved require every one in chosen { ledger.exit_follows_entry(lot.readings, one.pair) }
-  proved require has_rising_entries(chosen), ruled.are_on(lot)
+  proved require ruled.are_on(lot)
   claim result.size == chosen.size
   claim every at, proposal in result {
     proposal.pair == chosen[at].pair
@@ -160,14 +125,16 @@ pub fn of(
 
   claim every at, proposal in result {
     every doubt: Doubt {
-      proposal.doubts.has(doubt) == applies(doubt, lot, chosen, ruled, long_stay, chosen[at])
+      proposal.doubts.has(doubt) == applies(doubt, lot, chosen, ruled, long_stay, at)
     }
   }
 
   is_explained = explained_readings(lot, chosen, ruled, long_stay)
   is_matched = matched_readings(lot, chosen, ruled)
   known_cars = plates_with_own_stays(lot, chosen, ruled, long_stay)
-  is_repeated = stays_parked_twice(lot, chosen, ruled)
+  stays = roster.of(lot, chosen, ruled)
+  is_parked_twice =
+    overlaps.find_parked_twice(stays.map(stay => Parked.of(lot, stay.pair, stay.plate)), lot)
   List.filled_by(chosen.size, at => {
     Candidate { pair, score } = chosen[at]
     var doubts = List<Doubt>()
@@ -177,12 +144,12 @@ pub fn of(
     })
 
     // Without this step, the search for the proof only just succeeds.
-    prove is_seen == applies(:seen_between, lot, chosen, ruled, long_stay, chosen[at])
+    prove is_seen == applies(:seen_between, lot, chosen, ruled, long_stay, at)
     if is_seen { doubts.push(:seen_between) }
     if score < firm_score { doubts.push(:weak_match) }
     shown = shown_plates.pick(lot, pair)
     if not shown.is_sure { doubts.push(:unsure_plate) }
-    if is_repeated[at] { doubts.push(:parked_twice) }
+    if is_parked_twice[at] { doubts.push(:parked_twice) }
     Proposal { pair, score, plate: lot.readings[shown.reading].plate, doubts }
   })
 }
@@ -240,24 +207,6 @@ fn decided_readings(lot: Timeline, ruled: Rulings) -> List<Bool> {
   }
 
   is_decided
-}
-
-fn stays_parked_twice(lot: Timeline, chosen: [Candidate], ruled: Rulings) -> List<Bool> {
-  proved require every one in chosen { ledger.exit_follows_entry(lot.readings, one.pair) }
-  proved require has_rising_entries(chosen), ruled.are_on(lot)
-  claim result.size == chosen.size
-  claim every at, one in chosen { result[at] == is_parked_twice(lot, chosen, ruled, one.pair) }
-
-  stays = chosen.map(
-    one => Parked.of(lot, one.pair, lot.plate_of[shown_plates.pick(lot, one.pair).reading])
-  ) + ruled.stays.map(stay => stay.parked(lot))
-  prove every at, one in chosen { stays[at] == as_parked(lot, one.pair) }
-  prove every at, decided in ruled.stays {
-    lot.numbers.get(decided.plate) is some(plate)
-      and stays[chosen.size + at] == overlaps.as_parked(lot, decided.pair, plate)
-  }
-
-  overlaps.find_repeats(stays, lot)[..chosen.size]
 }
 
 // Only a stay that's reported counts, since any two misreads that are alike could be paired.

@@ -63,12 +63,16 @@ proof fn own_stays_are_reported(outcome: Outcome, lot: Timeline, rules: Rules, r
 }
 
 proof fn doubles_are_held(outcome: Outcome, lot: Timeline, ruled: Rulings) {
-  require ruled.are_on(lot), proposals.has_rising_entries(outcome.chosen())
+  require ruled.are_on(lot)
   require every stay in outcome.stays {
     ledger.exit_follows_entry(lot.readings, stay.pair)
       and stay.plate == shown_plates.most_trusted_plate(lot, stay.pair)
-      and not (stay.is_firm()
-        and proposals.is_parked_twice(lot, outcome.chosen(), ruled, stay.pair))
+  }
+
+  spec parked = proposals.all_parked(lot, roster.every_stay(lot, outcome.chosen(), ruled))
+
+  require every at, stay in outcome.stays {
+    not (stay.is_firm() and overlaps.is_parked_twice(parked, at, lot))
   }
 
   claim every at, stay in outcome.stays {
@@ -94,7 +98,11 @@ proof fn is_a_double_by_number(stay: Stay, shown: Str, other: Pair, lot: Timelin
   require stay.plate == shown_plates.most_trusted_plate(lot, stay.pair)
   claim if is_double_of(stay, shown, other, lot) and lot.numbers.get(shown) is some(plate) {
     overlaps.are_doubles(
-      proposals.as_parked(lot, stay.pair),
+      overlaps.as_parked(
+        lot,
+        stay.pair,
+        lot.plate_of[shown_plates.most_trusted_end(lot, stay.pair)],
+      ),
       overlaps.as_parked(lot, other, plate),
       lot,
     )
