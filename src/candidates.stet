@@ -9,11 +9,16 @@ import ./timeline { Pair, Timeline }
 // A pairing with nothing against it beats leaving both readings unmatched by this much.
 const full_score = 60
 
+// A stay that scores less than this isn't billed automatically.
+const firm_score = 30
+
 // Two readings in the same direction within this time may be one passage that was read twice.
 const repeat_window = 1h
 const repeat_cost = 3
 
 pub data Candidate { pair: Pair, score: Int }
+
+pub fn Candidate.is_weak(self) -> Bool { @score < firm_score }
 
 pub spec fn is_in_entry_order(all: [Candidate]) -> Bool {
   every at, one in all {

@@ -1,4 +1,4 @@
-// Finds the stays that would have one car parked twice at once, without comparing every two.
+// Finds the stays that overlap, and those that are doubles, without comparing every two.
 import ./timeline { Pair, Timeline }
 
 // Two readings at one gate within this time may be of one car.
@@ -46,7 +46,7 @@ pub spec fn as_parked(lot: Timeline, pair: Pair, plate: Size) -> Parked {
   }
 }
 
-spec fn overlap(a: Parked, b: Parked) -> Bool {
+pub spec fn overlap(a: Parked, b: Parked) -> Bool {
   a.plate == b.plate and a.start < b.end and b.start < a.end
 }
 
@@ -108,7 +108,7 @@ spec fn is_like_any(lot: Timeline, plate: Size, stay: Parked) -> Bool {
       or is_alike(lot, plate, stay.at_exit))
 }
 
-spec fn is_on(stay: Parked, lot: Timeline) -> Bool {
+pub spec fn is_on(stay: Parked, lot: Timeline) -> Bool {
   max(stay.plate, max(stay.at_entry, stay.at_exit)) < lot.numbers.size
 }
 
@@ -125,42 +125,9 @@ pub spec fn are_doubles(a: Parked, b: Parked, lot: Timeline) -> Bool {
       or is_like_any(lot, a.at_exit, b))
 }
 
-// Whether the stay at `at` overlaps another, or has a double.
-pub spec fn is_parked_twice(stays: [Parked], at: Size, lot: Timeline) -> Bool {
-  any other in 0..stays.size {
-    other != at and (overlap(stays[at], stays[other]) or are_doubles(stays[at], stays[other], lot))
-  }
-}
-
-// The stays may be in any order.
-pub fn find_parked_twice(stays: [Parked], lot: Timeline) -> List<Bool> {
-  proved require every stay in stays { stay.start < stay.end and is_on(stay, lot) }
-  claim result.size == stays.size
-  claim every at in 0..stays.size { result[at] == is_parked_twice(stays, at, lot) }
-
-  order = in_order_of_start(stays)
-  sorted = order.map(at => stays[at])
-  is_overlapped = find(sorted)
-  is_double = find_doubles(sorted, lot)
-  var is_twice = List.filled(stays.size, false)
-  for place, at in order { is_twice[at] = is_overlapped[place] or is_double[place] }
-  is_twice
-}
-
-fn in_order_of_start(stays: [Parked]) -> List<Size> {
-  claim every at: Size { result.has(at) == (at < stays.size) }
-  claim every place, at in result {
-    every earlier in 0..place {
-      result[earlier] != at and stays[result[earlier]].start <= stays[at].start
-    }
-  }
-
-  List.filled_by(stays.size, at => Size(at)).sorted_by(at => stays[at].start)
-}
-
 // Returns whether each stay has a double: another that passed both gates along with it, and has one
 // of its plates or a similar one.
-fn find_doubles(stays: [Parked], lot: Timeline) -> List<Bool> {
+pub fn find_doubles(stays: [Parked], lot: Timeline) -> List<Bool> {
   proved require every at, stay in stays {
     is_on(stay, lot) and every earlier in 0..at { stays[earlier].start <= stay.start }
   }

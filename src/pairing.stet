@@ -5,12 +5,14 @@ import ./candidates { Candidate }
 import ./ledger { Doubt, Rules, Stay }
 import ./matching { Link }
 import ./overlaps
+import ./parked_twice
 import ./plates
 import ./proposals
 import ./readings { Reading }
 import ./roster
 import ./rulings { Rulings }
 import ./shown_plates
+import ./sightings
 import ./timeline { Pair, Timeline }
 
 // Two ways to pair the period are about equally good if their totals are at most this far apart.
@@ -54,8 +56,9 @@ spec fn applies(
   ruled: Rulings,
 ) -> Bool {
   rivals = outcome.rivals.map(rival => rival.pair)
+  stays = roster.every_stay(lot, outcome.chosen(), ruled, rules.long_stay)
   ledger.applies(doubt, lot.readings, outcome.stays[at].pair, rivals, rules)
-    or proposals.applies(doubt, lot, outcome.chosen(), ruled, rules.long_stay, at)
+    or proposals.applies(doubt, lot, stays, at, outcome.stays[at].score)
 }
 
 spec fn is_well_read(plate: Str, reading: Reading) -> Bool {
@@ -248,7 +251,7 @@ pub fn pair_up(lot: Timeline, rules: Rules, ruled: Rulings = Rulings {}) -> Outc
       if stay.is_firm() and other_at != at { not is_double_of(stay, other.plate, other.pair, lot) }
     }
   } by {
-    doubles_are_held(result, lot, ruled)
+    doubles_are_held(result, lot, rules, ruled)
   }
 
   claim every stay in result.stays {
@@ -256,7 +259,7 @@ pub fn pair_up(lot: Timeline, rules: Rules, ruled: Rulings = Rulings {}) -> Outc
       if stay.is_firm() { not is_double_of(stay, decided.plate, decided.pair, lot) }
     }
   } by {
-    doubles_are_held(result, lot, ruled)
+    doubles_are_held(result, lot, rules, ruled)
   }
 
   claim every stay in result.stays {
@@ -315,8 +318,9 @@ pub fn pair_up(lot: Timeline, rules: Rules, ruled: Rulings = Rulings {}) -> Outc
     stay.plate == shown_plates.most_trusted_plate(lot, stay.pair)
   }
 
+  spec all_stays = roster.every_stay(lot, chosen, ruled, rules.long_stay)
   prove every at in 0..lot.readings.size {
-    if outcome.unmatched.has(at) { not proposals.is_in_a_stay(chosen, ruled, at) }
+    if outcome.unmatched.has(at) { not sightings.is_in_a_stay(all_stays, at) }
   }
 
   outcome

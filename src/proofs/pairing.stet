@@ -55,24 +55,27 @@ proof fn own_stays_are_reported(outcome: Outcome, lot: Timeline, rules: Rules, r
       and stay.doubts.has(:long_stay) == (lot.length(stay.pair) > rules.long_stay)
   }
 
+  require ruled.are_on(lot)
+
+  spec all_stays = roster.every_stay(lot, outcome.chosen(), ruled, rules.long_stay)
   claim every at, reading in lot.readings {
-    if proposals.has_own_stay(lot, outcome.chosen(), ruled, rules.long_stay, lot.plate_of[at]) {
+    if sightings.has_own_stay(all_stays, lot.plate_of[at]) {
       has_visited(reading.plate, outcome, lot, ruled)
     }
   }
 }
 
-proof fn doubles_are_held(outcome: Outcome, lot: Timeline, ruled: Rulings) {
+proof fn doubles_are_held(outcome: Outcome, lot: Timeline, rules: Rules, ruled: Rulings) {
   require ruled.are_on(lot)
   require every stay in outcome.stays {
     ledger.exit_follows_entry(lot.readings, stay.pair)
       and stay.plate == shown_plates.most_trusted_plate(lot, stay.pair)
   }
 
-  spec parked = proposals.all_parked(lot, roster.every_stay(lot, outcome.chosen(), ruled))
+  spec all_stays = roster.every_stay(lot, outcome.chosen(), ruled, rules.long_stay)
 
   require every at, stay in outcome.stays {
-    not (stay.is_firm() and overlaps.is_parked_twice(parked, at, lot))
+    not (stay.is_firm() and parked_twice.is_parked_twice(lot, all_stays, at))
   }
 
   claim every at, stay in outcome.stays {
