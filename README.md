@@ -161,7 +161,7 @@ A possible stay starts with 60 points, and loses:
   for half if a gate had no confidence, and up to one and a half if both were sure.
 - up to 10 for each reading's lack of confidence.
 - up to 20 for a length that's rare among this period's clear stays, or 25 and more for a long stay.
-- 15 to 45 for each reading of its plate in the middle of it, or 3 if that may be a repeated read.
+- 15 to 45 for each reading of its plate in the middle of it, or 3 if that may be a reread.
 
 The program chooses the stays with the highest total. A pairing is a rival if the whole period could
 be paired around it for at most 10 points less. The weights are set by hand, and have been tried

@@ -12,9 +12,10 @@ const full_score = 60
 // A stay that scores less than this isn't billed automatically.
 const firm_score = 30
 
-// Two readings in the same direction within this time may be one passage that was read twice.
-const repeat_window = 1h
-const repeat_cost = 3
+// A reading this close to a stay's end, in the same direction, may be a reread of a car that was
+// waiting at the gate. It has nothing to do with --repeat-window, whose repeats are gone by now.
+const max_reread_gap = 1h
+const reread_cost = 3
 
 pub data Candidate { pair: Pair, score: Int }
 
@@ -91,10 +92,10 @@ fn score_after_interruptions(lot: Timeline, pair: Pair) -> Int? {
   score
 }
 
-// Unless it's a repeat, the reading would have to be another car's, misread.
+// Unless it's a reread, the reading would have to be another car's, misread.
 fn interruption_cost(lot: Timeline, other: Size, pair: Pair) -> Int {
   reading = lot.readings[other]
   same_way = lot.readings[if reading.direction == :entry { pair.entry } else { pair.exit }]
-  if (reading.time - same_way.time).abs() <= repeat_window { return repeat_cost }
+  if (reading.time - same_way.time).abs() <= max_reread_gap { return reread_cost }
   15 + reading.confidence * 30 / 100
 }

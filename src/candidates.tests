@@ -30,14 +30,14 @@ test "an overnight stay scores less" {
   expect scores([arrival, "b 2 16:00 exit AB12CDE 1"]) == ["a-b 32"]
 }
 
-test "a reading in the middle of a stay counts against it, but a repeat hardly does" {
+test "a reading in the middle of a stay counts against it, but a reread hardly does" {
   departure = "c 1 17:00 exit AB12CDE 1"
   expect scores([arrival, "b 1 12:00 entry AB12CDE 1", departure]) == ["a-c 15", "b-c 60"]
   expect scores([arrival, "b 1 08:01 entry AB12CDE 1", departure]) == ["a-c 57", "b-c 60"]
   expect scores([arrival, "b 1 16:59 exit AB12CDE 1", departure]) == ["a-b 60", "a-c 57"]
 }
 
-test "a reading may be a repeat for an hour, and no longer" {
+test "a reading may be a reread for an hour, and no longer" {
   departure = "c 1 17:00 exit AB12CDE 1"
   expect scores([arrival, "b 1 09:00 entry AB12CDE 1", departure]) == ["a-c 57", "b-c 60"]
   expect scores([arrival, "b 1 09:01 entry AB12CDE 1", departure]) == ["a-c 15", "b-c 60"]

@@ -86,7 +86,7 @@ pub fn check(decided: [Decision], all: [Reading]) {
     for question in questions {
       if answered_at.get(question) is some(earlier) {
         prove clash(decision.action, decided[earlier].action)
-        fail decision.refusal("{as_repeat(question)} on {decided[earlier].location()}")
+        fail decision.refusal("{already_answered(question)} on {decided[earlier].location()}")
       }
     }
 
@@ -148,7 +148,7 @@ fn place_of(id: Str, decision: Decision, places: Map<Text, Size>) -> Size {
   places.get(id) else fail decision.refusal("no reading has the id {id}")
 }
 
-fn as_repeat(question: Question) -> Text {
+fn already_answered(question: Question) -> Text {
   match question {
     :place(id) => "{id} was already billed, waived or discarded"
     :plate(id) => "{id} was already corrected"

@@ -19,13 +19,13 @@ import ./tariff
 import ./timeline { Timeline }
 
 // All that's ever written is a report that's true to what `pair_up` and the reviewers decided.
-claim before save(_, saved, reviewed, repeated) {
+claim before save(_, saved, reviewed, repeat_report) {
   any pairing.pair_up(lot, _, ruled) returned outcome {
     saved.is_true_to(lot, outcome) and any amendments.apply(_, decided) returned amended {
       (any passages.set_aside(given, window, _) returned sifted {
         given == amended.kept
           and lot.readings == sifted.kept
-          and if repeated is some(file) {
+          and if repeat_report is some(file) {
             window is not none and file.is_true_to(sifted.repeats)
           } else {
             window is none
@@ -178,7 +178,7 @@ fn load_decisions(files: [cli.File]) -> List<Decision> {
 
 // The folder appears whole or not at all, so one run's bills are never beside another's review
 // list. It replaces nothing, so an input or a reviewer's notes can't be lost.
-fn save(folder: cli.File, files: Report, reviewed: DecisionReport?, repeated: RepeatReport?) {
+fn save(folder: cli.File, files: Report, reviewed: DecisionReport?, repeat_report: RepeatReport?) {
   options = system.TreeOptions {
     max_total_bytes: Size.largest(),
     mode: 0o666,
@@ -194,7 +194,7 @@ fn save(folder: cli.File, files: Report, reviewed: DecisionReport?, repeated: Re
       tree.add_file("discarded.csv", fill: add => add(more.discarded.text))
     }
 
-    if repeated is some(more) {
+    if repeat_report is some(more) {
       tree.add_file("repeats.csv", fill: add => add(more.repeats.text))
     }
   }) catch e {
@@ -226,12 +226,12 @@ fn run(options: Options) {
     none
   }
 
-  repeated = if options.repeat_window is none { none } else { report.of_repeats(repeats) }
+  repeat_report = if options.repeat_window is none { none } else { report.of_repeats(repeats) }
 
-  save(options.out, files, reviewed, repeated)
+  save(options.out, files, reviewed, repeat_report)
   Console.print(files.summary)
   if reviewed is some(more) { Console.print(more.summary) }
-  if repeated is some(more) { Console.print(more.summary) }
+  if repeat_report is some(more) { Console.print(more.summary) }
 }
 
 fn report_error(exit_code: u8, message: Str) -> u8 {

@@ -388,8 +388,8 @@ test "unmatched.csv is handed back with corrections, beside a second file" with 
       "photos.csv",
       photos.replace("17:00:00Z,", "17:00:00Z,AB12 CDE").replace("W??????", "WX77YHT"),
     )
-    write_file("repeats.csv", "decision,id\ndiscard,d\n")
-    options = "--outages outages.csv --decisions photos.csv --decisions repeats.csv"
+    write_file("discards.csv", "decision,id\ndiscard,d\n")
+    options = "--outages outages.csv --decisions photos.csv --decisions discards.csv"
     expect verdicts(lines, options) == [
       "2 firm stays, 1 doubtful stay, 1 unmatched reading\n"
         + "Decisions: 0 billed, 0 waived, 0 rejected, 2 corrected, 1 discarded\n",

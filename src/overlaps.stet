@@ -22,7 +22,7 @@ pub fn Parked.of(lot: Timeline, pair: Pair, plate: Size) -> Parked {
   }
 }
 
-// Its plates, without repeats.
+// Its plates, each once.
 fn Parked.plates(self) -> List<Size> {
   claim every plate: Size { result.has(plate) == has_plate(self, plate) }
 

@@ -8,7 +8,7 @@ pub type Percent = Int where 0 <= it <= 100
 pub data Reading {
   id: Text,
   time: Moment,
-  time_text: Text,  // The operator's own spelling, which the reports repeat.
+  time_text: Text,  // The operator's own spelling, which the reports keep.
   direction: Direction,
   plate: Text,  // Normalized. It's empty if the gate saw a car but no plate.
   confidence: Percent,

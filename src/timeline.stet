@@ -148,7 +148,7 @@ pub fn Timeline.plates_near(self, plate: Size) -> [Near] { @near[plate] }
 // The plates that could be what a gate made out of this one.
 pub fn Timeline.plates_fitting(self, plate: Size) -> [Size] { @fitting[plate] }
 
-// The plates that were read at the two ends, without repeats.
+// The plates that were read at the two ends, each once.
 pub fn Timeline.plates(self, pair: Pair) -> List<Size> {
   at_entry = @plate_of[pair.entry]
   at_exit = @plate_of[pair.exit]
