@@ -105,7 +105,7 @@ in `Repeats: 1 set aside`. If a reviewer discards a kept reading, its repeats ar
 discard those too to be rid of the whole passage.
 
 ## A round of review
-Reviewers settle review.csv and unmatched.csv from the gates' photos. They can add a `decision`
+Reviewers check review.csv and unmatched.csv from the gates' photos. They can add a `decision`
 column to either file and hand it straight back, or write a file like example/decisions.csv:
 
     decision,entry_id,exit_id,id,plate

@@ -10,7 +10,7 @@ spec fn has_unique_ids(all: [Reading]) -> Bool {
 
 spec fn is_possible(action: Action, all: [Reading]) -> Bool {
   match action {
-    :settle(_, ids, _) | :reject(ids) => any entry in all {
+    :bill_or_waive(_, ids, _) | :reject(ids) => any entry in all {
       entry.id == ids.entry and entry.direction == :entry and any exit in all {
         exit.id == ids.exit and exit.direction == :exit and entry.time < exit.time
       }
@@ -27,7 +27,7 @@ fn questions_answered(action: Action) -> List<Question> {
   claim every question: Question { result.has(question) == answers(action, question) }
 
   match action {
-    :settle(_, ids, _) => [:pair(ids), :place(ids.entry), :place(ids.exit)]
+    :bill_or_waive(_, ids, _) => [:pair(ids), :place(ids.entry), :place(ids.exit)]
     :reject(ids) => [:pair(ids)]
     :correct(id, _) => [:plate(id)]
     :discard(id) => [:place(id)]
@@ -35,14 +35,14 @@ fn questions_answered(action: Action) -> List<Question> {
 }
 
 spec fn takes(action: Action, id: Str) -> Bool {
-  (action is :settle(_, ids, _) and (ids.entry == id or ids.exit == id))
+  (action is :bill_or_waive(_, ids, _) and (ids.entry == id or ids.exit == id))
     or (action is :discard(discarded) and discarded == id)
 }
 
 spec fn clash(a: Action, b: Action) -> Bool {
   match a {
-    :settle(_, ids, _) => takes(b, ids.entry) or takes(b, ids.exit) or b == :reject(ids)
-    :reject(ids) => b == a or (b is :settle(_, other, _) and other == ids)
+    :bill_or_waive(_, ids, _) => takes(b, ids.entry) or takes(b, ids.exit) or b == :reject(ids)
+    :reject(ids) => b == a or (b is :bill_or_waive(_, other, _) and other == ids)
     :correct(id, _) => b is :correct(other, _) and other == id
     :discard(id) => takes(b, id)
   }
@@ -99,7 +99,7 @@ spec fn answers(action: Action, question: Question) -> Bool {
   match question {
     :place(id) => takes(action, id)
     :plate(id) => action is :correct(corrected, _) and corrected == id
-    :pair(ids) => action == :reject(ids) or (action is :settle(_, settled, _) and settled == ids)
+    :pair(ids) => action == :reject(ids) or (action is :bill_or_waive(_, other, _) and other == ids)
   }
 }
 
@@ -111,7 +111,7 @@ proof fn clashes_are_shared_questions(a: Action, b: Action) {
   claim clash(a, b) == share_a_question(a, b)
 
   match a {
-    :settle(_, ids, _) => {
+    :bill_or_waive(_, ids, _) => {
       prove answers(a, :pair(ids))
         and answers(a, :place(ids.entry))
         and answers(a, :place(ids.exit))
@@ -132,7 +132,7 @@ fn check_ids(decision: Decision, all: [Reading], places: Map<Text, Size>) {
   claim if has_unique_ids(all) and is_possible(decision.action, all) { succeeds }
 
   match decision.action {
-    :settle(_, ids, _) | :reject(ids) => {
+    :bill_or_waive(_, ids, _) | :reject(ids) => {
       entry = all[place_of(ids.entry, decision, places)]
       exit = all[place_of(ids.exit, decision, places)]
       if entry.direction != :entry { fail decision.refusal("{ids.entry} isn't an entry") }

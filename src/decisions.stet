@@ -9,7 +9,7 @@ pub type WholePlate = Text where not it.is_empty() and not it.has('?')
 
 // Plates are normalized. A waived stay's may be empty.
 pub type Action =
-  | settle(verdict: Verdict, ids: Ids, plate: Text)
+  | bill_or_waive(verdict: Verdict, ids: Ids, plate: Text)
   | reject(ids: Ids)
   | correct(id: Text, plate: WholePlate)
   | discard(id: Text)
@@ -17,7 +17,7 @@ pub type Action =
 // The readings that it names.
 pub fn Action.ids(self) -> List<Text> {
   match self {
-    :settle(_, ids, _) | :reject(ids) => [ids.entry, ids.exit]
+    :bill_or_waive(_, ids, _) | :reject(ids) => [ids.entry, ids.exit]
     :correct(id, _) | :discard(id) => [id]
   }
 }
@@ -35,7 +35,7 @@ pub fn Decision.location(self) -> Text { "line {@line} of {@file}" }
 
 // The plates that decided stays show.
 pub fn stay_plates(decisions: [Decision]) -> List<Text> {
-  decisions.filter_map(one => if one.action is :settle(_, _, plate) { plate } else { none })
+  decisions.filter_map(one => if one.action is :bill_or_waive(_, _, plate) { plate } else { none })
 }
 
 // `file` is the name that a refusal gives for this text.
@@ -52,8 +52,8 @@ pub fn parse(file: Str, text: Str) -> List<Decision> {
 
 fn parse_action(row: input.Row) -> Action {
   match row.cell("decision").lower_ascii() {
-    "bill" => :settle(:bill, parse_ids(row), parse_whole_plate(row))
-    "waive" => :settle(:waive, parse_ids(row), parse_plate(row))
+    "bill" => :bill_or_waive(:bill, parse_ids(row), parse_whole_plate(row))
+    "waive" => :bill_or_waive(:waive, parse_ids(row), parse_plate(row))
     "reject" => :reject(parse_ids(row))
     "correct" => :correct(parse_id(row, "id"), parse_whole_plate(row))
     "discard" => :discard(parse_id(row, "id"))

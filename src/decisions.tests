@@ -20,9 +20,9 @@ test "each decision takes the cells that it needs, in any case, and ignores the 
     """
   ids = Ids { entry: "a", exit: "b" }
   expect actions_in(header + rows) == [
-    :settle(:bill, ids, "AB12CDE"),
-    :settle(:waive, ids, "AB1?CDE"),
-    :settle(:waive, ids, ""),
+    :bill_or_waive(:bill, ids, "AB12CDE"),
+    :bill_or_waive(:waive, ids, "AB1?CDE"),
+    :bill_or_waive(:waive, ids, ""),
     :reject(ids),
     :correct("a", "KL50MNP"),
     :discard("a"),
@@ -33,7 +33,7 @@ test "a file needs only the columns that its rows do, and a row without a decisi
   expect parse("a.csv", "id,Decision\na,\nb, \nc,discard\n")
     == [Decision { file: "a.csv", line: 4, action: :discard("c") }]
   expect actions_in("decision,entry_id,exit_id\nwaive,a,b\n")
-    == [:settle(:waive, Ids { entry: "a", exit: "b" }, "")]
+    == [:bill_or_waive(:waive, Ids { entry: "a", exit: "b" }, "")]
   expect actions_in("decision\n").is_empty()
 }
 

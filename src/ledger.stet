@@ -96,8 +96,8 @@ spec fn is_judged_right(
       == (proposal.doubts.is_empty() and is_safe_to_bill(all, stay.pair, rivals, rules))
 }
 
-// `decided` are the stays that reviewers have already settled.
-pub fn settle(
+// `decided` are the stays that reviewers billed or waived.
+pub fn judge_all(
   all: [Reading],
   proposals: [Proposal],
   rivals: [Pair],

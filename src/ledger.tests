@@ -6,21 +6,21 @@ const lines = """
   c 1 17:00 exit  AB12CDE 1
   """
 
-fn settled(rules: Rules, rivals: [Pair] = [], doubts: [Doubt] = []) -> Ledger {
+fn judged(rules: Rules, rivals: [Pair] = [], doubts: [Doubt] = []) -> Ledger {
   proposal = Proposal { pair: Pair { entry: 0, exit: 2 }, score: 60, plate: "AB12CDE", doubts }
-  settle(samples.timeline_of(lines).readings, [proposal], rivals, rules)
+  judge_all(samples.timeline_of(lines).readings, [proposal], rivals, rules)
 }
 
 test "a stay with nothing against it is firm, and what's left over is unmatched" {
-  ledger = settled(samples.rules(long_stay: 9h))
+  ledger = judged(samples.rules(long_stay: 9h))
   expect ledger.stays.map(stay => (stay.is_firm(), stay.minutes, "{stay.fee}"))
     == [(true, 540, "4.50")]
   expect ledger.unmatched == [1]
 }
 
 test "each doubt is recorded" {
-  expect settled(samples.rules(["1 12:00 12:05"])).stays[0].doubts == [:outage]
-  expect settled(samples.rules(), [Pair { entry: 1, exit: 2 }]).stays[0].doubts == [:close_rival]
-  expect settled(samples.rules(long_stay: 539m)).stays[0].doubts == [:long_stay]
-  expect settled(samples.rules(), doubts: [:weak_match]).stays[0].doubts == [:weak_match]
+  expect judged(samples.rules(["1 12:00 12:05"])).stays[0].doubts == [:outage]
+  expect judged(samples.rules(), [Pair { entry: 1, exit: 2 }]).stays[0].doubts == [:close_rival]
+  expect judged(samples.rules(long_stay: 539m)).stays[0].doubts == [:long_stay]
+  expect judged(samples.rules(), doubts: [:weak_match]).stays[0].doubts == [:weak_match]
 }

@@ -987,7 +987,7 @@ test "with random repeats and decisions, all goes as if each car was read once" 
     repeats = columns_of("week/repeats.csv", ["id"])
     expect result.stdout.ends_with(" discarded\nRepeats: {repeats.size} set aside\n")
     expect repeats_listed().sorted()
-      == plain_model.plain_repeats(amended, window, plain_model.settled_in(ruled))
+      == plain_model.plain_repeats(amended, window, plain_model.billed_or_waived_ids(ruled))
     expect columns_of("week/repeats.csv", ["time"]).is_sorted()
     expect_each_reading_once(lines, repeats)
     expect_no_plate_billed_twice()

@@ -165,17 +165,17 @@ fn Matching.is_tight(self, index: Size, node: Size) -> Bool {
 }
 
 // A search follows a chain of displacements: a left node takes another link, which displaces the
-// left node that held its right end, and so on. The chain ends at the extra node `settled`, when it
+// left node that held its right end, and so on. The chain ends at the extra node `sink`, when it
 // takes a right node that nobody holds, or when a left node gives up and goes without.
-fn Matching.settled(self) -> Size { @prices.size }
+fn Matching.sink(self) -> Size { @prices.size }
 
 // The edge number of a step in which a left node gives up.
 fn Matching.giving_up(self) -> u32 { u32(@links.size) }
 
-fn Matching.new_search(self) -> graph.Search { graph.Search.new(@settled() + 1) }
+fn Matching.new_search(self) -> graph.Search { graph.Search.new(@sink() + 1) }
 
 fn Matching.displaced_by(self, link: Link) -> Size {
-  if @chosen_at[link.right] is some(held) { @links[held].left } else { @settled() }
+  if @chosen_at[link.right] is some(held) { @links[held].left } else { @sink() }
 }
 
 // Offers the search each way for a displaced left node to go on, at the score that it loses.
@@ -186,7 +186,7 @@ fn Matching.offer_moves(self, left: Size, edit search: graph.Search) {
     _ = search.relax(step)
   }
 
-  _ = search.relax(graph.Step { to: @settled(), cost: u32(@prices[left]), edge: @giving_up() })
+  _ = search.relax(graph.Step { to: @sink(), cost: u32(@prices[left]), edge: @giving_up() })
 }
 
 // Extends the best matching of the earlier left nodes to one more, along the cheapest chain.
@@ -200,12 +200,12 @@ fn Matching.admit(edit self, newcomer: Size, edit search: graph.Search) {
 
   // allow(slow-guard): there's only one start to check.
   search.start([graph.Step { to: newcomer, cost: 0 }])
-  while search.next() is some((node, loss)) and node != @settled() {
+  while search.next() is some((node, loss)) and node != @sink() {
     visited.push((node, loss))
     @offer_moves(node, edit search)
   }
 
-  chain = search.paths.path(@settled()) else panic("the newcomer can always give up")
+  chain = search.paths.path(@sink()) else panic("the newcomer can always give up")
   for (left, loss) in visited {
     @prices[left] -= chain.cost - loss
     if @chosen_at[left] is some(held) { @prices[@links[held].right] += chain.cost - loss }
@@ -256,7 +256,7 @@ pub fn Matching.rivals(self, margin: Size) -> List<Rival> {
 
       link = @links[index]
       ring = to_reach.at(link.left)
-      chains = to_reach.at(@settled()) + to_free.at(link.left)
+      chains = to_reach.at(@sink()) + to_free.at(link.left)
       shortfall = @slack(link) + min(ring, chains)
       proof falls_short(self, to_reach, to_free, index, margin)
       if shortfall <= margin { rivals.push(Rival { link: index, shortfall }) }
@@ -346,7 +346,7 @@ fn Matching.explore(self, starts: [graph.Step], margin: Size, edit search: graph
   search.start(starts)
   while search.next() is some((node, loss)) and loss <= margin {
     within_margin[node] = loss
-    if node != @settled() { @offer_moves(node, edit search) }
+    if node != @sink() { @offer_moves(node, edit search) }
   }
 
   losses = Losses { within_margin, too_much: margin + 1 }
@@ -363,8 +363,8 @@ fn Matching.is_complete(self, losses: Losses) -> Bool {
   claim if result { @has_no_shortcut(losses) }
 
   losses.within_margin.all((node, loss) => {
-    if node == @settled() { return true }
-    losses.at(@settled()) <= loss + @prices[node] and @links_from[node].all(index => {
+    if node == @sink() { return true }
+    losses.at(@sink()) <= loss + @prices[node] and @links_from[node].all(index => {
       losses.at(@displaced_by(@links[index])) <= loss + @slack(@links[index])
     })
   })

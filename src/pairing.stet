@@ -294,14 +294,14 @@ pub fn pair_up(lot: Timeline, rules: Rules, ruled: Rulings = Rulings {}) -> Outc
 
   possible = candidates.find_open(lot, rules.long_stay, ruled)
   (chosen, rivals) = choose(lot.readings.size, possible)
-  settled = ledger.settle(
+  judged = ledger.judge_all(
     lot.readings,
     proposals.of(lot, chosen, ruled, rules.long_stay),
     rivals.map(rival => rival.pair),
     rules,
     ruled.pairs(),
   )
-  outcome = Outcome { stays: settled.stays, rivals, unmatched: settled.unmatched }
+  outcome = Outcome { stays: judged.stays, rivals, unmatched: judged.unmatched }
   prove outcome.chosen() == chosen
   prove every at, stay in outcome.stays { as_candidate(stay) == chosen[at] }
   prove every at, stay in outcome.stays {

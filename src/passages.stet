@@ -33,32 +33,35 @@ spec fn are_passages(starts: [Size], all: [Reading], window: Duration) -> Bool {
   }
 }
 
-spec fn is_settled(id: Str, decided: [Decision]) -> Bool {
+spec fn is_billed_or_waived(id: Str, decided: [Decision]) -> Bool {
   any decision in decided {
-    decision.action is :settle(_, ids, _) and (ids.entry == id or ids.exit == id)
+    decision.action is :bill_or_waive(_, ids, _) and (ids.entry == id or ids.exit == id)
   }
 }
 
 spec fn beats(a: Reading, b: Reading, decided: [Decision]) -> Bool {
-  if is_settled(a.id, decided) != is_settled(b.id, decided) { return is_settled(a.id, decided) }
+  if is_billed_or_waived(a.id, decided) != is_billed_or_waived(b.id, decided) {
+    return is_billed_or_waived(a.id, decided)
+  }
+
   if a.confidence != b.confidence { return a.confidence > b.confidence }
   if a.time != b.time { a.time < b.time } else { a.id < b.id }
 }
 
-// `keepers` names the reading that's kept for each one. A settled reading is kept for itself, and
-// the others of a passage all have one keeper, which nothing in the passage beats.
+// `keepers` names the reading that's kept for each one. A billed or waived one is kept for itself,
+// and the others of a passage all have one keeper, which nothing in the passage beats.
 spec fn are_keepers(keepers: [Size], starts: [Size], all: [Reading], decided: [Decision]) -> Bool {
   keepers.size == all.size and starts.size == all.size and every at, keeper in keepers {
     keeper < all.size
       and starts[keeper] == starts[at]
       and keepers[keeper] == keeper
-      and if is_settled(all[at].id, decided) {
+      and if is_billed_or_waived(all[at].id, decided) {
         keeper == at
       } else {
         every other, start in starts {
           if start == starts[at] {
             not beats(all[other], all[keeper], decided)
-              and (is_settled(all[other].id, decided) or keepers[other] == keeper)
+              and (is_billed_or_waived(all[other].id, decided) or keepers[other] == keeper)
           }
         }
       }
@@ -111,7 +114,7 @@ pub fn set_aside(take all: List<Reading>, window: Duration?, decided: [Decision]
     }
   }
 
-  claim every repeat in result.repeats { not is_settled(repeat.reading.id, decided) }
+  claim every repeat in result.repeats { not is_billed_or_waived(repeat.reading.id, decided) }
 
   length = window else return Sifted { kept: all, repeats: [] }
   keepers = find_keepers(all, find_starts(all, length), decided)
@@ -149,12 +152,12 @@ fn find_starts(all: [Reading], window: Duration) -> List<Size> {
   starts
 }
 
-fn settled_ids(decided: [Decision]) -> Set<Text> {
-  claim every id: Text { result.has(id) == is_settled(id, decided) }
+fn billed_or_waived_ids(decided: [Decision]) -> Set<Text> {
+  claim every id: Text { result.has(id) == is_billed_or_waived(id, decided) }
 
   var ids = Set<Text>()
   for decision in decided {
-    if decision.action is :settle(_, pair, _) { ids.extend([pair.entry, pair.exit]) }
+    if decision.action is :bill_or_waive(_, pair, _) { ids.extend([pair.entry, pair.exit]) }
   }
 
   ids
@@ -166,20 +169,24 @@ fn find_keepers(all: [Reading], starts: [Size], decided: [Decision]) -> List<Siz
   proved require every start in starts { starts.get(start) == start }
   claim are_keepers(result, starts, all, decided)
 
-  settled = settled_ids(decided)
+  must_keep = billed_or_waived_ids(decided)
   var best = copy starts  // By the passage's start.
   for at, start in starts {
     invariant every first in starts { starts.get(best[first]) == first }
     invariant every done in 0..at { not beats(all[done], all[best[starts[done]]], decided) }
 
-    if is_better(all[at], all[best[start]], settled) { best[start] = at }
+    if is_better(all[at], all[best[start]], must_keep) { best[start] = at }
   }
 
-  List.filled_by(all.size, at => if settled.has(all[at].id) { Size(at) } else { best[starts[at]] })
+  List.filled_by(all.size, at => if must_keep.has(all[at].id) {
+    Size(at)
+  } else {
+    best[starts[at]]
+  })
 }
 
-fn is_better(a: Reading, b: Reading, settled: Set<Text>) -> Bool {
-  if settled.has(a.id) != settled.has(b.id) { return settled.has(a.id) }
+fn is_better(a: Reading, b: Reading, must_keep: Set<Text>) -> Bool {
+  if must_keep.has(a.id) != must_keep.has(b.id) { return must_keep.has(a.id) }
   (-a.confidence, a.time, a.id[..]) < (-b.confidence, b.time, b.id[..])
 }
 

@@ -369,8 +369,8 @@ test "neither the order of the rows nor their ids affect the pairing" (seed: u32
 }
 
 // Takes one passage at a time from what's left. Returns "ID KEPT_ID" for each repeat, sorted.
-// `settled` are the ids in rows that bill or waive.
-pub fn plain_repeats(lines: [Text], window: Duration, settled: [Str] = []) -> List<Text> {
+// `must_keep` are the ids in rows that bill or waive.
+pub fn plain_repeats(lines: [Text], window: Duration, must_keep: [Str] = []) -> List<Text> {
   var repeats = List<Text>()
   var left = readings_of(lines).filter(one => one.plate != "" and not one.plate.contains("?"))
   while left.min_by(one => one.time) is some(first) {
@@ -380,13 +380,13 @@ pub fn plain_repeats(lines: [Text], window: Duration, settled: [Str] = []) -> Li
         and one.time <= first.time + window
     })
 
-    var choices = passage.filter(one => settled.any(id => id == one.id))
+    var choices = passage.filter(one => must_keep.any(id => id == one.id))
     if choices.is_empty() { choices = passage }
     choices = choices.filter(one => choices.all(other => other.confidence <= one.confidence))
     choices = choices.filter(one => choices.all(other => one.time <= other.time))
     kept_id = choices.map(one => one.id).sorted()[0]
     for one in passage {
-      if one.id != kept_id and not settled.any(id => id == one.id) {
+      if one.id != kept_id and not must_keep.any(id => id == one.id) {
         repeats.push("{one.id} {kept_id}")
       }
     }
@@ -414,7 +414,7 @@ pub fn random_lines_with_repeats(edit rng: Rng) -> List<Text> {
 pub fn random_window(edit rng: Rng) -> Duration { 1s * [1, 20, 30, 60][rng.below(4)] }
 
 // The ids in those of these lines that bill or waive.
-pub fn settled_in(rows: [Text]) -> List<Str> {
+pub fn billed_or_waived_ids(rows: [Text]) -> List<Str> {
   var ids = List<Str>()
   for row in rows {
     if row.words().list() is ["bill" | "waive", entry, exit, ..] { ids += [entry, exit] }
@@ -431,6 +431,6 @@ test "the repeats, and what's kept for each, are the plain model's" (seed: u32) 
     rows: List<Text> = if rng.chance(0.5) { random_ruling_lines(lines, edit rng) } else { [] }
     sifted = passages.set_aside(readings_of(lines), window, samples.decisions_of(rows.join("\n")))
     expect sifted.repeats.map(one => "{one.reading.id} {one.kept_id}").sorted()
-      == plain_repeats(lines, window, settled_in(rows))
+      == plain_repeats(lines, window, billed_or_waived_ids(rows))
   }
 }

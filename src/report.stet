@@ -113,7 +113,7 @@ pub fn of(lot: Timeline, outcome: Outcome, prices: Tariff) -> Report {
   }
 }
 
-// Doubtful stays and rivals that share readings have to be settled together, so they're one case.
+// Doubtful stays and rivals that share readings have to be reviewed together, so they're one case.
 // Returns the case of each reading that's in one. Cases are numbered from 1, in order of time.
 fn case_numbers(outcome: Outcome) -> Map<Size, Int> {
   claim has_every_case(result, outcome)
@@ -250,7 +250,7 @@ spec fn shows_decided(row: [Text], lot: Timeline, stay: DecidedStay) -> Bool {
     and shows_pair(row, 4, lot, stay.pair)
 }
 
-spec fn settles_just(sheet: Sheet, lot: Timeline, stays: [DecidedStay]) -> Bool {
+spec fn decides_just(sheet: Sheet, lot: Timeline, stays: [DecidedStay]) -> Bool {
   sheet.rows.size == 1 + stays.size
     and every at, stay in stays { shows_decided(sheet.rows[1 + at], lot, stay) }
 }
@@ -266,7 +266,7 @@ pub spec fn DecisionReport.is_true_to(
   stays: [DecidedStay],
   discarded: [Reading],
 ) -> Bool {
-  settles_just(@decided, lot, stays) and discards_just(@discarded, discarded)
+  decides_just(@decided, lot, stays) and discards_just(@discarded, discarded)
 }
 
 pub fn of_decisions(
@@ -292,7 +292,7 @@ pub fn of_decisions(
 }
 
 fn decided_csv(lot: Timeline, stays: [DecidedStay]) -> Sheet {
-  claim settles_just(result, lot, stays)
+  claim decides_just(result, lot, stays)
 
   var out = Draft.new(["decision", "plate", "fee", "minutes"] + pair_columns)
   for stay in stays { out.add(decided_cells(lot, stay)) }

@@ -63,7 +63,7 @@ spec fn is_as_decided(
   prices: Tariff,
 ) -> Bool {
   decided.get(stay.decision) is some(decision)
-    and decision.action is :settle(verdict, ids, plate)
+    and decision.action is :bill_or_waive(verdict, ids, plate)
     and stay.verdict == verdict
     and stay.plate == plate
     and are_named(stay.pair, ids, lot)
@@ -83,7 +83,7 @@ pub spec fn Rulings.carry_out(self, decided: [Decision], lot: Timeline, prices: 
 
 spec fn has_every_row(stays: [DecidedStay], decided: [Decision]) -> Bool {
   every at, decision in decided {
-    if decision.action is :settle(_, _, _) {
+    if decision.action is :bill_or_waive(_, _, _) {
       any stay in stays { stay.decision == at }
     }
   }
@@ -117,7 +117,7 @@ fn decided_stays(decided: [Decision], lot: Timeline, prices: Tariff) -> List<Dec
   for at, decision in decided {
     invariant has_every_row(stays, decided[..at])
 
-    :settle(verdict, ids, plate) = decision.action else continue
+    :bill_or_waive(verdict, ids, plate) = decision.action else continue
     pair = find_pair(ids, places, lot)
     minutes = tariff.started_minutes(lot.length(pair))
     fee: Money = if verdict == :bill { prices.fee(minutes) } else { 0 }
@@ -158,7 +158,7 @@ fn find_pair(ids: Ids, places: Map<Text, Size>, lot: Timeline) -> Pair {
 
 spec fn has_plates(lot: Timeline, decided: [Decision]) -> Bool {
   every decision in decided {
-    if decision.action is :settle(_, _, plate) { lot.numbers.has(plate) }
+    if decision.action is :bill_or_waive(_, _, plate) { lot.numbers.has(plate) }
   }
 }
 

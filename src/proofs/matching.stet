@@ -100,7 +100,7 @@ spec fn Matching.partners_price(self, left: Size) -> Int {
 spec fn Matching.has_no_shortcut(self, losses: Losses) -> Bool {
   every link in @links {
     losses.at(@holder_of(link)) <= losses.at(link.left) + slack_of(link, @prices)
-      and losses.at(@settled()) <= losses.at(link.left) + @prices[link.left]
+      and losses.at(@sink()) <= losses.at(link.left) + @prices[link.left]
   }
 }
 
@@ -110,7 +110,7 @@ spec fn Matching.is_at_most_vacating(self, to_free: Losses) -> Bool {
 
 // How much of a chosen link's price can move from its right end to its left one.
 spec fn Matching.shift(self, to_reach: Losses, to_free: Losses, left: Size) -> Int {
-  min(to_reach.at(left) - to_reach.at(@settled()), to_free.at(left))
+  min(to_reach.at(left) - to_reach.at(@sink()), to_free.at(left))
 }
 
 spec fn Matching.shifted_price(self, to_reach: Losses, to_free: Losses, node: Size) -> Int {
@@ -134,7 +134,7 @@ proof fn falls_short(
   require to_reach.at(matching.holder_of(matching.links[index])) == 0
 
   spec link = matching.links[index]
-  spec upset = min(to_reach.at(link.left), to_reach.at(matching.settled()) + to_free.at(link.left))
+  spec upset = min(to_reach.at(link.left), to_reach.at(matching.sink()) + to_free.at(link.left))
   claim if slack_of(link, matching.prices) + upset > margin { matching.is_ruled_out(index, margin) }
 
   spec shifted =
@@ -155,7 +155,8 @@ proof fn falls_short(
   // No slack goes negative, because neither search has a shortcut.
   prove matching.is_certified_by(shifted)
 
-  // The link's right end rises by at least the cost of settling the node that it displaces.
+  // The link's right end rises by at least the cost of reaching the sink from the node that it
+  // displaces.
   prove slack_of(link, shifted) >= slack_of(link, matching.prices) + upset
   slack_rules_out(matching, shifted, index, margin)
 }
