@@ -61,12 +61,12 @@ pub fn find(lot: Timeline, long_stay: Duration) -> List<Candidate> {
 pub fn find_open(lot: Timeline, long_stay: Duration, ruled: Rulings) -> List<Candidate> {
   claim result == find(lot, long_stay).filter(one => ruled.leave_open(one.pair, lot))
 
-  decided = ledger.readings_in(ruled.pairs())
-  prove every reading: Size { decided.has(reading) == ruled.has_reading(reading) }
+  decided_readings = ledger.readings_in(ruled.decided_pairs())
+  prove every reading: Size { decided_readings.has(reading) == ruled.has_reading(reading) }
   find(lot, long_stay).into_filtered(one => {
     Pair { entry, exit } = one.pair
-    not decided.has(entry)
-      and not decided.has(exit)
+    not decided_readings.has(entry)
+      and not decided_readings.has(exit)
       and not ruled.rejects(lot.readings[entry].id, lot.readings[exit].id)
   })
 }

@@ -48,49 +48,49 @@ spec fn clash(a: Action, b: Action) -> Bool {
   }
 }
 
-pub spec fn are_sound(decided: [Decision], all: [Reading]) -> Bool {
-  every at, decision in decided {
+pub spec fn are_sound(decisions: [Decision], all: [Reading]) -> Bool {
+  every at, decision in decisions {
     is_possible(decision.action, all)
-      and every earlier in 0..at { not clash(decision.action, decided[earlier].action) }
+      and every earlier in 0..at { not clash(decision.action, decisions[earlier].action) }
   }
 }
 
 // Fails at the first row that can't be carried out along with those before it.
-pub fn check(decided: [Decision], all: [Reading]) {
-  claim if succeeds { are_sound(decided, all) }
-  claim if has_unique_ids(all) and are_sound(decided, all) { succeeds }
+pub fn check(decisions: [Decision], all: [Reading]) {
+  claim if succeeds { are_sound(decisions, all) }
+  claim if has_unique_ids(all) and are_sound(decisions, all) { succeeds }
 
-  places = readings.places_of(decided.flat_map(decision => decision.action.ids()), all)
+  places = readings.places_of(decisions.flat_map(decision => decision.action.ids()), all)
   var answered_at = Map<Question, Size>()
-  for at, decision in decided {
-    invariant are_sound(decided[..at], all)
+  for at, decision in decisions {
+    invariant are_sound(decisions[..at], all)
     invariant every question, earlier in answered_at {
-      earlier < at and answers(decided[earlier].action, question)
+      earlier < at and answers(decisions[earlier].action, question)
     }
 
     invariant every earlier in 0..at {
       every question: Question {
-        if answers(decided[earlier].action, question) { answered_at.has(question) }
+        if answers(decisions[earlier].action, question) { answered_at.has(question) }
       }
     }
 
     prove every earlier in 0..at {
-      clash(decision.action, decided[earlier].action)
-        == share_a_question(decision.action, decided[earlier].action)
+      clash(decision.action, decisions[earlier].action)
+        == share_a_question(decision.action, decisions[earlier].action)
     } by {
-      clashes_are_shared_questions(decision.action, decided[earlier].action)
+      clashes_are_shared_questions(decision.action, decisions[earlier].action)
     }
 
     check_ids(decision, all, places)
     questions = questions_answered(decision.action)
     for question in questions {
       if answered_at.get(question) is some(earlier) {
-        prove clash(decision.action, decided[earlier].action)
-        fail decision.refusal("{already_answered(question)} on {decided[earlier].location()}")
+        prove clash(decision.action, decisions[earlier].action)
+        fail decision.refusal("{already_answered(question)} on {decisions[earlier].location()}")
       }
     }
 
-    prove every earlier in 0..at { not clash(decision.action, decided[earlier].action) }
+    prove every earlier in 0..at { not clash(decision.action, decisions[earlier].action) }
     for question in questions { answered_at[question] = at }
   }
 }

@@ -8,9 +8,9 @@ const day = """
   """
 
 fn problem_with(lines: [Text]) -> Text {
-  decided = samples.decisions_of(lines.join("\n"))
+  decisions = samples.decisions_of(lines.join("\n"))
   all = readings.parse(samples.readings_csv(day))
-  check(decided, all) catch e { return e.message.trim_prefix("decisions.csv: ") }
+  check(decisions, all) catch e { return e.message.trim_prefix("decisions.csv: ") }
   "none"
 }
 

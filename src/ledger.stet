@@ -96,18 +96,18 @@ spec fn is_judged_right(
       == (proposal.doubts.is_empty() and is_safe_to_bill(all, stay.pair, rivals, rules))
 }
 
-// `decided` are the stays that reviewers billed or waived.
+// `decided_pairs` are those of the stays that reviewers billed or waived.
 pub fn judge_all(
   all: [Reading],
   proposals: [Proposal],
   rivals: [Pair],
   rules: Rules,
-  decided: [Pair] = [],
+  decided_pairs: [Pair] = [],
 ) -> Ledger {
   // Each reading is in exactly one stay, or else is listed once as unmatched.
   claim every reading in 0..all.size {
     result.stays.count(stay => has_reading(stay.pair, reading))
-        + decided.count(pair => has_reading(pair, reading))
+        + decided_pairs.count(pair => has_reading(pair, reading))
         + result.unmatched.count(listed => listed == reading)
       == 1
   }
@@ -119,9 +119,9 @@ pub fn judge_all(
 
   contested = readings_in(rivals)
   var stays = List<Stay>(), is_used = List.filled(all.size, false)
-  for done, pair in decided {
+  for done, pair in decided_pairs {
     invariant every reading in 0..all.size {
-      decided[..done].count(one => has_reading(one, reading))
+      decided_pairs[..done].count(one => has_reading(one, reading))
         == if is_used[reading] { 1 } else { 0 }
     }
 
@@ -134,7 +134,7 @@ pub fn judge_all(
     // A reading is marked just when it's in one stay, of either kind.
     invariant every reading in 0..all.size {
       stays.count(stay => has_reading(stay.pair, reading))
-          + decided.count(pair => has_reading(pair, reading))
+          + decided_pairs.count(pair => has_reading(pair, reading))
         == if is_used[reading] { 1 } else { 0 }
     }
 

@@ -5,7 +5,7 @@ import io
 import system
 import ./amendments { Amended }
 import ./conflicts
-import ./decisions { Decision }
+import ./decisions { Decision, stay_plates }
 import ./input
 import ./ledger { Rules }
 import ./outages
@@ -21,7 +21,7 @@ import ./timeline { Timeline }
 // All that's ever written is a report that's true to what `pair_up` and the reviewers decided.
 claim before save(_, saved, reviewed, repeat_report) {
   any pairing.pair_up(lot, _, ruled) returned outcome {
-    saved.is_true_to(lot, outcome) and any amendments.apply(_, decided) returned amended {
+    saved.is_true_to(lot, outcome) and any amendments.apply(_, decisions) returned amended {
       (any passages.set_aside(given, window, _) returned sifted {
         given == amended.kept
           and lot.readings == sifted.kept
@@ -34,7 +34,7 @@ claim before save(_, saved, reviewed, repeat_report) {
         and if reviewed is some(files) {
           files.is_true_to(lot, ruled.stays, amended.discarded)
         } else {
-          decided.is_empty()
+          decisions.is_empty()
         }
     }
   }
@@ -51,29 +51,29 @@ claim before pairing.pair_up(_, rules, _) {
   }
 }
 
-claim before amendments.apply(all, decided) {
+claim before amendments.apply(all, decisions) {
   any cli.read<Options>(_, _, _, _, _) returned options {
     has_readings(options, all) and any load_decisions(files) returned loaded {
-      identical(files, options.decisions) and loaded == decided
+      identical(files, options.decisions) and loaded == decisions
     }
   }
 }
 
-claim before passages.set_aside(given, window, decided) {
+claim before passages.set_aside(given, window, decisions) {
   (any cli.read<Options>(_, _, _, _, _) returned options { window == options.repeat_window })
     and any amendments.apply(_, applied) returned amended {
-      given == amended.kept and decided == applied
+      given == amended.kept and decisions == applied
     }
 }
 
 // Nothing is paired, and so nothing is written, unless every decision is carried out.
 claim before pairing.pair_up(lot, rules, ruled) {
-  any amendments.apply(all, decided) returned amended {
-    conflicts.are_sound(decided, all)
+  any amendments.apply(all, decisions) returned amended {
+    conflicts.are_sound(decisions, all)
       and (any passages.set_aside(given, _, _) returned sifted {
         given == amended.kept and lot.readings == sifted.kept
       })
-      and ruled.carry_out(decided, lot, rules.tariff)
+      and ruled.carry_out(decisions, lot, rules.tariff)
       and rulings.bill_nobody_twice(ruled.stays, lot)
   }
 }
@@ -168,12 +168,12 @@ fn load_decisions(files: [cli.File]) -> List<Decision> {
   claim if succeeds { has_decisions(files, result) }
   claim if succeeds and files.is_empty() { result.is_empty() }
 
-  var decided = List<Decision>()
+  var loaded = List<Decision>()
   for file in files {
-    decided.append(load(file, text => decisions.parse(file.text(), text)))
+    loaded.append(load(file, text => decisions.parse(file.text(), text)))
   }
 
-  decided
+  loaded
 }
 
 // The folder appears whole or not at all, so one run's bills are never beside another's review
@@ -190,7 +190,7 @@ fn save(folder: cli.File, files: Report, reviewed: DecisionReport?, repeat_repor
     tree.add_file("review.csv", fill: add => add(files.review.text))
     tree.add_file("unmatched.csv", fill: add => add(files.unmatched.text))
     if reviewed is some(more) {
-      tree.add_file("decided.csv", fill: add => add(more.decided.text))
+      tree.add_file("decided.csv", fill: add => add(more.decided_stays.text))
       tree.add_file("discarded.csv", fill: add => add(more.discarded.text))
     }
 
@@ -211,17 +211,17 @@ fn run(options: Options) {
   }
 
   all = load_readings(options)
-  decided = load_decisions(options.decisions)
-  conflicts.check(decided, all)
+  decisions = load_decisions(options.decisions)
+  conflicts.check(decisions, all)
 
-  Amended { kept: amended, discarded } = amendments.apply(all, decided)
-  Sifted { kept, repeats } = passages.set_aside(amended, options.repeat_window, decided)
-  lot = Timeline.new(kept, confusions, decisions.stay_plates(decided))
-  ruled = rulings.of(decided, lot, rules.tariff)
+  Amended { kept: amended, discarded } = amendments.apply(all, decisions)
+  Sifted { kept, repeats } = passages.set_aside(amended, options.repeat_window, decisions)
+  lot = Timeline.new(kept, confusions, stay_plates(decisions))
+  ruled = rulings.of(decisions, lot, rules.tariff)
 
   files = report.of(lot, pairing.pair_up(lot, rules, ruled), rules.tariff)
   reviewed = if options.is_reviewed() {
-    report.of_decisions(decided, lot, ruled.stays, discarded)
+    report.of_decisions(decisions, lot, ruled.stays, discarded)
   } else {
     none
   }

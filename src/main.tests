@@ -1101,14 +1101,14 @@ test "control characters in plates change no file and no message" (seed: u32) wi
   // There may also be a blank row, and a correction that's blank or is marked as not a formula.
   seen =
     samples.readings_csv("z 3 12:00 exit - 0\n" + lines.join("\n")) + [",,,,\n", ""][rng.below(2)]
-  decided = samples.decisions_csv(rows.join("\n"))
+  decisions = samples.decisions_csv(rows.join("\n"))
     + ["", "correct,,,z,\n", "correct,,,z,'=A1\n", "correct,,,z, 'A'=1\n"][rng.below(4)]
   padded =
-    (with_controls_in_column(seen, 3, edit rng), with_controls_in_column(decided, 4, edit rng))
+    (with_controls_in_column(seen, 3, edit rng), with_controls_in_column(decisions, 4, edit rng))
   options = "{inputs} --decisions decisions.csv {["", "--repeat-window 30s"][rng.below(2)]}"
   with_tool(() => {
     write_file("readings.csv", seen)
-    write_file("decisions.csv", decided)
+    write_file("decisions.csv", decisions)
     plain = run_command("{options} --out plain")
     write_file("readings.csv", padded.0)
     write_file("decisions.csv", padded.1)

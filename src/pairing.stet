@@ -99,7 +99,7 @@ spec fn is_near_an_end(reading: Size, stay: Stay, lot: Timeline) -> Bool {
 
 // Whether the reports show that a car with this plate came and went.
 spec fn has_visited(plate: Str, outcome: Outcome, lot: Timeline, ruled: Rulings) -> Bool {
-  (any decided in ruled.stays { decided.plate == plate }) or any stay in outcome.stays {
+  (any decided_stay in ruled.stays { decided_stay.plate == plate }) or any stay in outcome.stays {
     lot.readings[stay.pair.entry].plate == plate
       and lot.readings[stay.pair.exit].plate == plate
       and not stay.doubts.has(:weak_match)
@@ -236,10 +236,10 @@ pub fn pair_up(lot: Timeline, rules: Rules, ruled: Rulings = Rulings {}) -> Outc
 
   // Nobody is billed automatically for a time that a reviewer has billed them for, or waived.
   claim every stay in result.stays {
-    every decided in ruled.stays {
-      if stay.is_firm() and decided.plate == stay.plate {
-        lot.readings[decided.pair.exit].time <= lot.readings[stay.pair.entry].time
-          or lot.readings[decided.pair.entry].time >= lot.readings[stay.pair.exit].time
+    every decided_stay in ruled.stays {
+      if stay.is_firm() and decided_stay.plate == stay.plate {
+        lot.readings[decided_stay.pair.exit].time <= lot.readings[stay.pair.entry].time
+          or lot.readings[decided_stay.pair.entry].time >= lot.readings[stay.pair.exit].time
       }
     }
   }
@@ -255,8 +255,10 @@ pub fn pair_up(lot: Timeline, rules: Rules, ruled: Rulings = Rulings {}) -> Outc
   }
 
   claim every stay in result.stays {
-    every decided in ruled.stays {
-      if stay.is_firm() { not is_double_of(stay, decided.plate, decided.pair, lot) }
+    every decided_stay in ruled.stays {
+      if stay.is_firm() {
+        not is_double_of(stay, decided_stay.plate, decided_stay.pair, lot)
+      }
     }
   } by {
     doubles_are_held(result, lot, rules, ruled)
@@ -299,7 +301,7 @@ pub fn pair_up(lot: Timeline, rules: Rules, ruled: Rulings = Rulings {}) -> Outc
     proposals.of(lot, chosen, ruled, rules.long_stay),
     rivals.map(rival => rival.pair),
     rules,
-    ruled.pairs(),
+    ruled.decided_pairs(),
   )
   outcome = Outcome { stays: judged.stays, rivals, unmatched: judged.unmatched }
   prove outcome.chosen() == chosen

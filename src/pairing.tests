@@ -1,4 +1,4 @@
-import ./decisions
+import ./decisions { stay_plates }
 import ./readings
 import ./samples { rules, timeline_of }
 import ./timeline { Pair }
@@ -6,9 +6,9 @@ import ./timeline { Pair }
 // The whole outcome in a line, such as "a-b 4.50, c-d weak_match, rival c-e, unmatched e".
 // `after` has any decisions to bill, waive or reject.
 fn outcome_of(lines: [Text], with_rules: Rules = rules(), after: Str = "") -> Text {
-  decided = samples.decisions_of(after)
-  lot = timeline_of(lines.join("\n"), decisions.stay_plates(decided))
-  outcome = pair_up(lot, with_rules, rulings.of(decided, lot, with_rules.tariff))
+  decisions = samples.decisions_of(after)
+  lot = timeline_of(lines.join("\n"), stay_plates(decisions))
+  outcome = pair_up(lot, with_rules, rulings.of(decisions, lot, with_rules.tariff))
   stays = outcome.stays.map(stay => {
     doubts = stay.doubts.map(doubt => "{doubt.name}").join(" ")
     "{ids(lot, stay.pair)} {if stay.is_firm() { "{stay.fee}" } else { doubts }}"

@@ -33,15 +33,15 @@ spec fn are_passages(starts: [Size], all: [Reading], window: Duration) -> Bool {
   }
 }
 
-spec fn is_billed_or_waived(id: Str, decided: [Decision]) -> Bool {
-  any decision in decided {
+spec fn is_billed_or_waived(id: Str, decisions: [Decision]) -> Bool {
+  any decision in decisions {
     decision.action is :bill_or_waive(_, ids, _) and (ids.entry == id or ids.exit == id)
   }
 }
 
-spec fn beats(a: Reading, b: Reading, decided: [Decision]) -> Bool {
-  if is_billed_or_waived(a.id, decided) != is_billed_or_waived(b.id, decided) {
-    return is_billed_or_waived(a.id, decided)
+spec fn beats(a: Reading, b: Reading, decisions: [Decision]) -> Bool {
+  if is_billed_or_waived(a.id, decisions) != is_billed_or_waived(b.id, decisions) {
+    return is_billed_or_waived(a.id, decisions)
   }
 
   if a.confidence != b.confidence { return a.confidence > b.confidence }
@@ -50,18 +50,23 @@ spec fn beats(a: Reading, b: Reading, decided: [Decision]) -> Bool {
 
 // `keepers` names the reading that's kept for each one. A billed or waived one is kept for itself,
 // and the others of a passage all have one keeper, which nothing in the passage beats.
-spec fn are_keepers(keepers: [Size], starts: [Size], all: [Reading], decided: [Decision]) -> Bool {
+spec fn are_keepers(
+  keepers: [Size],
+  starts: [Size],
+  all: [Reading],
+  decisions: [Decision],
+) -> Bool {
   keepers.size == all.size and starts.size == all.size and every at, keeper in keepers {
     keeper < all.size
       and starts[keeper] == starts[at]
       and keepers[keeper] == keeper
-      and if is_billed_or_waived(all[at].id, decided) {
+      and if is_billed_or_waived(all[at].id, decisions) {
         keeper == at
       } else {
         every other, start in starts {
           if start == starts[at] {
-            not beats(all[other], all[keeper], decided)
-              and (is_billed_or_waived(all[other].id, decided) or keepers[other] == keeper)
+            not beats(all[other], all[keeper], decisions)
+              and (is_billed_or_waived(all[other].id, decisions) or keepers[other] == keeper)
           }
         }
       }
@@ -88,7 +93,7 @@ spec fn is_listed_right(repeat: Repeat, keepers: [Size], all: [Reading]) -> Bool
 
 // With no window, there are no repeats. A reading that a reviewer billed or waived is never one,
 // since that decision couldn't then be carried out.
-pub fn set_aside(take all: List<Reading>, window: Duration?, decided: [Decision] = []) -> Sifted {
+pub fn set_aside(take all: List<Reading>, window: Duration?, decisions: [Decision] = []) -> Sifted {
   proved require readings.is_in_time_order(all)
   proved require window is not some(length) or length > 0s
 
@@ -100,7 +105,7 @@ pub fn set_aside(take all: List<Reading>, window: Duration?, decided: [Decision]
   claim if window is some(length) {
     any starts: List<Size> {
       are_passages(starts, old all, length) and any keepers: List<Size> {
-        are_keepers(keepers, starts, old all, decided) and result.goes_by(keepers, old all)
+        are_keepers(keepers, starts, old all, decisions) and result.goes_by(keepers, old all)
       }
     }
   }
@@ -114,10 +119,10 @@ pub fn set_aside(take all: List<Reading>, window: Duration?, decided: [Decision]
     }
   }
 
-  claim every repeat in result.repeats { not is_billed_or_waived(repeat.reading.id, decided) }
+  claim every repeat in result.repeats { not is_billed_or_waived(repeat.reading.id, decisions) }
 
   length = window else return Sifted { kept: all, repeats: [] }
-  keepers = find_keepers(all, find_starts(all, length), decided)
+  keepers = find_keepers(all, find_starts(all, length), decisions)
   split(all, keepers)
 }
 
@@ -152,11 +157,11 @@ fn find_starts(all: [Reading], window: Duration) -> List<Size> {
   starts
 }
 
-fn billed_or_waived_ids(decided: [Decision]) -> Set<Text> {
-  claim every id: Text { result.has(id) == is_billed_or_waived(id, decided) }
+fn billed_or_waived_ids(decisions: [Decision]) -> Set<Text> {
+  claim every id: Text { result.has(id) == is_billed_or_waived(id, decisions) }
 
   var ids = Set<Text>()
-  for decision in decided {
+  for decision in decisions {
     if decision.action is :bill_or_waive(_, pair, _) { ids.extend([pair.entry, pair.exit]) }
   }
 
@@ -164,16 +169,16 @@ fn billed_or_waived_ids(decided: [Decision]) -> Set<Text> {
 }
 
 // Returns, for each reading, the one that's kept for it, which may be itself.
-fn find_keepers(all: [Reading], starts: [Size], decided: [Decision]) -> List<Size> {
+fn find_keepers(all: [Reading], starts: [Size], decisions: [Decision]) -> List<Size> {
   proved require starts.size == all.size
   proved require every start in starts { starts.get(start) == start }
-  claim are_keepers(result, starts, all, decided)
+  claim are_keepers(result, starts, all, decisions)
 
-  must_keep = billed_or_waived_ids(decided)
+  must_keep = billed_or_waived_ids(decisions)
   var best = copy starts  // By the passage's start.
   for at, start in starts {
     invariant every first in starts { starts.get(best[first]) == first }
-    invariant every done in 0..at { not beats(all[done], all[best[starts[done]]], decided) }
+    invariant every done in 0..at { not beats(all[done], all[best[starts[done]]], decisions) }
 
     if is_better(all[at], all[best[start]], must_keep) { best[start] = at }
   }

@@ -3,8 +3,8 @@ import ./samples
 fn readings_of(lines: Str) -> List<Reading> { readings.parse(samples.readings_csv(lines)) }
 
 // Each repeat's id, and then the id that's kept for it.
-fn repeats_in(lines: Str, decided: Str = "") -> List<Text> {
-  set_aside(readings_of(lines), 30s, samples.decisions_of(decided)).repeats
+fn repeats_in(lines: Str, rows: Str = "") -> List<Text> {
+  set_aside(readings_of(lines), 30s, samples.decisions_of(rows)).repeats
     .map(one => "{one.reading.id} {one.kept_id}")
 }
 

@@ -2,7 +2,7 @@
 // and shares only the difference between two plates, which plates.tests has a model for.
 import random { Rng }
 import ./candidates { Candidate }
-import ./decisions
+import ./decisions { stay_plates }
 import ./ledger { Doubt, Rules }
 import ./pairing
 import ./passages
@@ -232,14 +232,14 @@ fn Ruling.line(self, all: [Reading]) -> Text {
 
 // Several choices may tie, so the model takes the program's, once it's seen to be one of the best.
 fn expect_as_modeled(all: [Reading], rules: Rules, ruled: [Ruling] = []) {
-  decided = samples.decisions_of(ruled.map(row => row.line(all)).join("\n"))
-  lot = Timeline.new(all, samples.confusions(), decisions.stay_plates(decided))
+  decisions = samples.decisions_of(ruled.map(row => row.line(all)).join("\n"))
+  lot = Timeline.new(all, samples.confusions(), stay_plates(decisions))
   model = Model { all, confusions: samples.confusions(), rules, ruled }
   expect candidates.find(lot, rules.long_stay).sorted_by(one => (one.pair.entry, one.pair.exit))
     == model.possible()
 
   possible = model.possible().filter(one => model.is_open(one.pair))
-  outcome = pairing.pair_up(lot, rules, rulings.of(decided, lot, rules.tariff))
+  outcome = pairing.pair_up(lot, rules, rulings.of(decisions, lot, rules.tariff))
   chosen = outcome.stays.map(stay => Candidate { pair: stay.pair, score: stay.score })
   best = best_total(possible)
   expect chosen.all(one => possible.has(one)) and chosen.sum(one => one.score) == best

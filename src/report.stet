@@ -20,7 +20,7 @@ pub data Report {
   cases: ProofOnly<Map<Size, Int>>,  // By reading.
 }
 
-pub data DecisionReport { decided: Sheet, discarded: Sheet, summary: Text }
+pub data DecisionReport { decided_stays: Sheet, discarded: Sheet, summary: Text }
 pub data RepeatReport { repeats: Sheet, summary: Text }
 
 const pair_columns: List<Text> = ["entry_id", "entry_time", "entry_plate", "entry_confidence"]
@@ -266,11 +266,11 @@ pub spec fn DecisionReport.is_true_to(
   stays: [DecidedStay],
   discarded: [Reading],
 ) -> Bool {
-  decides_just(@decided, lot, stays) and discards_just(@discarded, discarded)
+  decides_just(@decided_stays, lot, stays) and discards_just(@discarded, discarded)
 }
 
 pub fn of_decisions(
-  decided: [Decision],
+  decisions: [Decision],
   lot: Timeline,
   stays: [DecidedStay],
   discarded: [Reading],
@@ -280,12 +280,12 @@ pub fn of_decisions(
   counts = [
     "{stays.count(stay => stay.verdict == :bill)} billed",
     "{stays.count(stay => stay.verdict == :waive)} waived",
-    "{decided.count(decision => decision.action is :reject(_))} rejected",
-    "{decided.count(decision => decision.action is :correct(_, _))} corrected",
+    "{decisions.count(decision => decision.action is :reject(_))} rejected",
+    "{decisions.count(decision => decision.action is :correct(_, _))} corrected",
     "{discarded.size} discarded",
   ]
   DecisionReport {
-    decided: decided_csv(lot, stays),
+    decided_stays: decided_csv(lot, stays),
     discarded: discarded_csv(discarded),
     summary: "Decisions: {counts.join(", ")}",
   }

@@ -28,7 +28,7 @@ pub fn Rulings.rejects(self, entry_id: Str, exit_id: Str) -> Bool {
   @rejected.get(entry_id) is some(exits) and exits.has(exit_id)
 }
 
-pub fn Rulings.pairs(self) -> List<Pair> { @stays.map(stay => stay.pair) }
+pub fn Rulings.decided_pairs(self) -> List<Pair> { @stays.map(stay => stay.pair) }
 
 spec fn is_on(stay: DecidedStay, lot: Timeline) -> Bool {
   ledger.exit_follows_entry(lot.readings, stay.pair) and lot.numbers.has(stay.plate)
@@ -58,11 +58,11 @@ spec fn are_named(pair: Pair, ids: Ids, lot: Timeline) -> Bool {
 // The stay is just what its row says. It costs what the tariff does, unless it's waived.
 spec fn is_as_decided(
   stay: DecidedStay,
-  decided: [Decision],
+  decisions: [Decision],
   lot: Timeline,
   prices: Tariff,
 ) -> Bool {
-  decided.get(stay.decision) is some(decision)
+  decisions.get(stay.decision) is some(decision)
     and decision.action is :bill_or_waive(verdict, ids, plate)
     and stay.verdict == verdict
     and stay.plate == plate
@@ -75,47 +75,47 @@ spec fn is_as_decided(
 }
 
 // There's a stay for each row that bills or waives, and no other stay or rejection than the rows'.
-pub spec fn Rulings.carry_out(self, decided: [Decision], lot: Timeline, prices: Tariff) -> Bool {
-  (every stay in @stays { is_as_decided(stay, decided, lot, prices) })
-    and has_every_row(@stays, decided)
-    and every ids: Ids { @rejects(ids.entry, ids.exit) == is_rejected(ids, decided) }
+pub spec fn Rulings.carry_out(self, decisions: [Decision], lot: Timeline, prices: Tariff) -> Bool {
+  (every stay in @stays { is_as_decided(stay, decisions, lot, prices) })
+    and has_every_row(@stays, decisions)
+    and every ids: Ids { @rejects(ids.entry, ids.exit) == is_rejected(ids, decisions) }
 }
 
-spec fn has_every_row(stays: [DecidedStay], decided: [Decision]) -> Bool {
-  every at, decision in decided {
+spec fn has_every_row(stays: [DecidedStay], decisions: [Decision]) -> Bool {
+  every at, decision in decisions {
     if decision.action is :bill_or_waive(_, _, _) {
       any stay in stays { stay.decision == at }
     }
   }
 }
 
-spec fn is_rejected(ids: Ids, decided: [Decision]) -> Bool {
-  any decision in decided { decision.action == :reject(ids) }
+spec fn is_rejected(ids: Ids, decisions: [Decision]) -> Bool {
+  any decision in decisions { decision.action == :reject(ids) }
 }
 
 // The decisions have to have passed `conflicts.check`.
-pub fn of(decided: [Decision], lot: Timeline, prices: Tariff) -> Rulings {
-  proved require has_plates(lot, decided)
+pub fn of(decisions: [Decision], lot: Timeline, prices: Tariff) -> Rulings {
+  proved require has_plates(lot, decisions)
   claim if succeeds {
-    result.carry_out(decided, lot, prices) and are_in_order(result.stays)
+    result.carry_out(decisions, lot, prices) and are_in_order(result.stays)
   }
 
   claim if succeeds { bill_nobody_twice(result.stays, lot) }
 
-  stays = decided_stays(decided, lot, prices)
-  refuse_double_bills(stays.filter(stay => stay.verdict == :bill), decided, lot)
-  Rulings { stays, rejected: rejected_pairs(decided) }
+  stays = decided_stays(decisions, lot, prices)
+  refuse_double_bills(stays.filter(stay => stay.verdict == :bill), decisions, lot)
+  Rulings { stays, rejected: rejected_pairs(decisions) }
 }
 
-fn decided_stays(decided: [Decision], lot: Timeline, prices: Tariff) -> List<DecidedStay> {
-  proved require has_plates(lot, decided)
-  claim are_in_order(result) and has_every_row(result, decided)
-  claim every stay in result { is_as_decided(stay, decided, lot, prices) }
+fn decided_stays(decisions: [Decision], lot: Timeline, prices: Tariff) -> List<DecidedStay> {
+  proved require has_plates(lot, decisions)
+  claim are_in_order(result) and has_every_row(result, decisions)
+  claim every stay in result { is_as_decided(stay, decisions, lot, prices) }
 
-  places = readings.places_of(decided.flat_map(decision => decision.action.ids()), lot.readings)
+  places = readings.places_of(decisions.flat_map(decision => decision.action.ids()), lot.readings)
   var stays = List<DecidedStay>()
-  for at, decision in decided {
-    invariant has_every_row(stays, decided[..at])
+  for at, decision in decisions {
+    invariant has_every_row(stays, decisions[..at])
 
     :bill_or_waive(verdict, ids, plate) = decision.action else continue
     pair = find_pair(ids, places, lot)
@@ -128,16 +128,16 @@ fn decided_stays(decided: [Decision], lot: Timeline, prices: Tariff) -> List<Dec
   stays
 }
 
-fn rejected_pairs(decided: [Decision]) -> Map<Text, Set<Text>> {
+fn rejected_pairs(decisions: [Decision]) -> Map<Text, Set<Text>> {
   claim every ids: Ids {
-    (result.get(ids.entry) is some(exits) and exits.has(ids.exit)) == is_rejected(ids, decided)
+    (result.get(ids.entry) is some(exits) and exits.has(ids.exit)) == is_rejected(ids, decisions)
   }
 
   var rejected = Map<Text, Set<Text>>()
-  for at, decision in decided {
+  for at, decision in decisions {
     invariant every ids: Ids {
       (rejected.get(ids.entry) is some(exits) and exits.has(ids.exit))
-        == is_rejected(ids, decided[..at])
+        == is_rejected(ids, decisions[..at])
     }
 
     if decision.action is :reject(ids) { rejected.get_or_insert(ids.entry, Set()).add(ids.exit) }
@@ -156,8 +156,8 @@ fn find_pair(ids: Ids, places: Map<Text, Size>, lot: Timeline) -> Pair {
   pair
 }
 
-spec fn has_plates(lot: Timeline, decided: [Decision]) -> Bool {
-  every decision in decided {
+spec fn has_plates(lot: Timeline, decisions: [Decision]) -> Bool {
+  every decision in decisions {
     if decision.action is :bill_or_waive(_, _, plate) { lot.numbers.has(plate) }
   }
 }
@@ -184,7 +184,7 @@ spec fn is_double_bill(a: DecidedStay, b: DecidedStay, lot: Timeline) -> Bool {
     and lot.readings[b.pair.entry].time < lot.readings[a.pair.exit].time
 }
 
-fn refuse_double_bills(bills: [DecidedStay], decided: [Decision], lot: Timeline) {
+fn refuse_double_bills(bills: [DecidedStay], decisions: [Decision], lot: Timeline) {
   proved require are_in_order(bills), every bill in bills { is_on(bill, lot) }
   claim if succeeds { bill_nobody_twice(bills, lot) }
 
@@ -198,8 +198,8 @@ fn refuse_double_bills(bills: [DecidedStay], decided: [Decision], lot: Timeline)
   earlier = clashing.first() else return
   later = clashing[1..].first_where(at => parked[at].overlaps(parked[earlier]))
     else panic("an overlap is of two stays")
-  fail decided[bills[later].decision].refusal(
+  fail decisions[bills[later].decision].refusal(
     "{bills[later].plate} was already billed for some of this time on "
-      + decided[bills[earlier].decision].location()
+      + decisions[bills[earlier].decision].location()
   )
 }

@@ -1,3 +1,4 @@
+import ./decisions { stay_plates }
 import ./samples
 
 const days = """
@@ -10,9 +11,9 @@ const days = """
   """
 
 fn rulings_of(lines: [Text]) -> Rulings {
-  decided = samples.decisions_of(lines.join("\n"))
-  lot = samples.timeline_of(days, decisions.stay_plates(decided))
-  of(decided, lot, samples.rules().tariff)
+  decisions = samples.decisions_of(lines.join("\n"))
+  lot = samples.timeline_of(days, stay_plates(decisions))
+  of(decisions, lot, samples.rules().tariff)
 }
 
 fn problem_with(lines: [Text]) -> Text {

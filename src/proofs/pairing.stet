@@ -87,11 +87,13 @@ proof fn doubles_are_held(outcome: Outcome, lot: Timeline, rules: Rules, ruled: 
   }
 
   claim every stay in outcome.stays {
-    every decided in ruled.stays {
-      if stay.is_firm() { not is_double_of(stay, decided.plate, decided.pair, lot) }
+    every decided_stay in ruled.stays {
+      if stay.is_firm() {
+        not is_double_of(stay, decided_stay.plate, decided_stay.pair, lot)
+      }
     }
   } by {
-    is_a_double_by_number(stay, decided.plate, decided.pair, lot)
+    is_a_double_by_number(stay, decided_stay.plate, decided_stay.pair, lot)
   }
 }
 
