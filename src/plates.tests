@@ -67,9 +67,13 @@ test "the limit is 6 points for each character, and at most 40" {
 }
 
 test "a cell of the table holds one character" {
-  expect parse_confusions("first,second\n0," + each("", "OO", "?", "-")) fails input.Invalid {
-    message: "line 2: second must be one character of a plate",
-  }
+  expect parse_confusions(
+    "first,second\n0," + each("", "OO", "?", "-", "\u{0}")
+  ) fails input.Invalid { message: "line 2: second must be one character of a plate" }
+}
+
+test "a cell of the table is tidied as a plate is" {
+  expect parse_confusions("first,second\n\u{0}b-,8\n").lookalikes_of('8') == ['B']
 }
 
 table Letter | character: Char {
