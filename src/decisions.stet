@@ -1,7 +1,7 @@
 // What the reviewers decided, as their files say it.
 import csv
 import ./input
-import ./plates
+import ./plate_text
 
 pub type Verdict = bill | waive
 pub data Ids { entry: Text, exit: Text }
@@ -55,27 +55,31 @@ fn parse_action(row: input.Row) -> Action {
     "bill" => :bill_or_waive(:bill, parse_ids(row), parse_whole_plate(row))
     "waive" => :bill_or_waive(:waive, parse_ids(row), parse_plate(row))
     "reject" => :reject(parse_ids(row))
-    "correct" => :correct(parse_id(row, "id"), parse_whole_plate(row))
-    "discard" => :discard(parse_id(row, "id"))
+    "correct" => :correct(needed_cell(row, "id"), parse_whole_plate(row))
+    "discard" => :discard(needed_cell(row, "id"))
     else => fail row.invalid("decision must be bill, waive, reject, correct or discard")
   }
 }
 
 fn parse_ids(row: input.Row) -> Ids {
-  Ids { entry: parse_id(row, "entry_id"), exit: parse_id(row, "exit_id") }
+  Ids { entry: needed_cell(row, "entry_id"), exit: needed_cell(row, "exit_id") }
 }
 
 // The file may be one of our own reports, which put a ' before any plate or id that reads as a
-// formula.
-fn parse_plate(row: input.Row) -> Text { plates.normalize(csv.unescape_formula(row.plate())) }
-
-fn parse_whole_plate(row: input.Row) -> WholePlate {
-  if row.plate().is_empty() { fail row.invalid("plate is blank or missing") }
-  WholePlate.of(parse_plate(row)) else fail row.invalid("plate must be a whole plate, with no ?")
+// formula. A missing cell is taken as blank.
+fn unmarked_cell(row: input.Row, column: Str) -> Text {
+  csv.unescape_formula(row.optional_cell(column) else "")
 }
 
-fn parse_id(row: input.Row, column: Str) -> Text {
-  id = csv.unescape_formula(row.optional_cell(column) else "")
-  if id.is_empty() { fail row.invalid("{column} is blank or missing") }
-  id
+fn needed_cell(row: input.Row, column: Str) -> Text {
+  cell = unmarked_cell(row, column)
+  if cell.is_empty() { fail row.invalid("{column} is blank or missing") }
+  cell
+}
+
+fn parse_plate(row: input.Row) -> Text { plate_text.normalize(unmarked_cell(row, "plate")) }
+
+fn parse_whole_plate(row: input.Row) -> WholePlate {
+  WholePlate.of(plate_text.normalize(needed_cell(row, "plate")))
+    else fail row.invalid("plate must be a whole plate, with no ?")
 }

@@ -2,42 +2,35 @@
 // are reported with their line.
 import csv
 import time
+import ./plate_text
 
 pub data Invalid { message: Text }
 
 pub fn invalid(line: Int, problem: Str) -> Invalid { Invalid { message: "line {line}: {problem}" } }
 
-pub fn is_control(character: Char) -> Bool { character is '\u{0}'..='\u{1f}' | '\u{7f}'..='\u{9f}' }
-
-// One row of a file.
-pub type Row { reader: read csv.Reader }
+// One row of a file. Its cells come trimmed, and any `plate` cell without its control characters.
+pub type Row { reader: read csv.Reader, plate: Text }
 
 pub fn Row.line(self) -> Size { @reader.line }
 
 pub fn Row.invalid(self, problem: Str) -> Invalid { invalid(@line(), problem) }
 
-pub fn Row.optional_cell(self, column: Str) -> Str? { (try @reader.get(column)).trim() }
+fn Row.cell_at(self, at: Int) -> Str {
+  if @reader.names[at] == "plate" { @plate.trim() } else { @reader.row[at].trim() }
+}
+
+pub fn Row.optional_cell(self, column: Str) -> Str? {
+  @cell_at(try @reader.names.find_where(name => name == column))
+}
 
 // The column has to be one of those that `each_row` was given.
 pub fn Row.cell(self, column: Str) -> Str {
   @optional_cell(column) else panic("each_row checked that the column is there")
 }
 
-// The `plate` cell, if there is one, as it would be without the control characters that a camera
-// may pad it with. They mustn't hide that it's blank, or what it begins with.
-pub fn Row.plate(self) -> Text {
-  var plate = ""
-  for character in (@optional_cell("plate") else "").chars {
-    if not is_control(character) { plate.push_char(character) }
-  }
-
-  plate.trim()
-}
-
 fn Row.is_blank(self) -> Bool {
-  for at, cell in @reader.row {
-    is_empty = if @reader.names[at] == "plate" { @plate().is_blank() } else { cell.is_blank() }
-    if not is_empty { return false }
+  for at in 0..@reader.row.size {
+    if not @cell_at(at).is_blank() { return false }
   }
 
   true
@@ -61,7 +54,7 @@ pub fn each_row(text: Str, columns: [Str], handle: fn(Row) fails Invalid) {
     }
 
     while reader.next() {
-      row = Row { reader }
+      row = Row { reader, plate: plate_text.without_controls(reader.get("plate") else "") }
       if not row.is_blank() { handle(row) }
     }
   } catch csv.ParseError(e) {

@@ -1068,7 +1068,7 @@ test "a bill whose plate is only padding refuses the run" with scenarios {
 }
 
 // Puts control characters anywhere in a plate. A line break would move the lines that a refusal
-// names, so plates.tests tries those.
+// names, so plate_text.tests tries those.
 fn with_controls(plate: Str, edit rng: random.Rng) -> Text {
   var spelling = plate.char_list()
   for _ in 0..rng.below(4) {

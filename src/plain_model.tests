@@ -6,6 +6,7 @@ import ./decisions { stay_plates }
 import ./ledger { Doubt, Rules }
 import ./pairing
 import ./passages
+import ./plate_text
 import ./plates { Confusions }
 import ./readings { Reading }
 import ./rulings
@@ -302,7 +303,7 @@ fn random_rulings(all: [Reading], edit rng: Rng) -> List<Ruling> {
     plate = if rng.chance(0.5) {
       all[rng.below(all.size)].plate
     } else {
-      plates.normalize(sample_plates[rng.below(sample_plates.size)])
+      plate_text.normalize(sample_plates[rng.below(sample_plates.size)])
     }
 
     if not timeline.is_in_order(all, pair) { continue }

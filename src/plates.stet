@@ -1,6 +1,6 @@
 // Number plates, and how far apart two readings of one can be.
-import unicode
 import ./input
+import ./plate_text
 
 // A gate writes this for a character that it couldn't make out.
 pub const unread = '?'
@@ -13,26 +13,6 @@ pub const other_cost = 24  // A wrong character that the table doesn't explain, 
 // This is under two `other_cost`s, so `difference` never has to try dropping two characters.
 pub const max_difference = 40
 const max_difference_per_character = 6
-
-// Gates differ in case, in how they group a plate's characters and in how they encode an accent, so
-// none of those is compared.
-pub fn normalize(as_read: Str) -> Text {
-  var plate = ""
-  for character in unicode.upper(as_read).chars {
-    if not is_separator(character) { plate.push_char(character) }
-  }
-
-  unicode.nfc(plate)
-}
-
-fn is_separator(character: Char) -> Bool {
-  character.is_space()
-    or input.is_control(character)
-    or unicode.is_default_ignorable(character)
-    or unicode.category(character) == :dash_punctuation
-    or character is '−' | '⁻' | '₋' | '⁓'  // Unicode files these dashes under other categories.
-    or character is '.' | '．' | '·' | '•' | '∙' | '⋅' | '‧' | '・' | '･'
-}
 
 // Whether `part` is what a gate could make out of `plate`: at least three characters, each right.
 pub spec fn fits(part: Str, plate: Str) -> Bool {
@@ -61,10 +41,8 @@ pub fn parse_confusions(text: Str) -> Confusions {
 }
 
 fn parse_character(row: input.Row, column: Str) -> Char {
-  if normalize(row.cell(column)).char_list() is [character] and character != unread {
-    return character
-  }
-
+  tidied = plate_text.normalize(plate_text.without_controls(row.cell(column)))
+  if tidied.char_list() is [character] and character != unread { return character }
   fail row.invalid("{column} must be one character of a plate")
 }
 

@@ -1,6 +1,6 @@
 // What the gates saw.
 import ./input
-import ./plates
+import ./plate_text
 
 pub type Direction = entry | exit
 pub type Percent = Int where 0 <= it <= 100
@@ -69,7 +69,7 @@ fn parse_row(row: input.Row) -> Reading {
     time_text: row.cell("time"),
     direction: Direction.from_name(row.cell("direction").lower_ascii())
       else fail row.invalid("direction must be entry or exit"),
-    plate: plates.normalize(row.cell("plate")),
+    plate: plate_text.normalize(row.cell("plate")),
     confidence: parse_confidence(row.cell("confidence"))
       else fail row.invalid("confidence must be a number from 0 to 1"),
   }
