@@ -1,5 +1,5 @@
 // Pairs arrivals with departures across the whole period.
-part proofs/pairing
+part guarantees, proofs/pairing
 
 import ./candidates { Candidate }
 import ./ledger { Doubt, Rules, Stay }
@@ -25,274 +25,70 @@ pub data Outcome {
   unmatched: List<Size>,
 }
 
-// A way to pair the period is some of the possible stays, of which no two share a reading.
-spec fn is_pairing(stays: [Candidate], possible: [Candidate]) -> Bool {
-  (every one in stays { possible.has(one) }) and every at, one in stays {
-    every earlier in stays[..at] { not clash(earlier, one) }
-  }
-}
-
-spec fn clash(a: Candidate, b: Candidate) -> Bool {
-  ledger.has_reading(a.pair, b.pair.entry) or ledger.has_reading(a.pair, b.pair.exit)
-}
-
-spec fn total(stays: [Candidate]) -> Int { stays.sum(one => one.score) }
-
-spec fn is_about_as_good(other: [Candidate], chosen: [Candidate], possible: [Candidate]) -> Bool {
-  is_pairing(other, possible) and total(other) >= total(chosen) - 10
-}
-
-spec fn as_candidate(stay: Stay) -> Candidate { Candidate { pair: stay.pair, score: stay.score } }
-
-spec fn Outcome.chosen(self) -> [Candidate] { @stays.map(stay => as_candidate(stay)) }
-
-// Whether there's reason for this doubt about the stay at `at`.
-spec fn applies(
-  doubt: Doubt,
-  at: Size,
-  outcome: Outcome,
-  lot: Timeline,
-  rules: Rules,
-  ruled: Rulings,
-) -> Bool {
-  rivals = outcome.rivals.map(rival => rival.pair)
-  stays = roster.every_stay(lot, outcome.chosen(), ruled, rules.long_stay)
-  ledger.applies(doubt, lot.readings, outcome.stays[at].pair, rivals, rules)
-    or proposals.applies(doubt, lot, stays, at, outcome.stays[at].score)
-}
-
-spec fn is_well_read(plate: Str, reading: Reading) -> Bool {
-  plate == reading.plate
-    and not plate.is_empty()
-    and not plate.has('?')
-    and reading.confidence >= 50
-}
-
-// Whether a gate read this plate at one end, with nearly as much confidence as `other` or more.
-spec fn is_read_about_as_well(plate: Str, other: Reading, pair: Pair, lot: Timeline) -> Bool {
-  any at, reading in lot.readings {
-    ledger.has_reading(pair, at)
-      and reading.plate == plate
-      and reading.confidence > other.confidence - 15
-  }
-}
-
-// The reading was before or after the stay, even if the exit's clock is up to five minutes behind.
-spec fn is_well_outside(reading: Reading, stay: Stay, lot: Timeline) -> Bool {
-  before = lot.readings[stay.pair.entry].time - reading.time
-  after = reading.time - lot.readings[stay.pair.exit].time
-  match reading.direction {
-    :entry => before > 0s or after > 5m
-    :exit => before > 5m or after > 0s
-  }
-}
-
-spec fn fits_an_end(reading: Reading, stay: Stay, lot: Timeline) -> Bool {
-  plates.fits(reading.plate, lot.readings[stay.pair.entry].plate)
-    or plates.fits(reading.plate, lot.readings[stay.pair.exit].plate)
-}
-
-spec fn is_near_an_end(reading: Size, stay: Stay, lot: Timeline) -> Bool {
-  overlaps.is_alike(lot, lot.plate_of[stay.pair.entry], lot.plate_of[reading])
-    or overlaps.is_alike(lot, lot.plate_of[stay.pair.exit], lot.plate_of[reading])
-}
-
-// Whether the reports show that a car with this plate came and went.
-spec fn has_visited(plate: Str, outcome: Outcome, lot: Timeline, ruled: Rulings) -> Bool {
-  (any decided_stay in ruled.stays { decided_stay.plate == plate }) or any stay in outcome.stays {
-    lot.readings[stay.pair.entry].plate == plate
-      and lot.readings[stay.pair.exit].plate == plate
-      and not stay.doubts.has(:weak_match)
-      and not stay.doubts.has(:long_stay)
-  }
-}
-
-// Whether the two plates are the same, or near enough to be paired. A blank is like no plate.
-spec fn are_alike(plate: Str, other: Str, lot: Timeline) -> Bool {
-  not plate.is_empty()
-    and not other.is_empty()
-    and (plate == other
-      or (lot.numbers.get(plate) is some(first)
-        and lot.numbers.get(other) is some(second)
-        and overlaps.is_alike(lot, first, second)))
-}
-
-// Whether the plate is like the one that a stay shows, or one that a gate read at either end of it.
-spec fn is_like_stay(plate: Str, shown: Str, pair: Pair, lot: Timeline) -> Bool {
-  are_alike(plate, shown, lot)
-    or are_alike(plate, lot.readings[pair.entry].gate_plate(), lot)
-    or are_alike(plate, lot.readings[pair.exit].gate_plate(), lot)
-}
-
-// `other` is a stay of any kind, and `shown` is its plate.
-spec fn is_double_of(stay: Stay, shown: Str, other: Pair, lot: Timeline) -> Bool {
-  opaque
-  not are_over_a_minute_apart(stay.pair.entry, other.entry, lot)
-    and not are_over_a_minute_apart(stay.pair.exit, other.exit, lot)
-    and (is_like_stay(stay.plate, shown, other, lot)
-      or is_like_stay(lot.readings[stay.pair.entry].gate_plate(), shown, other, lot)
-      or is_like_stay(lot.readings[stay.pair.exit].gate_plate(), shown, other, lot))
-}
-
-spec fn are_over_a_minute_apart(a: Size, b: Size, lot: Timeline) -> Bool {
-  gap = lot.readings[a].time - lot.readings[b].time
-  gap > 60s or gap < -60s
-}
-
 // Pairs the readings that aren't in a decided stay.
+//
+// Its claims follow the numbered rules of NOTES.md, and guarantees.stet spells out the longer ones.
+// Rule 12 is claimed of `passages.set_aside`, and rules 13 and 15 are only tested.
 pub fn pair_up(lot: Timeline, rules: Rules, ruled: Rulings = Rulings {}) -> Outcome {
   proved require ruled.are_on(lot)
 
-  // Each reading is in exactly one stay, decided or not, or else is listed once as unmatched.
-  claim every reading in 0..lot.readings.size {
-    result.stays.count(stay => ledger.has_reading(stay.pair, reading))
-        + ruled.stays.count(stay => ledger.has_reading(stay.pair, reading))
-        + result.unmatched.count(listed => listed == reading)
-      == 1
-  }
+  // Rule 1: each reading is in exactly one stay, decided or not, or is listed once as unmatched.
+  claim result.places_each_reading_once(lot, ruled)
 
+  // Rule 2: a stay is an entry and a later exit.
   claim every stay in result.stays { ledger.exit_follows_entry(lot.readings, stay.pair) }
-  claim every stay in result.stays { ledger.is_timed_right(lot.readings, stay) }
-  claim every stay in result.stays { stay.fee == rules.tariff.fee(stay.minutes) }
-  claim every stay in result.stays {
-    if stay.is_firm() {
-      ledger.is_safe_to_bill(lot.readings, stay.pair, result.rivals.map(rival => rival.pair), rules)
-    }
-  }
 
-  // No stay or rival was rejected, or has a decided stay's reading.
-  claim every stay in result.stays { ruled.leave_open(stay.pair, lot) }
-  claim every rival in result.rivals { ruled.leave_open(rival.pair, lot) }
+  // Rules 3, 4 and 5: no firm stay spans an outage, shares a reading with a rival or is long.
+  claim result.bills_only_what_is_safe(lot, rules)
 
-  // No way to pair the possible stays has a higher total. They score as they would with no rulings.
+  // Rule 4: the stays are the best way to pair the period, and any that's about as good is
+  // reviewed. The possible stays score as they would with no rulings.
   spec all_possible =
     candidates.find(lot, rules.long_stay).filter(one => ruled.leave_open(one.pair, lot))
   claim is_pairing(result.chosen(), all_possible)
-  claim every other: List<Candidate> {
-    if is_pairing(other, all_possible) { total(other) <= total(result.chosen()) }
-  }
+  claim result.has_highest_total(all_possible)
+  claim result.reviews_close_pairings(all_possible)
 
-  // If another way is about as good, then each stay that's only in that one is listed as a rival,
-  // and each that's only in this one goes to review.
-  claim every other: List<Candidate> {
-    if is_about_as_good(other, result.chosen(), all_possible) {
-      (every one in other { result.chosen().has(one) or result.rivals.has(one) })
-        and every stay in result.stays { other.has(as_candidate(stay)) or not stay.is_firm() }
-    }
-  }
+  // Rule 6: a stay costs what the tariff says. tariff.stet claims that leaving sooner costs no
+  // more.
+  claim every stay in result.stays { ledger.is_timed_right(lot.readings, stay) }
+  claim every stay in result.stays { stay.fee == rules.tariff.fee(stay.minutes) }
 
-  // A stay lists just the doubts that apply to it, and is firm if none does.
-  claim every at, stay in result.stays {
-    every doubt: Doubt {
-      stay.doubts.has(doubt) == applies(doubt, at, result, lot, rules, ruled)
-    }
-  }
+  // Rule 7: no firm stay overlaps another of its plate. `rulings.of` claims that of two decided
+  // bills.
+  claim result.bills_no_overlap(lot)
+  claim result.bills_no_overlap_with_decided(lot, ruled)
 
-  claim every at, stay in result.stays {
-    stay.is_firm() == every doubt: Doubt { not applies(doubt, at, result, lot, rules, ruled) }
-  }
+  // Rule 8: a firm stay's plate passed no gate during it, or up to five minutes outside it.
+  claim result.bills_over_no_same_plate(lot)
 
-  // However high the limit on long stays is, no bill covers a time when its plate passed a gate,
-  // even if that's the bill's first or last instant, or the exit's clock is five minutes behind.
-  claim every stay in result.stays {
-    every at, reading in lot.readings {
-      if stay.is_firm() and reading.plate == stay.plate {
-        ledger.has_reading(stay.pair, at) or is_well_outside(reading, stay, lot)
-      }
-    }
-  }
+  // Rule 9: nor did an unmatched reading that fits either of its plates, or is similar to either.
+  claim result.bills_over_no_fitting_plate(lot)
+  claim result.bills_over_no_similar_plate(lot, ruled)
 
-  // Nor does a bill cover a time when a car that's in no stay passed a gate, if what was read of
-  // its plate fits the plate at either end.
-  claim every stay in result.stays {
-    every at, reading in lot.readings {
-      if stay.is_firm() and result.unmatched.has(at) and fits_an_end(reading, stay, lot) {
-        is_well_outside(reading, stay, lot)
-      }
-    }
-  }
+  // Rule 10: no firm stay has a double.
+  claim result.bills_no_double(lot)
+  claim result.bills_no_double_of_decided(lot, ruled)
 
-  // Or if its plate is similar to either, unless the reports show that there's such a car.
-  claim every stay in result.stays {
-    every at, reading in lot.readings {
-      if stay.is_firm() and result.unmatched.has(at) and is_near_an_end(at, stay, lot) {
-        is_well_outside(reading, stay, lot) or has_visited(reading.plate, result, lot, ruled)
-      }
-    }
-  } by {
-    own_stays_are_reported(result, lot, rules, ruled)
-  }
+  // Rule 11: no stay or rival was rejected, or has a decided stay's reading. main.stet claims the
+  // rest.
+  claim every stay in result.stays { ruled.leave_open(stay.pair, lot) }
+  claim every rival in result.rivals { ruled.leave_open(rival.pair, lot) }
 
-  // A car can't be parked twice at once, so nobody pays twice for the same time, even if a doubtful
-  // stay is billed after its review.
-  claim every at, stay in result.stays {
-    every other_at, other in result.stays {
-      if stay.is_firm() and other_at != at and other.plate == stay.plate {
-        lot.readings[other.pair.exit].time <= lot.readings[stay.pair.entry].time
-          or lot.readings[other.pair.entry].time >= lot.readings[stay.pair.exit].time
-      }
-    }
-  }
+  // Rule 14: a firm stay with a corrected reading bills the plate that the reviewer gave.
+  claim result.bills_as_corrected(lot)
 
-  // Nobody is billed automatically for a time that a reviewer has billed them for, or waived.
-  claim every stay in result.stays {
-    every decided_stay in ruled.stays {
-      if stay.is_firm() and decided_stay.plate == stay.plate {
-        lot.readings[decided_stay.pair.exit].time <= lot.readings[stay.pair.entry].time
-          or lot.readings[decided_stay.pair.entry].time >= lot.readings[stay.pair.exit].time
-      }
-    }
-  }
-
-  // Nor is a visit billed if it may be another stay's, read a second time under a similar plate,
-  // whatever plates the reviewers gave to either.
-  claim every at, stay in result.stays {
-    every other_at, other in result.stays {
-      if stay.is_firm() and other_at != at { not is_double_of(stay, other.plate, other.pair, lot) }
-    }
-  } by {
-    doubles_are_held(result, lot, rules, ruled)
-  }
-
-  claim every stay in result.stays {
-    every decided_stay in ruled.stays {
-      if stay.is_firm() {
-        not is_double_of(stay, decided_stay.plate, decided_stay.pair, lot)
-      }
-    }
-  } by {
-    doubles_are_held(result, lot, rules, ruled)
-  }
-
+  // The rule on the plate that a stay shows, and two harms that it mustn't do.
   claim every stay in result.stays {
     stay.plate == shown_plates.most_trusted_plate(lot, stay.pair)
   }
 
-  // Nobody is billed under a plate that neither gate read in full, with fair confidence.
-  claim every stay in result.stays {
-    if stay.is_firm() {
-      is_well_read(stay.plate, lot.readings[stay.pair.entry])
-        or is_well_read(stay.plate, lot.readings[stay.pair.exit])
-    }
-  }
+  claim result.bills_only_well_read_plates(lot)
+  claim result.bills_no_outread_plate(lot)
 
-  // Nor for a stay where a reviewer saw another plate in a gate's photo.
-  claim every stay in result.stays {
-    every at, reading in lot.readings {
-      if stay.is_firm() and ledger.has_reading(stay.pair, at) and reading.is_corrected() {
-        stay.plate == reading.plate
-      }
-    }
-  }
-
-  // Nor, however often they park here, for one where a gate was clearly surer of another plate.
-  claim every stay in result.stays {
-    every at, reading in lot.readings {
-      if stay.is_firm() and ledger.has_reading(stay.pair, at) and not reading.plate.has('?') {
-        is_read_about_as_well(stay.plate, reading, stay.pair, lot)
-      }
-    }
-  }
+  // README.md's table of doubts: a stay lists just those that apply, and is firm if none does.
+  claim result.has_right_doubts(lot, rules, ruled)
+  claim result.bills_just_the_undoubted(lot, rules, ruled)
 
   possible = candidates.find_open(lot, rules.long_stay, ruled)
   (chosen, rivals) = choose(lot.readings.size, possible)
@@ -306,12 +102,7 @@ pub fn pair_up(lot: Timeline, rules: Rules, ruled: Rulings = Rulings {}) -> Outc
   outcome = Outcome { stays: judged.stays, rivals, unmatched: judged.unmatched }
   prove outcome.chosen() == chosen
   prove every at, stay in outcome.stays { as_candidate(stay) == chosen[at] }
-  prove every at, stay in outcome.stays {
-    every doubt: Doubt {
-      stay.doubts.has(doubt) == applies(doubt, at, outcome, lot, rules, ruled)
-    }
-  }
-
+  prove outcome.has_right_doubts(lot, rules, ruled)
   prove every at, stay in outcome.stays {
     stay.is_firm() or applies(stay.doubts[0], at, outcome, lot, rules, ruled)
   }
@@ -320,9 +111,11 @@ pub fn pair_up(lot: Timeline, rules: Rules, ruled: Rulings = Rulings {}) -> Outc
     stay.plate == shown_plates.most_trusted_plate(lot, stay.pair)
   }
 
-  spec all_stays = roster.every_stay(lot, chosen, ruled, rules.long_stay)
-  prove every at in 0..lot.readings.size {
-    if outcome.unmatched.has(at) { not sightings.is_in_a_stay(all_stays, at) }
+  proof {
+    overlaps_are_held(outcome, lot, rules, ruled)
+    sightings_are_held(outcome, lot, rules, ruled)
+    doubles_are_held(outcome, lot, rules, ruled)
+    unsure_plates_are_held(outcome, lot, rules, ruled)
   }
 
   outcome

@@ -33,6 +33,10 @@ pub spec fn every_stay(
   claim result.size == chosen.size + ruled.stays.size and is_on(result, lot)
   claim every at, one in chosen { result[at] == as_chosen(lot, one, long_stay) }
   claim every at, stay in ruled.stays { result[chosen.size + at] == as_decided(lot, stay) }
+  claim every stay in result {
+    (any one in chosen { one.pair == stay.pair })
+      or any other in ruled.stays { other.pair == stay.pair }
+  }
 
   chosen.map(one => as_chosen(lot, one, long_stay)) + ruled.stays.map(stay => as_decided(lot, stay))
 }
