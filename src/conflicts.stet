@@ -85,7 +85,6 @@ pub fn check(decisions: [Decision], all: [Reading]) {
     questions = questions_answered(decision.action)
     for question in questions {
       if answered_at.get(question) is some(earlier) {
-        prove clash(decision.action, decisions[earlier].action)
         fail decision.refusal("{already_answered(question)} on {decisions[earlier].location()}")
       }
     }

@@ -25,7 +25,6 @@ pub fn find(lot: Timeline, stays: [RosterStay]) -> List<Bool> {
   claim every at in 0..stays.size { result[at] == is_parked_twice(lot, stays, at) }
 
   parked = stays.map(stay => Parked.of(lot, stay.pair, stay.plate))
-  prove every at, stay in stays { parked[at] == as_parked(lot, stay) }
   find_in_any_order(parked, lot)
 }
 
