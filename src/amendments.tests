@@ -1,4 +1,4 @@
-import ./samples
+import ./samples { readings_of }
 
 const day = """
   a 1 08:00 entry AB12CDE 0.9
@@ -6,7 +6,6 @@ const day = """
   c 1 17:00 exit  -       0
   """
 
-fn readings_of(lines: Str) -> List<Reading> { readings.parse(samples.readings_csv(lines)) }
 fn amended(lines: Str) -> Amended { apply(readings_of(day), samples.decisions_of(lines)) }
 
 test "a correction is as if the gate had read that plate for sure, even in how ties are broken" {

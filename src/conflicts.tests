@@ -9,7 +9,7 @@ const day = """
 
 fn problem_with(lines: [Text]) -> Text {
   decisions = samples.decisions_of(lines.join("\n"))
-  all = readings.parse(samples.readings_csv(day))
+  all = samples.readings_of(day)
   check(decisions, all) catch e { return e.message.trim_prefix("decisions.csv: ") }
   "none"
 }

@@ -8,7 +8,7 @@ const lines = """
 
 fn judged(rules: Rules, rivals: [Pair] = [], doubts: [Doubt] = []) -> Ledger {
   proposal = Proposal { pair: Pair { entry: 0, exit: 2 }, score: 60, plate: "AB12CDE", doubts }
-  judge_all(samples.timeline_of(lines).readings, [proposal], rivals, rules)
+  judge_all(samples.readings_of(lines), [proposal], rivals, rules)
 }
 
 test "a stay with nothing against it is firm, and what's left over is unmatched" {

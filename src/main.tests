@@ -5,6 +5,9 @@ import server/scenarios {
   CommandResult, check_all_or_nothing, check_concurrent, read_file, run_command, write_file,
 }
 import ./plain_model
+import ./random_lots {
+  amend_at_random, random_lines, random_lines_with_repeats, random_ruling_lines, random_window,
+}
 import ./samples
 
 const period = """
@@ -615,23 +618,6 @@ fn expect_carried_out(rows: [Text]) {
   }
 }
 
-// Corrects and discards some of the readings by hand. Returns the decisions that say the same.
-fn amend_at_random(edit lines: List<Text>, edit rng: random.Rng) -> List<Text> {
-  var rows = List<Text>()
-  for line in lines.take() {
-    var words = line.words().list()
-    if rng.chance(0.2) {
-      words[4] = ["AB12CDE", "A812CDE", "ZZ12CDE"][rng.below(3)]
-      words[5] = "1"
-      rows.push("correct {words[0]} {words[4]}")
-    }
-
-    if rng.chance(0.1) { rows.push("discard {words[0]}") } else { lines.push(words.join(" ")) }
-  }
-
-  rows
-}
-
 // All that a run says of its stays, rivals and unmatched readings, except what depends on whose
 // plates they are.
 fn pairing_in(folder: Str) -> List<Text> {
@@ -674,10 +660,10 @@ fn expect_as_by_hand(summary: Str, lines: [Text], left: [Text], changes: [Text],
 test "random decisions are carried out and keep the rules, in any order and any files" (seed: u32)
     with scenarios {
   var rng = random.new(seed)
-  lines = plain_model.random_lines(edit rng)
+  lines = random_lines(edit rng)
   var amended = copy lines
   changes = amend_at_random(edit amended, edit rng)
-  ruled = plain_model.random_ruling_lines(amended, edit rng)
+  ruled = random_ruling_lines(amended, edit rng)
   var rows = changes + ruled
   rng.shuffle(edit rows)
   split = rng.below(rows.size + 1)
@@ -975,19 +961,18 @@ test "whatever reviewers decide of a visit that's read twice, no second stay is 
 test "with random repeats and decisions, all goes as if each car was read once" (seed: u32)
     with scenarios {
   var rng = random.new(seed)
-  lines = plain_model.random_lines_with_repeats(edit rng)
-  window = plain_model.random_window(edit rng)
+  lines = random_lines_with_repeats(edit rng)
+  window = random_window(edit rng)
   var amended = copy lines
   changes = amend_at_random(edit amended, edit rng)
-  ruled = plain_model.random_ruling_lines(amended, edit rng)
+  ruled = random_ruling_lines(amended, edit rng)
   with_tool(() => {
     write_file("readings.csv", samples.readings_csv(lines.join("\n")))
     write_file("a.csv", samples.decisions_csv((changes + ruled).join("\n")))
     result = run_command("{inputs} --decisions a.csv --repeat-window {window} --out week")
     repeats = columns_of("week/repeats.csv", ["id"])
     expect result.stdout.ends_with(" discarded\nRepeats: {repeats.size} set aside\n")
-    expect repeats_listed().sorted()
-      == plain_model.plain_repeats(amended, window, plain_model.billed_or_waived_ids(ruled))
+    expect repeats_listed().sorted() == plain_model.plain_repeats(amended, window, ruled)
     expect columns_of("week/repeats.csv", ["time"]).is_sorted()
     expect_each_reading_once(lines, repeats)
     expect_no_plate_billed_twice()
@@ -1003,10 +988,10 @@ test "with random repeats and decisions, all goes as if each car was read once" 
 test "with repeats, the order of the rows doesn't affect the bills, even without ids" (seed: u32)
     with scenarios {
   var rng = random.new(seed)
-  lines = plain_model.random_lines_with_repeats(edit rng)
+  lines = random_lines_with_repeats(edit rng)
   var shuffled = copy lines
   rng.shuffle(edit shuffled)
-  options = "{inputs} --repeat-window {plain_model.random_window(edit rng)}"
+  options = "{inputs} --repeat-window {random_window(edit rng)}"
   with_tool(() => {
     for (name, rows) in [("a", lines), ("b", shuffled)] {
       text = samples.readings_csv(rows.join("\n"))
@@ -1093,10 +1078,9 @@ fn with_controls_in_column(text: Str, column: Size, edit rng: random.Rng) -> Tex
 
 test "control characters in plates change no file and no message" (seed: u32) with scenarios {
   var rng = random.new(seed)
-  lines = plain_model.random_lines_with_repeats(edit rng)
+  lines = random_lines_with_repeats(edit rng)
   var amended = copy lines
-  rows =
-    amend_at_random(edit amended, edit rng) + plain_model.random_ruling_lines(amended, edit rng)
+  rows = amend_at_random(edit amended, edit rng) + random_ruling_lines(amended, edit rng)
 
   // There may also be a blank row, and a correction that's blank or is marked as not a formula.
   seen =

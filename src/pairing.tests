@@ -1,4 +1,6 @@
+import random
 import ./decisions { stay_plates }
+import ./random_lots { random_lines }
 import ./readings
 import ./samples { rules, timeline_of }
 import ./timeline { Pair }
@@ -293,6 +295,23 @@ test "an exit and an entry at one instant are paired the same way, whichever row
   lot = Timeline.new(readings.parse(text), samples.confusions())
   expect pair_up(lot, rules()).stays.map(stay => stay.doubts)
     == [[], [:seen_between], [:seen_between]]
+}
+
+// In a file without ids, a reading's id is its line, so it changes with the order.
+fn numbered_by_line(lines: [Text]) -> Text {
+  List.filled_by(lines.size, at => "{at} {lines[at].cut(' ').1 else panic("six words")}").join("\n")
+}
+
+test "neither the order of the rows nor their ids affect the pairing" (seed: u32) {
+  var rng = random.new(seed), lines = random_lines(edit rng)
+
+  // Each of these is like another reading in all but its direction.
+  lines += lines
+    .filter(line => line.contains("entry") and rng.chance(0.3))
+    .map(line => line.replace("entry", "exit"))
+  before = pair_up(timeline_of(numbered_by_line(lines)), rules())
+  rng.shuffle(edit lines)
+  expect pair_up(timeline_of(numbered_by_line(lines)), rules()) == before
 }
 
 test "a rejected pair is neither a stay nor a rival, and its readings may pair with others" {

@@ -1,6 +1,4 @@
-import ./samples
-
-fn readings_of(lines: Str) -> List<Reading> { readings.parse(samples.readings_csv(lines)) }
+import ./samples { readings_of }
 
 // Each repeat's id, and then the id that's kept for it.
 fn repeats_in(lines: Str, rows: Str = "") -> List<Text> {

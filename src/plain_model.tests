@@ -1,20 +1,20 @@
 // The pairing as README.md and NOTES.md describe it, by trying everything. It has its own numbers,
 // and shares only the difference between two plates, which plates.tests has a model for.
-import random { Rng }
+import random
 import ./candidates { Candidate }
 import ./decisions { stay_plates }
 import ./ledger { Doubt, Rules }
 import ./pairing
 import ./passages
-import ./plate_text
 import ./plates { Confusions }
+import ./random_lots {
+  Ruling, correct_at_random, random_lines, random_lines_with_repeats, random_ruling_lines,
+  random_rulings, random_window,
+}
 import ./readings { Reading }
 import ./rulings
 import ./samples
 import ./timeline { Pair, Timeline }
-
-// A row that bills, waives or rejects.
-data Ruling { word: Text, pair: Pair, plate: Text }
 
 data Model { all: List<Reading>, confusions: Confusions, rules: Rules, ruled: List<Ruling> }
 
@@ -223,14 +223,6 @@ fn Model.doubts(self, one: Candidate, chosen: [Candidate], rivals: [Candidate]) 
   })
 }
 
-fn readings_of(lines: [Text]) -> List<Reading> {
-  readings.parse(samples.readings_csv(lines.join("\n")))
-}
-
-fn Ruling.line(self, all: [Reading]) -> Text {
-  "{@word} {all[@pair.entry].id} {all[@pair.exit].id} {@plate}"
-}
-
 // Several choices may tie, so the model takes the program's, once it's seen to be one of the best.
 fn expect_as_modeled(all: [Reading], rules: Rules, ruled: [Ruling] = []) {
   decisions = samples.decisions_of(ruled.map(row => row.line(all)).join("\n"))
@@ -254,126 +246,41 @@ fn expect_as_modeled(all: [Reading], rules: Rules, ruled: [Ruling] = []) {
   }
 }
 
-// These are 0, 8, 12, 20, 24, 24 and 32 points from the first, and then come a stranger, a
-// blank, and plates that were only partly read.
-const sample_plates: List<Text> = [
-  "AB12CDE", "A812CDE", "A?12CDE", "A81?CDE", "AB13CDE", "AB12CD", "A813CDE", "XY99XYX", "-",
-  "??12CDE", "AB1????", "A81????", "?????DE",
-]
-
-// A few of those plates, on a clock that's coarse enough for ties. In half of the lots, readings
-// are also a little off that clock, and in some they crowd into three of its ticks.
-pub fn random_lines(edit rng: Rng) -> List<Text> {
-  in_use = List.filled_by(2 + rng.below(3), _ => sample_plates[rng.below(sample_plates.size)])
-  step = [20, 60, 180][rng.below(3)]
-  ticks = if rng.chance(0.25) { 3 } else { 16 }
-  offsets: List<Int> = if rng.chance(0.5) { [0] } else { [0, 1, 60, 61, 300, 301] }
-  List.filled_by(rng.below(14), id => {
-    seconds = 60 * step * rng.below(ticks) + offsets[rng.below(offsets.size)]
-    clock = [seconds / 3600 % 24, seconds / 60 % 60, seconds % 60].map(n => n.zero_pad(2)).join(":")
-    direction = ["entry", "exit"][rng.below(2)]
-    plate = in_use[rng.below(in_use.size)]
-    confidence = F64(100 - rng.below([5, 30, 101][rng.below(3)])) / 100.0
-    "r{id} {1 + seconds / 86_400} {clock} {direction} {plate} {confidence}"
-  })
-}
-
 // Each run is cheap, and few of them meet any one rule's edge, so a seed makes many.
 test "the stays, scores, rivals, doubts and plates are the plain model's" (seed: u32) {
   var rng = random.new(seed)
   for _ in 0..10 {
     rules = samples.rules(["1 12:00 13:00"], long_stay: 1h * [6, 16, 30][rng.below(3)])
-    expect_as_modeled(readings_of(random_lines(edit rng)), rules)
+    expect_as_modeled(samples.readings_of(random_lines(edit rng).join("\n")), rules)
   }
-}
-
-fn may_both_be_given(a: Ruling, b: Ruling, all: [Reading]) -> Bool {
-  if a.word == "reject" or b.word == "reject" { return a.pair != b.pair }
-  if clash(a.pair, b.pair) { return false }
-  if a.word == "waive" or b.word == "waive" or a.plate != b.plate { return true }
-  all[max(a.pair.entry, b.pair.entry)].time >= all[min(a.pair.exit, b.pair.exit)].time
-}
-
-// Rows that have to be accepted. Their plates needn't be any that the gates read.
-fn random_rulings(all: [Reading], edit rng: Rng) -> List<Ruling> {
-  var ruled = List<Ruling>()
-  for _ in 0..all.size {
-    pair = Pair { entry: rng.below(all.size), exit: rng.below(all.size) }
-    word: Text = ["bill", "waive", "reject"][rng.below(3)]
-    plate = if rng.chance(0.5) {
-      all[rng.below(all.size)].plate
-    } else {
-      plate_text.normalize(sample_plates[rng.below(sample_plates.size)])
-    }
-
-    if not timeline.is_in_order(all, pair) { continue }
-    if word == "bill" and (plate.is_empty() or plate.contains("?")) { continue }
-    row = Ruling { word, pair, plate }
-    if ruled.all(earlier => may_both_be_given(earlier, row, all)) { ruled.push(row) }
-  }
-
-  ruled
-}
-
-// The same, as lines for `samples.decisions_csv`.
-pub fn random_ruling_lines(lines: [Text], edit rng: Rng) -> List<Text> {
-  all = readings_of(lines)
-  random_rulings(all, edit rng).map(row => row.line(all))
 }
 
 test "the pairing around bills, waivers and rejections is the plain model's" (seed: u32) {
   var rng = random.new(seed)
   for _ in 0..10 {
     rules = samples.rules(["1 12:00 13:00"], long_stay: 1h * [6, 16, 30][rng.below(3)])
-    all = readings_of(random_lines(edit rng))
+    all = samples.readings_of(random_lines(edit rng).join("\n"))
     expect_as_modeled(all, rules, random_rulings(all, edit rng))
   }
-}
-
-// A reviewer may confirm the plate that was read, or give any other.
-fn correct_at_random(edit all: List<Reading>, edit rng: Rng) {
-  for edit reading in all {
-    plate: Text = [reading.plate[..], "AB12CDE", "A812CDE", "XY99XYX"][rng.below(4)]
-    if rng.chance(0.3) and plate != "" and not plate.contains("?") {
-      reading = Reading { ..reading, plate, confidence: 100, replaced_plate: reading.plate }
-    }
-  }
-
-  readings.sort(edit all)
 }
 
 test "the pairing of corrected readings is the plain model's" (seed: u32) {
   var rng = random.new(seed)
   for _ in 0..10 {
-    var all = readings_of(random_lines(edit rng))
+    var all = samples.readings_of(random_lines(edit rng).join("\n"))
     correct_at_random(edit all, edit rng)
     ruled: List<Ruling> = if rng.chance(0.5) { random_rulings(all, edit rng) } else { [] }
     expect_as_modeled(all, samples.rules(), ruled)
   }
 }
 
-// In a file without ids, a reading's id is its line, so it changes with the order.
-fn numbered_by_line(lines: [Text]) -> Text {
-  List.filled_by(lines.size, at => "{at} {lines[at].cut(' ').1 else panic("six words")}").join("\n")
-}
-
-test "neither the order of the rows nor their ids affect the pairing" (seed: u32) {
-  var rng = random.new(seed), lines = random_lines(edit rng)
-
-  // Each of these is like another reading in all but its direction.
-  lines += lines
-    .filter(line => line.contains("entry") and rng.chance(0.3))
-    .map(line => line.replace("entry", "exit"))
-  before = pairing.pair_up(samples.timeline_of(numbered_by_line(lines)), samples.rules())
-  rng.shuffle(edit lines)
-  expect pairing.pair_up(samples.timeline_of(numbered_by_line(lines)), samples.rules()) == before
-}
-
 // Takes one passage at a time from what's left. Returns "ID KEPT_ID" for each repeat, sorted.
-// `must_keep` are the ids in rows that bill or waive.
-pub fn plain_repeats(lines: [Text], window: Duration, must_keep: [Str] = []) -> List<Text> {
+// `rows` are lines for `samples.decisions_csv`.
+pub fn plain_repeats(lines: [Text], window: Duration, rows: [Text]) -> List<Text> {
+  must_keep = billed_or_waived_ids(rows)
   var repeats = List<Text>()
-  var left = readings_of(lines).filter(one => one.plate != "" and not one.plate.contains("?"))
+  var left = samples.readings_of(lines.join("\n"))
+    .filter(one => one.plate != "" and not one.plate.contains("?"))
   while left.min_by(one => one.time) is some(first) {
     passage = left.filter(one => {
       one.plate == first.plate
@@ -398,24 +305,8 @@ pub fn plain_repeats(lines: [Text], window: Duration, must_keep: [Str] = []) -> 
   repeats.sorted()
 }
 
-// A random lot where some cars are read again in the same minute, often with the same confidence.
-pub fn random_lines_with_repeats(edit rng: Rng) -> List<Text> {
-  var lines = random_lines(edit rng)
-  for _ in 0..lines.size {
-    var words = lines[rng.below(lines.size)].words().map(word => "{word}")
-    words[0] = "r{lines.size}"
-    words[2] = "{words[2][..6]}{["00", "01", "20", "30", "31", "59"][rng.below(6)]}"
-    if rng.chance(0.5) { words[5] = ["0.5", "0.9", "1"][rng.below(3)] }
-    lines.push(words.join(" "))
-  }
-
-  lines
-}
-
-pub fn random_window(edit rng: Rng) -> Duration { 1s * [1, 20, 30, 60][rng.below(4)] }
-
 // The ids in those of these lines that bill or waive.
-pub fn billed_or_waived_ids(rows: [Text]) -> List<Str> {
+fn billed_or_waived_ids(rows: [Text]) -> List<Str> {
   var ids = List<Str>()
   for row in rows {
     if row.words().list() is ["bill" | "waive", entry, exit, ..] { ids += [entry, exit] }
@@ -430,8 +321,12 @@ test "the repeats, and what's kept for each, are the plain model's" (seed: u32) 
     lines = random_lines_with_repeats(edit rng)
     window = random_window(edit rng)
     rows: List<Text> = if rng.chance(0.5) { random_ruling_lines(lines, edit rng) } else { [] }
-    sifted = passages.set_aside(readings_of(lines), window, samples.decisions_of(rows.join("\n")))
+    sifted = passages.set_aside(
+      samples.readings_of(lines.join("\n")),
+      window,
+      samples.decisions_of(rows.join("\n")),
+    )
     expect sifted.repeats.map(one => "{one.reading.id} {one.kept_id}").sorted()
-      == plain_repeats(lines, window, billed_or_waived_ids(rows))
+      == plain_repeats(lines, window, rows)
   }
 }

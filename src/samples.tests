@@ -3,7 +3,7 @@ import ./decisions { Decision }
 import ./ledger { Rules }
 import ./outages
 import ./plates { Confusions }
-import ./readings
+import ./readings { Reading }
 import ./tariff
 import ./timeline { Timeline }
 
@@ -27,8 +27,10 @@ pub fn readings_csv(lines: Str) -> Text {
   text
 }
 
+pub fn readings_of(lines: Str) -> List<Reading> { readings.parse(readings_csv(lines)) }
+
 pub fn timeline_of(lines: Str, other_plates: [Text] = []) -> Timeline {
-  Timeline.new(readings.parse(readings_csv(lines)), confusions(), other_plates)
+  Timeline.new(readings_of(lines), confusions(), other_plates)
 }
 
 pub const tariff_csv = "up_to_minutes,fee\n15,0\n120,2\n720,4.50\n1440,8\n"
