@@ -36,23 +36,34 @@ fn with_tool(scene: fn()) {
   )
 }
 
-fn rows_of(path: Str) -> List<Text> {
+// These columns of each row, joined by spaces.
+fn columns_of(path: Str, names: [Str]) -> List<Text> {
   text = read_file(path) else panic("the file was written")
-  text.lines()[1..].map(line => "{line}")
+  var reader = csv.named_reader(text, ','), rows = List<Text>()
+  while reader.next() {
+    rows.push(names.map(name => reader.get(name) else panic("it's a column")).join(" "))
+  }
+
+  rows
 }
+
+const pair_header =
+  "entry_id,entry_time,entry_plate,entry_confidence,exit_id,exit_time,exit_plate,exit_confidence"
 
 test "a run writes the three files" with scenarios {
   with_tool(() => {
     expect run_command("{inputs} --outages outages.csv --out week")
       == CommandResult { stdout: "1 firm stay, 1 doubtful stay, 1 unmatched reading\n" }
-    expect rows_of("week/firm.csv") == [
-      "AB12CDE,4.50,600,47,a,2027-02-01T07:30:00Z,AB12CDE,0.97,b,2027-02-01T17:30:00Z,A812CDE,0.60",
-    ]
-    expect rows_of("week/review.csv") == [
-      "1,proposed,outage,AB12CDE,4.50,600,47,"
-        + "c,2027-02-02T07:30:00Z,AB1ZCDE,0.55,d,2027-02-02T17:30:00Z,AB12CDE,0.96",
-    ]
-    expect rows_of("week/unmatched.csv") == ["e,2027-02-02T18:00:00Z,XY99XYX,0.90,exit,"]
+    expect read_file("week/firm.csv")
+      == "plate,fee,minutes,score,{pair_header}\n"
+        + "AB12CDE,4.50,600,47,"
+        + "a,2027-02-01T07:30:00Z,AB12CDE,0.97,b,2027-02-01T17:30:00Z,A812CDE,0.60\n"
+    expect read_file("week/review.csv")
+      == "case,role,doubts,plate,fee,minutes,score,{pair_header}\n"
+        + "1,proposed,outage,AB12CDE,4.50,600,47,"
+        + "c,2027-02-02T07:30:00Z,AB1ZCDE,0.55,d,2027-02-02T17:30:00Z,AB12CDE,0.96\n"
+    expect read_file("week/unmatched.csv")
+      == "id,time,plate,confidence,direction,case\ne,2027-02-02T18:00:00Z,XY99XYX,0.90,exit,\n"
     expect read_file("week/decided.csv") is none and read_file("week/discarded.csv") is none
   })
 }
@@ -100,8 +111,8 @@ fn verdicts(lines: Str, options: Str = "") -> List<Text> {
   result = run_command("{inputs} --out week {options}")
   expect result.exit_code == 0
   [result.stdout]
-    + rows_of("week/firm.csv").map(row => "firm {row.cut(',').0}")
-    + rows_of("week/review.csv").map(row => row.split(',').list()[1..4].join(" "))
+    + columns_of("week/firm.csv", ["plate"]).map(plate => "firm {plate}")
+    + columns_of("week/review.csv", ["role", "doubts", "plate"])
 }
 
 test "two visits with misread plates between them are billed as two" with scenarios {
@@ -287,8 +298,8 @@ test "an outage that's still going on holds a stay, as does one that has ended" 
   })
 }
 
-const decided_header = "decision,plate,fee,minutes,"
-  + "entry_id,entry_time,entry_plate,entry_confidence,exit_id,exit_time,exit_plate,exit_confidence"
+const decided_header = "decision,plate,fee,minutes,{pair_header}"
+const discarded_header = "id,time,plate,confidence,direction"
 
 test "decided stays and discarded readings are in two more files, and no other" with scenarios {
   with_tool(() => {
@@ -297,12 +308,14 @@ test "decided stays and discarded readings are in two more files, and no other" 
         + "Decisions: 1 billed, 0 waived, 0 rejected, 0 corrected, 1 discarded\n",
     }
 
-    expect rows_of("week/decided.csv") == [
-      "bill,AB12CDE,4.50,600,"
-        + "a,2027-02-01T07:30:00Z,AB12CDE,0.97,b,2027-02-01T17:30:00Z,A812CDE,0.60",
-    ]
-    expect rows_of("week/discarded.csv") == ["e,2027-02-02T18:00:00Z,XY99XYX,0.90,exit"]
-    expect rows_of("week/firm.csv").size == 1 and rows_of("week/unmatched.csv").is_empty()
+    expect read_file("week/decided.csv")
+      == "{decided_header}\n"
+        + "bill,AB12CDE,4.50,600,"
+        + "a,2027-02-01T07:30:00Z,AB12CDE,0.97,b,2027-02-01T17:30:00Z,A812CDE,0.60\n"
+    expect read_file("week/discarded.csv")
+      == "{discarded_header}\ne,2027-02-02T18:00:00Z,XY99XYX,0.90,exit\n"
+    expect columns_of("week/firm.csv", ["entry_id", "exit_id"]) == ["c d"]
+    expect columns_of("week/unmatched.csv", ["id"]).is_empty()
   })
 }
 
@@ -313,7 +326,7 @@ test "the two files and the second line are there even if nothing was decided" w
       == "2 firm stays, 0 doubtful stays, 1 unmatched reading\n"
         + "Decisions: 0 billed, 0 waived, 0 rejected, 0 corrected, 0 discarded\n"
     expect read_file("week/decided.csv") == "{decided_header}\n"
-    expect read_file("week/discarded.csv") == "id,time,plate,confidence,direction\n"
+    expect read_file("week/discarded.csv") == "{discarded_header}\n"
   })
 }
 
@@ -329,10 +342,7 @@ const two_days = """
   i 2 21:15 exit  RT33UVE 0.98
   """
 
-// The decision, plate and fee of each decided stay.
-fn decided_fees() -> List<Text> {
-  rows_of("week/decided.csv").map(row => row.split(',').list()[..3].join(" "))
-}
+fn decided_fees() -> List<Text> { columns_of("week/decided.csv", ["decision", "plate", "fee"]) }
 
 // One of the program's own files, with a decision added to each row.
 fn with_decisions(path: Str, column: [Str]) -> Text {
@@ -571,17 +581,6 @@ test "with decisions, the readings need ids, even if either file has no rows" wi
     write_file("bills.csv", samples.decisions_csv(each("bill 2 3 AB12CDE", "")))
     expect_refusal("--decisions bills.csv", "readings.csv: line 1: there's no column called id")
   })
-}
-
-// These columns of each row, joined by spaces.
-fn columns_of(path: Str, names: [Str]) -> List<Text> {
-  text = read_file(path) else panic("the file was written")
-  var reader = csv.named_reader(text, ','), rows = List<Text>()
-  while reader.next() {
-    rows.push(names.map(name => reader.get(name) else panic("it's a column")).join(" "))
-  }
-
-  rows
 }
 
 fn expect_each_reading_once(lines: [Text], repeats: List<Text> = []) {
