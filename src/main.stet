@@ -131,7 +131,11 @@ data Options {
   decisions: List<cli.File>,  // CSV of what reviewers decided
   long_stay: Duration = 16h,  // a longer stay goes to review
   repeat_window: Duration?,   // count a plate once if a gate reads it again within this time
-  out: cli.File,              // a new folder for firm.csv, review.csv and unmatched.csv
+
+  // a new folder for firm.csv, review.csv and unmatched.csv,
+  // plus decided.csv and discarded.csv with --decisions,
+  // and repeats.csv with --repeat-window
+  out: cli.File,
 }
   where long_stay > 0s, "--long-stay must be more than 0",
     repeat_window is not some(window) or 0s < window <= 60s,

@@ -49,6 +49,11 @@ test "a run writes the three files" with scenarios {
   })
 }
 
+test "the help names every file that a run may write" with scenarios {
+  name = each("firm", "review", "unmatched", "decided", "discarded", "repeats")
+  with_tool(() => { expect run_command("--help").stdout.contains(" {name}.csv") })
+}
+
 test "a file that's wrong or missing is named, and nothing is written" with scenarios {
   with_tool(() => {
     expect run_command("{inputs} --outages x --out week")
