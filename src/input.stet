@@ -9,14 +9,24 @@ pub data Invalid { message: Text }
 pub fn invalid(line: Int, problem: Str) -> Invalid { Invalid { message: "line {line}: {problem}" } }
 
 // One row of a file. Its cells come trimmed, and any `plate` cell without its control characters.
-pub type Row { reader: read csv.Reader, plate: Text }
+pub type Row {
+  reader: read csv.Reader,
+  tidied_plate: Text?,  // Few plates have control characters, and the others aren't copied.
+}
+
+fn Row.new(reader: csv.Reader) -> Row {
+  plate = reader.get("plate") else ""
+  tidied_plate = if plate.has_controls() { plate_text.without_controls(plate) } else { none }
+  Row { reader, tidied_plate }
+}
 
 pub fn Row.line(self) -> Size { @reader.line }
 
 pub fn Row.invalid(self, problem: Str) -> Invalid { invalid(@line(), problem) }
 
 fn Row.cell_at(self, at: Int) -> Str {
-  if @reader.names[at] == "plate" { @plate.trim() } else { @reader.row[at].trim() }
+  if @tidied_plate is some(plate) and @reader.names[at] == "plate" { return plate.trim() }
+  @reader.row[at].trim()
 }
 
 pub fn Row.optional_cell(self, column: Str) -> Str? {
@@ -54,7 +64,7 @@ pub fn each_row(text: Str, columns: [Str], handle: fn(Row) fails Invalid) {
     }
 
     while reader.next() {
-      row = Row { reader, plate: plate_text.without_controls(reader.get("plate") else "") }
+      row = Row.new(reader)
       if not row.is_blank() { handle(row) }
     }
   } catch csv.ParseError(e) {
