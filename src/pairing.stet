@@ -59,7 +59,8 @@ pub fn pair_up(lot: Timeline, rules: Rules, ruled: Rulings = Rulings {}) -> Outc
   claim result.bills_no_overlap(lot)
   claim result.bills_no_overlap_with_decided(lot, ruled)
 
-  // Rule 8: a firm stay's plate passed no gate during it, or up to five minutes outside it.
+  // Rule 8: a firm stay's plate passed no gate during it, and neither left up to five minutes
+  // before it nor entered up to five minutes after.
   claim result.bills_over_no_same_plate(lot)
 
   // Rule 9: nor did an unmatched reading that fits either of its plates, or is similar to either.
