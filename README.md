@@ -306,7 +306,7 @@ Each of these needs the two visits to be within `--long-stay`.
   doesn't change the fee.
 
 ### Time and memory
-A year of about 1,050,000 readings and 100,000 different plates takes 15 to 20 seconds on four
+A year of about 1,050,000 readings and 100,000 different plates takes about 15 seconds on four
 cores, and about 465 MB. 50,000 decisions and `--repeat-window` add little to either.
 
 Three kinds of input are far slower. The ranges are from different made-up lots of each kind.
